@@ -10,6 +10,8 @@ pub data Wish { number: Natural, weight: Natural }
 
 pub type Natural = Int where it >= 0
 
+pub fn Wish.is_granted_by(self, number: Int) -> Bool { @weight > 0 and @number == number }
+
 // Whether the numbers rise, from at least `lowest` to below `limit`.
 pub spec fn rises_within(numbers: [Int], lowest: Int, limit: Int) -> Bool {
   (every number in numbers { lowest <= number < limit })
@@ -29,7 +31,10 @@ pub spec fn granted(wishes: [Wish], numbers: [Int], count: Int) -> Int {
 // Numbers that grant every wish that others do are worth at least as much.
 pub proof fn granted_grows(wishes: [Wish], before: [Int], after: [Int], count: Int) {
   require 0 <= count <= wishes.size, count <= before.size, count <= after.size
-  require every at in 0..count { before[at] != wishes[at].number or after[at] == before[at] }
+  require every at in 0..count {
+    if wishes[at].is_granted_by(before[at]) { after[at] == before[at] }
+  }
+
   claim granted(wishes, before, count) <= granted(wishes, after, count)
 }
 
@@ -123,7 +128,7 @@ proof fn more_slack_gains_less(wishes: [Wish], from: Int, less: Int, more: Int, 
   claim most(wishes, from, more, max_slack) <= most(wishes, from, less, max_slack)
 }
 
-proof fn leaves_room(numbers: [Int], lowest: Int, limit: Int, at: Int) {
+pub proof fn leaves_room(numbers: [Int], lowest: Int, limit: Int, at: Int) {
   require rises_within(numbers, lowest, limit), 0 <= at < numbers.size
   decreases numbers.size - at
   claim numbers[at] - at <= limit - numbers.size

@@ -16,25 +16,94 @@ pub type Priority = paths | numbers
 
 pub data Numbering { width: Width, numbers: List<Int> }
 
-pub fn choose(entries: [Entry], priority: Priority) -> Numbering {
-  claim result.numbers.size == entries.size
-  claim rises_within(result.numbers, 0, limit_of(result.width))
+// How many of the first `count` entries keep their names, or with `:numbers`, just their numbers.
+spec fn unchanged(
+  entries: [Entry],
+  priority: Priority,
+  width: Int,
+  numbers: [Int],
+  count: Int,
+) -> Int {
+  decreases count
 
-  // Another width, or a start at 0, has to do strictly better than this.
-  var width = usual_width(entries)
-  var wishes = wishes_at(entries, width, priority)
-  var numbers = keeping.best_numbers(wishes, 1, limit_of(width))
-  for lowest in reverse 0..2 {
-    for other_width in 1..max_width + 1 {
-      other_wishes = wishes_at(entries, other_width, priority)
-      to_beat = worth(wishes, numbers)
-      if better_numbers(other_wishes, lowest, limit_of(other_width), to_beat) is some(better) {
-        (width, wishes, numbers) = (other_width, other_wishes, better)
-      }
+  if count <= 0 or count > entries.size or count > numbers.size { return 0 }
+  last = entries[count - 1]
+  is_same = last.had is some(had)
+    and had.number == numbers[count - 1]
+    and (priority is :numbers or (had.width == width and last.paths > 0))
+  unchanged(entries, priority, width, numbers, count - 1) + Int(is_same)
+}
+
+spec fn fits(numbers: [Int], count: Int, width: Width) -> Bool {
+  numbers.size == count and rises_within(numbers, 0, 10.power(width))
+}
+
+pub fn choose(entries: [Entry], priority: Priority) -> Numbering {
+  claim fits(result.numbers, entries.size, result.width)
+
+  // No other numbers, at any width, change fewer entries.
+  claim every width: Width, other: [Int] {
+    if fits(other, entries.size, width) {
+      unchanged(entries, priority, width, other, entries.size)
+        <= unchanged(entries, priority, result.width, result.numbers, entries.size)
     }
   }
 
-  Numbering { width, numbers: spread(wishes, numbers, limit_of(width), usual_step(entries)) }
+  scale = Scale.new(entries, priority)
+  width = usual_width(entries)
+  wishes = scale.wishes(entries, width)
+  usual = Candidate { width, wishes, numbers: keeping.best_numbers(wishes, 1, limit_of(width)) }
+
+  // Another width, and then a start at 0, is only chosen if it does strictly better.
+  from_one = best_at_any_width(entries, scale, 1, usual)
+  best = best_at_any_width(entries, scale, 0, from_one)
+  numbers = spread(best.wishes, best.numbers, limit_of(best.width), usual_step(entries))
+
+  proof keeping.granted_grows(best.wishes, best.numbers, numbers, entries.size)
+  proof weight_tells_count(entries, scale, best.width, best.wishes, numbers, entries.size)
+  spec kept = unchanged(entries, priority, best.width, numbers, entries.size)
+  prove granted(best.wishes, best.numbers, entries.size) < scale.priority_unit * (kept + 1)
+  Numbering { width: best.width, numbers }
+}
+
+data Candidate { width: Width, wishes: List<Wish>, numbers: List<Int> }
+
+fn best_at_any_width(
+  entries: [Entry],
+  scale: Scale,
+  lowest: Natural,
+  take start: Candidate,
+) -> Candidate {
+  proved require scale.suits(entries), start.is_sound(entries, scale)
+  claim result.is_sound(entries, scale)
+  claim every width in 1..max_width + 1 {
+    none_beats(entries, scale, lowest, width, granted(result.wishes, result.numbers, entries.size))
+  }
+
+  var best = start
+  for width in 1..max_width + 1 {
+    invariant best.is_sound(entries, scale)
+    invariant every tried in 1..width {
+      none_beats(entries, scale, lowest, tried, granted(best.wishes, best.numbers, entries.size))
+    }
+
+    wishes = scale.wishes(entries, width)
+    prove every other: [Int] {
+      if other.size == entries.size {
+        scale.priority_unit * unchanged(entries, scale.priority, width, other, entries.size)
+          <= granted(wishes, other, entries.size)
+      }
+    } by {
+      weight_tells_count(entries, scale, width, wishes, other, entries.size)
+    }
+
+    to_beat = worth(best.wishes, best.numbers)
+    if better_numbers(wishes, lowest, limit_of(width), to_beat) is some(numbers) {
+      best = Candidate { width, wishes, numbers }
+    }
+  }
+
+  best
 }
 
 // The narrowest padding that's in use, or as much as it takes to count the entries from 1.
@@ -49,35 +118,60 @@ fn usual_step(entries: [Entry]) -> Natural {
   if numbers.size >= 2 and numbers.all(number => number % 10 == 0) { 10 } else { 1 }
 }
 
-// Whether giving the entry its old number, at this width, keeps what matters most.
-fn Entry.counts(self, width: Width, priority: Priority) -> Bool {
-  had = @had else return false
-  match priority {
-    :paths => @paths > 0 and had.width == width
-    :numbers => true
-  }
-}
+// Weights have three tiers, and one unit of each outweighs everything below it: what the priority
+// asks for, then keeping a number at all, and then the paths inside an entry.
+data Scale { priority: Priority, priority_unit: Natural, number_unit: Natural }
 
-// The weights have three tiers, and one unit of each outweighs all of those below it: what the
-// priority asks for, then numbers, and then the paths inside the entries.
-fn wishes_at(entries: [Entry], width: Width, priority: Priority) -> List<Wish> {
+fn Scale.new(entries: [Entry], priority: Priority) -> Scale {
+  claim result.priority == priority and result.suits(entries)
+
   number_unit = 1 + entries.sum(entry => 1 + entry.paths)
-  tie_breakers = entries.map(entry => entry.tie_breaker(width, number_unit))
-  unit = 1 + tie_breakers.sum()
-  List.filled_by(entries.size, at => Wish {
-    number: entries[at].had?.number else 0,
-    weight: tie_breakers[at] + if entries[at].counts(width, priority) { unit } else { 0 },
-  })
+  Scale { priority, priority_unit: 2 * number_unit * entries.size + 1, number_unit }
 }
 
-fn Entry.tie_breaker(self, width: Width, number_unit: Natural) -> Natural {
-  had = @had else return 0
-  number_unit + if had.width == width { 1 + @paths } else { 0 }
+fn Scale.wishes(self, entries: [Entry], width: Width) -> List<Wish> {
+  proved require @suits(entries)
+  claim are_weighed(entries, self, width, result)
+
+  entries.map(entry => @wish(entry, width))
+}
+
+fn Scale.wish(self, entry: Entry, width: Width) -> Wish {
+  had = entry.had else return Wish { number: 0, weight: 0 }
+  var weight = @number_unit
+  if had.width == width { weight += 1 + entry.paths }
+  if @priority is :numbers or (had.width == width and entry.paths > 0) { weight += @priority_unit }
+  Wish { number: had.number, weight }
 }
 
 // Returns the best numbers in this range, if they're worth more than `to_beat`.
-fn better_numbers(wishes: [Wish], lowest: Natural, limit: Natural, to_beat: Int) -> List<Int>? {
+fn better_numbers(wishes: [Wish], lowest: Natural, limit: Natural, to_beat: Natural) -> List<Int>? {
+  claim if result is some(numbers) {
+    numbers.size == wishes.size
+      and rises_within(numbers, lowest, limit)
+      and granted(wishes, numbers, wishes.size) > to_beat
+  }
+
+  claim every other: [Int] {
+    if other.size == wishes.size and rises_within(other, lowest, limit) {
+      granted(wishes, other, wishes.size)
+        <= if result is some(numbers) { granted(wishes, numbers, wishes.size) } else { to_beat }
+    }
+  }
+
+  prove every other: [Int] {
+    if other.size > 0 and rises_within(other, lowest, limit) { lowest + other.size <= limit }
+  } by {
+    keeping.leaves_room(other, lowest, limit, 0)
+  }
+
   if lowest + wishes.size > limit { return none }
+
+  prove every other: [Int] {
+    granted(wishes, other, wishes.size) <= wishes.sum(wish => wish.weight)
+  } by {
+    at_most_all(wishes, other, wishes.size)
+  }
 
   // Most widths lose even if every wish is granted, which saves searching them.
   if wishes.sum(wish => wish.weight) <= to_beat { return none }
@@ -85,11 +179,14 @@ fn better_numbers(wishes: [Wish], lowest: Natural, limit: Natural, to_beat: Int)
   if worth(wishes, numbers) > to_beat { numbers } else { none }
 }
 
-fn worth(wishes: [Wish], numbers: [Int]) -> Int {
+fn worth(wishes: [Wish], numbers: [Int]) -> Natural {
   require numbers.size == wishes.size
+  claim result == granted(wishes, numbers, wishes.size)
 
   var total = 0
   for at, wish in wishes {
+    invariant total == granted(wishes, numbers, at)
+
     if numbers[at] == wish.number { total += wish.weight }
   }
 
@@ -100,9 +197,22 @@ fn worth(wishes: [Wish], numbers: [Int]) -> Int {
 // change. In `packed` they have the lowest numbers that they can.
 fn spread(wishes: [Wish], packed: [Int], limit: Natural, step: Natural) -> List<Int> {
   require packed.size == wishes.size, step >= 1
+  proved require rises_within(packed, 0, limit)
+  claim result.size == packed.size and rises_within(result, 0, limit)
+  claim every at, wish in wishes {
+    if wish.is_granted_by(packed[at]) { result[at] == packed[at] }
+  }
 
   var numbers = copy packed, above: Int = limit
   for at in reverse 0..packed.size {
+    invariant numbers.size == packed.size
+    invariant above == if at == packed.size { limit } else { numbers[at] }
+    invariant every i in at..packed.size {
+      packed[i] <= numbers[i] < limit
+        and (i == at or numbers[i - 1] < numbers[i])
+        and if wishes[i].is_granted_by(packed[i]) { numbers[i] == packed[i] }
+    }
+
     run = new_numbers_up_to(wishes, packed, at)
     spare = above - 1 - packed[at]
     share = spare - spare.ceil_div(run + 1)
@@ -116,9 +226,69 @@ fn spread(wishes: [Wish], packed: [Int], limit: Natural, step: Natural) -> List<
 
 // How many entries in a row get new numbers, counting back from `last`.
 fn new_numbers_up_to(wishes: [Wish], numbers: [Int], last: Size) -> Size {
+  require last < wishes.size, numbers.size == wishes.size
+  claim (result == 0) == wishes[last].is_granted_by(numbers[last])
+
   for at in reverse 0..last + 1 {
-    if wishes[at].weight > 0 and wishes[at].number == numbers[at] { return last - at }
+    if wishes[at].is_granted_by(numbers[at]) { return last - at }
   }
 
   last + 1
+}
+
+// ## Why the heaviest numbers change the fewest entries
+
+spec fn Scale.suits(self, entries: [Entry]) -> Bool {
+  @priority_unit > 2 * @number_unit * entries.size
+    and every entry in entries { entry.paths < @number_unit }
+}
+
+spec fn is_weighed(entry: Entry, scale: Scale, width: Int, wish: Wish) -> Bool {
+  had = entry.had else return wish.weight == 0
+  counts = scale.priority is :numbers or (had.width == width and entry.paths > 0)
+  lower_tiers = wish.weight - if counts { scale.priority_unit } else { 0 }
+  wish.number == had.number and 0 <= lower_tiers <= 2 * scale.number_unit
+}
+
+spec fn are_weighed(entries: [Entry], scale: Scale, width: Int, wishes: [Wish]) -> Bool {
+  wishes.size == entries.size
+    and every at in 0..entries.size { is_weighed(entries[at], scale, width, wishes[at]) }
+}
+
+spec fn Candidate.is_sound(self, entries: [Entry], scale: Scale) -> Bool {
+  are_weighed(entries, scale, @width, @wishes) and fits(@numbers, entries.size, @width)
+}
+
+spec fn none_beats(entries: [Entry], scale: Scale, lowest: Int, width: Int, weight: Int) -> Bool {
+  every other: [Int] {
+    if other.size == entries.size and rises_within(other, lowest, 10.power(width)) {
+      scale.priority_unit * unchanged(entries, scale.priority, width, other, entries.size) <= weight
+    }
+  }
+}
+
+proof fn at_most_all(wishes: [Wish], numbers: [Int], count: Int) {
+  require 0 <= count <= wishes.size
+  claim granted(wishes, numbers, count) <= wishes[..count].sum(wish => wish.weight)
+}
+
+proof fn weight_tells_count(
+  entries: [Entry],
+  scale: Scale,
+  width: Int,
+  wishes: [Wish],
+  numbers: [Int],
+  count: Int,
+) {
+  require are_weighed(entries, scale, width, wishes), numbers.size == entries.size
+  require 0 <= count <= entries.size
+  decreases count
+  claim 0
+    <= granted(wishes, numbers, count)
+      - scale.priority_unit * unchanged(entries, scale.priority, width, numbers, count)
+    <= 2 * scale.number_unit * count
+
+  if count > 0 {
+    weight_tells_count(entries, scale, width, wishes, numbers, count - 1)
+  }
 }
