@@ -66,6 +66,30 @@ pub fn choose(entries: [Entry], priority: Priority) -> Numbering {
   Numbering { width: best.width, numbers }
 }
 
+// The entries' folder names, which are in order as plain text.
+pub fn Numbering.folder_names(self, separator: Str, titles: [Text]) -> List<Text> {
+  proved require fits(@numbers, titles.size, @width)
+  claim result.size == titles.size
+  claim every at in 1..result.size { result[at - 1] < result[at] }
+  claim every at, title in titles {
+    result[at] == zero_padded(@numbers[at], @width) + separator.bytes + title.bytes
+  }
+
+  named = List.filled_by(titles.size, at => names.join(@prefix(at), separator, titles[at]))
+  prove every at in 1..named.size { named[at - 1] < named[at] } by {
+    names.names_sort_by_number(
+      @prefix(at - 1),
+      @prefix(at),
+      separator.bytes + titles[at - 1].bytes,
+      separator.bytes + titles[at].bytes,
+    )
+  }
+
+  named
+}
+
+pub fn Numbering.prefix(self, at: Int) -> Prefix { Prefix { number: @numbers[at], width: @width } }
+
 data Candidate { width: Width, wishes: List<Wish>, numbers: List<Int> }
 
 fn best_at_any_width(

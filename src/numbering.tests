@@ -48,6 +48,11 @@ test "of two entries that trade places, the one with more inside stays" {
   expect choose([small, large], :paths).numbers == [2, 4]
 }
 
+test "titles don't affect the order of the names" {
+  numbering = choose(List.filled(2, Entry { had: none, paths: 0 }), :paths)
+  expect numbering.folder_names("_", ["9 Lives", "1 Life"]) == ["01_9 Lives", "02_1 Life"]
+}
+
 type Digit = Int where 0 <= it <= 9
 type Digits = List<Digit?> where it.size <= 10
 
