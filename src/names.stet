@@ -13,6 +13,10 @@ pub fn limit_of(width: Width) -> Natural { 10.pow(width) }
 
 pub fn Prefix.digits(self) -> Text { @number.zero_pad(@width) }
 
+pub fn Prefix.is_padded(self) -> Bool { "{@number}".size < @width }
+
+pub fn Prefix.is_year(self) -> Bool { @width == 4 and 1900 <= @number <= 2099 }
+
 pub fn Prefix.parse(digits: Str) -> Prefix? {
   Prefix { number: try digits.parse_digits(10), width: try Width.of(digits.size) }
 }

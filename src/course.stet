@@ -1,0 +1,97 @@
+// The files and folders of a course, as they are before a change.
+import ./names { Numbered, Prefix, Separator }
+
+// An index into a course's nodes. A folder's is lower than those of its contents.
+pub type NodeId = Size
+
+pub const top: NodeId = 0
+
+pub data Node {
+  name: Text,
+  path: Text,
+  is_folder: Bool,
+  parent: NodeId,  // The top folder is its own parent.
+  children: List<NodeId> = [],
+}
+
+pub type Course { pub readonly nodes: List<Node>, pub readonly separator: Separator }
+
+// In `listing`, a folder's path ends in a slash, and comes before those of its contents.
+pub fn Course.new(listing: [Text], separator: Separator) -> Course {
+  var nodes: List<Node> = [Node { name: "", path: "", is_folder: true, parent: top }]
+  var folders = Map<Text, NodeId>()
+  folders[""] = top
+  for listed in listing {
+    path = listed.trim_suffix("/")
+    (folder, name) = split_path(path)
+    parent = folders.get(folder) else panic("a folder is listed before its contents")
+    id = nodes.size
+    is_folder = listed.ends_with("/")
+    if is_folder { folders[path] = id }
+    nodes[parent].children.push(id)
+    nodes.push(Node { name, path, is_folder, parent })
+  }
+
+  Course { nodes, separator }
+}
+
+fn split_path(path: Str) -> (Str, Str) {
+  (folder, some(name)) = path.cut_last('/') else return ("", path)
+  (folder, name)
+}
+
+pub fn join_path(folder: Str, name: Str) -> Text {
+  if folder.is_empty() { name } else { "{folder}/{name}" }
+}
+
+// A folder's name as a position and a title, if it can be read that way.
+pub fn Course.numbered(self, id: NodeId) -> Numbered? {
+  if @nodes[id].is_folder { names.split(@nodes[id].name, @separator) } else { none }
+}
+
+// A folder whose name looks numbered. If it's doubtful, the number may be the start of a title.
+pub data NumberedFolder { id: NodeId, prefix: Prefix, title: Text, is_doubtful: Bool = false }
+
+// The numbered folders directly inside this one, in the order of their numbers.
+pub fn Course.numbered_in(self, folder: NodeId) -> List<NumberedFolder> {
+  var found = @nodes[folder].children.filter_map(id => {
+    @numbered(id).map(name => NumberedFolder { id, prefix: name.prefix, title: name.title })
+  })
+
+  style = Style.new(found.map(each => each.prefix), @numbered(folder)?.prefix)
+  for edit each in found { each.is_doubtful = not style.allows(each.prefix) }
+
+  found.sort_by(each => each.prefix.number)
+  found
+}
+
+// How the positions in one folder are written.
+data Style { width: Int?, is_padded: Bool, count: Int }
+
+fn Style.new(prefixes: [Prefix], parent: Prefix?) -> Style {
+  // Titles seldom start with a zero, so padded numbers are the best evidence.
+  padded = prefixes.filter(prefix => prefix.is_padded())
+  width = if not padded.is_empty() {
+    commonest_width(padded)
+  } else if prefixes.size == 1 and parent is some(above) {
+    above.width
+  } else {
+    commonest_width(prefixes)
+  }
+
+  Style { width, is_padded: not padded.is_empty(), count: prefixes.size }
+}
+
+fn commonest_width(prefixes: [Prefix]) -> Int? {
+  var counts = Map<Int, Int>()
+  for prefix in prefixes { counts.increment(prefix.width) }
+
+  counts.entry_list().max_by(entry => (entry.value, -entry.key))?.key
+}
+
+fn Style.allows(self, prefix: Prefix) -> Bool {
+  if @is_padded { return @width == prefix.width }
+
+  // Without padding, a plain count grows wider, as in 8, 9, 10.
+  prefix.number <= @count or (@width == prefix.width and not prefix.is_year())
+}

@@ -1,0 +1,31 @@
+// The folders, among these in the chapter 01-Basics, whose numbers may belong to their titles.
+fn doubtful(folders: Str) -> Text {
+  listing = ["01-Basics/"] + folders.words().map(name => "01-Basics/{name}/")
+  course = Course.new(listing, "-")
+  found = course.numbered_in(1).filter(folder => folder.is_doubtful)
+  found.map(folder => course.nodes[folder.id].name).join(" ")
+}
+
+test doubtful {
+  "01-a 02-b 50-c"                           => ""
+  "10-a 20-b"                                => ""
+  "1-a 2-b 3-c 4-d 5-e 6-f 7-g 8-h 9-i 10-j" => ""
+  "0010-a 2020-b"                            => ""
+  "1-a"                                      => ""
+  "01-a 3-Way-Merge 4-Square"                => "3-Way-Merge 4-Square"
+  "01-a 007-Films"                           => "007-Films"
+  "10-a 20-b 101-Dalmatians"                 => "101-Dalmatians"
+  "2024-01-15 2024-02-15"                    => "2024-01-15 2024-02-15"
+  "404-page"                                 => "404-page"
+}
+
+test "only folders are numbered, and they come in the order of their numbers" {
+  course = Course.new(["10-Last/", "3-notes.txt", "9-First/", "images/"], "-")
+  expect course.numbered_in(top).map(folder => folder.title) == ["First", "Last"]
+}
+
+test "a listing becomes a tree" {
+  course = Course.new(["a/", "a b", "a/b/", "a/b/c.txt"], "-")
+  expect course.nodes[top].children == [1, 2]
+  expect course.nodes[4] == Node { name: "c.txt", path: "a/b/c.txt", is_folder: false, parent: 3 }
+}
