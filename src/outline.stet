@@ -80,7 +80,7 @@ fn parse_item(line: Str) -> (Text, Origin) {
   (written_title, written_path) = cut_at_arrow(if is_new { line[1..].trim() } else { line })
   title = unquote(written_title.trim())
   if title.is_empty() { fail Mistake.no_title }
-  if system.encode_file_name("0{title}") is none or title.has('/') or title.has(0) {
+  if system.encode_file_name(title) is none or title.has('/') or title.has(0) {
     fail Mistake.bad_title
   }
 
