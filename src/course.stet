@@ -14,7 +14,11 @@ pub data Node {
   children: List<NodeId> = [],
 }
 
-pub type Course { pub readonly nodes: List<Node>, pub readonly separator: Separator }
+pub type Course {
+  pub readonly nodes: List<Node>,
+  pub readonly separator: Separator,
+  folders: Map<Text, NodeId>,
+}
 
 // In `listing`, a folder's path ends in a slash, and comes before those of its contents.
 pub fn Course.new(listing: [Text], separator: Separator) -> Course {
@@ -32,7 +36,7 @@ pub fn Course.new(listing: [Text], separator: Separator) -> Course {
     nodes.push(Node { name, path, is_folder, parent })
   }
 
-  Course { nodes, separator }
+  Course { nodes, separator, folders }
 }
 
 fn split_path(path: Str) -> (Str, Str) {
@@ -42,6 +46,10 @@ fn split_path(path: Str) -> (Str, Str) {
 
 pub fn join_path(folder: Str, name: Str) -> Text {
   if folder.is_empty() { name } else { "{folder}/{name}" }
+}
+
+pub fn Course.folder_at(self, path: Str) -> NodeId? {
+  if path.is_empty() { none } else { @folders.get(path) }
 }
 
 // A folder's name as a position and a title, if it can be read that way.

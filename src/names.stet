@@ -40,6 +40,13 @@ pub fn split(name: Str, separator: Separator) -> Numbered? {
   Numbered { prefix: try Prefix.parse(digits), title }
 }
 
+// Whether the name is the title after a number, with any separator or none.
+pub fn is_loosely_numbered(name: Str, title: Str) -> Bool {
+  start = name.strip_suffix(title) else return false
+  not leading_digits(start).is_empty()
+    and start.bytes.all(byte => byte.is_digit() or punctuation.has(byte))
+}
+
 pub fn leading_digits(text: Str) -> Str { text[..text.skip(0, decimal_digits)] }
 
 pub fn join(prefix: Prefix, separator: Str, title: Str) -> Text {

@@ -24,6 +24,8 @@ pub data Item {
 
 pub data Outline { items: List<Item> }
 
+pub fn Outline.ids(self) -> List<ItemId> { List.filled_by(@items.size, id => id) }
+
 pub table Mistake | message: LogLine {
   bad_indent      | "the indentation matches no line above it"
   no_title        | "the title is missing"

@@ -1,0 +1,53 @@
+// The folder that each line is about, in a course that has these folders.
+fn folders(listing: Str, text: Str) -> Text {
+  course = Course.new(listing.words().map(path => "{path}/"), "-")
+  found = Matching.new(course, outline.parse(text)).folder_of
+  found[1..].map(folder => folder.map(id => course.nodes[id].path) else "new").join(" ")
+}
+
+const two_chapters = "01-A 01-A/01-Loops 01-A/01-Loops/01-Quiz 01-A/02-Quiz 02-B 02-B/01-Quiz"
+
+test "a title is looked for in its own chapter first" {
+  expect folders(two_chapters, "B\n Quiz\nA\n Quiz") == "02-B 02-B/01-Quiz 01-A 01-A/02-Quiz"
+}
+
+test "a lesson that moves brings its own parts, and a title that's left over is new" {
+  expect folders(two_chapters, "C\n Quiz\nA\n Quiz\nB\n Loops\n  Quiz\n Quiz")
+    == "new new 01-A 01-A/02-Quiz 02-B 01-A/01-Loops 01-A/01-Loops/01-Quiz 02-B/01-Quiz"
+}
+
+test "a lesson can be taken from a chapter that's removed" {
+  expect folders(two_chapters, "Loops") == "01-A/01-Loops"
+}
+
+test "it doesn't guess between namesakes" {
+  expect folders("01-A 01-A/01-Q 02-B 02-B/01-Q", "Q") fails :ambiguous(1, [
+    "01-A/01-Q", "02-B/01-Q",
+  ])
+  expect folders("01-Q 02-Q", "Q") fails :ambiguous(1, _)
+  expect folders("01-Q", "Q\nQ") fails :ambiguous(1, _)
+  expect folders("01-Q 02-Q", "Q\nQ") == "01-Q 02-Q"
+  expect folders("01-Q 02-Q", "Q\n+ Q\nQ <- 01-Q") == "02-Q new 01-Q"
+}
+
+test "a path has to name a folder, once" {
+  expect folders("01-A", "B <- 02-A") fails :no_such_folder(1, "02-A")
+  expect folders("01-A", "B <- /") fails :no_such_folder(1, "")
+  expect folders("01-A", "B <- 01-A\nC <- 01-A") fails :used_twice(2, "01-A")
+}
+
+test "a whole name can be a title" {
+  expect folders("01-A 12-Factor 3D", "Factor\n12-Factor\n3D") == "new 12-Factor 3D"
+  expect folders("01-A 02-01-A", "A\n01-A") == "01-A 02-01-A"
+}
+
+test "a lesson's materials are only taken by path" {
+  listing = "01-A 01-A/code 01-A/code/01-Setup"
+  expect folders(listing, "A\ncode\nSetup") == "01-A new new"
+  expect folders(listing, "Setup <- 01-A/code/01-Setup") == "01-A/code/01-Setup"
+}
+
+test "a wrong separator doesn't lead to an empty copy of the course" {
+  expect folders("01_Intro", "Intro") fails :other_separator(1, "01_Intro")
+  expect folders("01_Intro", "+ Intro") == "new"
+}
