@@ -1,0 +1,33 @@
+// Each line's new path, in a course that has these folders.
+fn new_paths(listing: Str, text: Str) -> Text {
+  course = Course.new(listing.words().map(path => "{path}/"), "-")
+  wanted = outline.parse(text)
+  layout = Layout.new(course, wanted, Matching.new(course, wanted), :paths)
+  layout.places[1..].map(place => place.path).join(" ")
+}
+
+test "every level is numbered" {
+  expect new_paths("01-A 01-A/01-X 01-A/01-X/04-P", "B\n Y\nA\n X\n  Q\n  P")
+    == "00-B 00-B/01-Y 01-A 01-A/01-X 01-A/01-X/02-Q 01-A/01-X/04-P"
+}
+
+test "a lesson that arrives gives way to one that's already there" {
+  expect new_paths("01-A 01-A/01-X 02-B 02-B/01-Y", "A\nB\n Y\n X")
+    == "01-A 02-B 02-B/01-Y 02-B/02-X"
+}
+
+test "the larger of two chapters stays" {
+  expect new_paths("03-A 03-A/01-X 04-B", "B\nA\n X") == "01-B 03-A 03-A/01-X"
+  expect new_paths("03-A 04-B 04-B/01-X", "B\n X\nA") == "04-B 04-B/01-X 05-A"
+}
+
+test "a new title keeps the position" {
+  expect new_paths("07-A", "B <- 07-A") == "07-B"
+  expect new_paths("10-10-Tips", "10-Hints <- 10-10-Tips") == "10-10-Hints"
+}
+
+test "a title's number isn't a position" {
+  expect new_paths("01-A 12-Factor 1984", "A\n12-Factor\n1984") == "01-A 02-12-Factor 03-1984"
+  expect new_paths("01-A 12-Factor", "A\n12-Factors <- 12-Factor") == "01-A 02-12-Factors"
+  expect new_paths("01-A 2024-Recap", "A\nReview <- 2024-Recap") == "01-A 02-Review"
+}
