@@ -44,6 +44,8 @@ fn split_path(path: Str) -> (Str, Str) {
   (folder, name)
 }
 
+pub fn name_of(path: Str) -> Str { split_path(path).1 }
+
 pub fn join_path(folder: Str, name: Str) -> Text {
   if folder.is_empty() { name } else { "{folder}/{name}" }
 }

@@ -33,3 +33,35 @@ test "a course may have another separator" with scenarios {
     expect run_command("outline d -s /").exit_code == 2
   })
 }
+
+const header = "change,old path,new path\n"
+
+test "plan prints the table, and changes nothing" with scenarios {
+  with_course(() => {
+    before = run_command("outline c")
+    write_file("o", "Basics\n  Hello\n  Loops\nData\n  Lists\n  Sets\n  Maps\n")
+    expect run_command("plan c o") == CommandResult { stdout: "{header}added,,02-Data/03-Sets\n" }
+    expect run_command("outline c") == before
+  })
+}
+
+test "a mistake in the outline is reported with its line" with scenarios {
+  with_course(() => {
+    write_file("o", "Basics\nText <- 03-Text\n")
+    expect run_command("plan c o") == CommandResult {
+      exit_code: 1,
+      stderr: "makeroom: line 2: the course has no folder 03-Text\n",
+    }
+  })
+}
+
+test "padding widens to save a number only on request" with scenarios {
+  with_course(() => {
+    write_file("d/5-A/.keep", "")
+    write_file("d/9-B/.keep", "")
+    write_file("o", "A\nB\nC")
+    expect run_command("plan d o").stdout == "{header}moved,9-B,6-B\nadded,,7-C\n"
+    expect run_command("plan d o --keep-numbers").stdout
+      == "{header}moved,5-A,05-A\nmoved,9-B,09-B\nadded,,10-C\n"
+  })
+}

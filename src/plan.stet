@@ -1,0 +1,96 @@
+// All that has to change for a course to match an outline.
+import csv
+import system
+import ./course { Course, join_path, name_of }
+import ./layout { Layout }
+import ./matching { Matching }
+import ./numbering { Priority }
+import ./outline { Outline }
+
+const max_name_bytes = 255  // This is Linux's limit.
+
+// Something that's new has no old path, and something that's removed has no new one.
+pub data Move { old_path: Text?, new_path: Text? }
+
+pub data Plan {
+  moves: List<Move> = [],          // A folder takes along whatever has no move of its own.
+  changed_paths: List<Move> = [],  // These include what's taken along.
+  left_alone: List<Text> = [],     // the new paths of names whose numbers are in doubt
+}
+
+pub type BadName = taken(Text) | too_long(Text)
+
+pub BadName is Shown {
+  fn text(self) -> LogLine {
+    match self {
+      :taken(path) => "two things would have the path {path}"
+      :too_long(path) => "a name would be over {max_name_bytes} bytes long: {path}"
+    }
+  }
+}
+
+pub fn Plan.new(course: Course, outline: Outline, priority: Priority) -> Plan {
+  matching = Matching.new(course, outline)
+  layout = Layout.new(course, outline, matching, priority)
+  var plan = Plan {}, new_paths: List<Text?> = [""]
+  for id in 1..course.nodes.size {
+    node = course.nodes[id]
+    is_in_listed_folder = matching.item_of[node.parent] is not none
+    if matching.item_of[id] is some(item) {
+      path = layout.places[item].path
+      has_same_parent = matching.folder_of[outline.items[item].parent] == node.parent
+      new_paths.push(path)
+      plan.add(node.path, path, is_taken_along: has_same_parent and name_of(path) == node.name)
+    } else if is_in_listed_folder and layout.old_positions[id] is not none {
+      new_paths.push(none)
+      plan.add(node.path, none, is_taken_along: false)
+    } else if new_paths[node.parent] is some(folder) {
+      path = join_path(folder, node.name)
+      if is_in_listed_folder and course.numbered(id) is not none { plan.left_alone.push(path) }
+      new_paths.push(path)
+      plan.add(node.path, path, is_taken_along: true)
+    } else {
+      new_paths.push(none)
+      plan.add(node.path, none, is_taken_along: true)
+    }
+  }
+
+  for item, place in layout.places {
+    if matching.folder_of[item] is not none { continue }
+    new_paths.push(place.path)
+    plan.add(none, place.path, is_taken_along: false)
+  }
+
+  check_names(new_paths.filter_map(path => path))
+  plan
+}
+
+fn Plan.add(edit self, take old_path: Text?, take new_path: Text?, is_taken_along: Bool) {
+  change = Move { old_path, new_path }
+  if not is_taken_along { @moves.push(change) }
+  if change.old_path != change.new_path { @changed_paths.push(change) }
+}
+
+fn check_names(paths: [Text]) {
+  var seen = Set<Text>()
+  for path in paths {
+    if seen.has(path) { fail BadName.taken(path) }
+    if system.raw_name_bytes(name_of(path)).size > max_name_bytes { fail BadName.too_long(path) }
+    seen.add(path)
+  }
+}
+
+// The students' table, as CSV.
+pub fn Plan.path_table(self) -> List<u8> {
+  var writer = csv.Writer.for_people(',', line_ending: :lf)
+  writer.write_row(["change", "old path", "new path"])
+  for change in @changed_paths {
+    writer.write_row([change.verb(), change.old_path else "", change.new_path else ""])
+  }
+
+  system.raw_name_bytes(writer.take_text())
+}
+
+fn Move.verb(self) -> Text {
+  if @old_path is none { "added" } else if @new_path is none { "removed" } else { "moved" }
+}

@@ -1,0 +1,37 @@
+fn plan_for(listing: Str, text: Str) -> Plan {
+  Plan.new(Course.new(listing.words().map(path => "{path}"), "-"), outline.parse(text), :paths)
+}
+
+fn moves(listing: Str, text: Str) -> List<Text> {
+  plan_for(listing, text).moves.map(each => "{each.old_path else ""}>{each.new_path else ""}")
+}
+
+test "the table has every path that changes, though only folders are moved" {
+  listing = "01-A/ 01-A/a 02-B/ 02-B/x,y 03-C/ 03-C/c README"
+  expect moves(listing, "A\nN\nB") == ["02-B>03-B", "03-C>", ">02-N"]
+  expect plan_for(listing, "A\nN\nB").path_table().utf8_lossy() == """
+    change,old path,new path
+    moved,02-B,03-B
+    moved,"02-B/x,y","03-B/x,y"
+    removed,03-C,
+    removed,03-C/c,
+    added,,02-N
+
+    """
+}
+
+test "a lesson that keeps its path in a new chapter is moved, but isn't in the table" {
+  expect moves("01-A/ 01-A/01-X/", "+ A\n X") == ["01-A>", "01-A/01-X>01-A/01-X", ">01-A"]
+  expect plan_for("01-A/ 01-A/01-X/", "+ A\n X").changed_paths.size == 2
+}
+
+test "only a folder that's surely numbered is removed" {
+  expect plan_for("01-A/ 2024-Archive/ code/ code/01-x/", "A")
+    == Plan { left_alone: ["2024-Archive"] }
+}
+
+test "a name that's taken or too long is refused" {
+  expect plan_for("01-A", "A") fails BadName.taken("01-A")
+  expect plan_for("", "x".repeat(252)) succeeds
+  expect plan_for("", "x".repeat(253)) fails BadName.too_long(_)
+}
