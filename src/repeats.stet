@@ -1,0 +1,118 @@
+// Renames a file that repeats its parents' numbers, such as 02-Data/03-Maps/02-03-slides.pdf.
+import unicode
+import ./names { Prefix, punctuation }
+
+// The numbered folders above a file, from the top down.
+pub data Parents {
+  old_positions: List<Prefix>,
+  new_positions: List<Prefix>,
+  titles: List<Text>,
+  is_direct: Bool,  // False if another folder, such as images/, comes between them and the file.
+}
+
+pub type Verdict = unchanged | doubtful | renamed(Text)
+
+// One of the numbers that a name starts with, and the text on each side of it.
+data Lead { before: Str, prefix: Prefix, after: Str }
+
+fn Lead.joiner(self) -> Str { @after[..@after.skip(0, punctuation)] }
+
+fn leads_of(name: Str) -> List<Lead> {
+  var leads = List<Lead>(), at: Size = 0
+  while Prefix.parse(names.leading_digits(name[at..])) is some(prefix) {
+    lead = Lead { before: name[..at], prefix, after: name[at + prefix.width..] }
+    if lead.joiner().is_empty() and not lead.after.is_empty() { break }  // as in 3D
+    at += prefix.width + lead.joiner().size
+    leads.push(lead)
+  }
+
+  leads
+}
+
+// The leading numbers of all the files in one folder, by the text that comes before them.
+pub type Neighbors { numbers: Map<Text, Set<Prefix>> }
+
+pub fn Neighbors.new(file_names: [Text]) -> Neighbors {
+  var numbers = Map<Text, Set<Prefix>>()
+  for name in file_names {
+    for lead in leads_of(name) { numbers.get_or_insert(lead.before, Set()).add(lead.prefix) }
+  }
+
+  Neighbors { numbers }
+}
+
+// Whether the number seems to count the files themselves, as in 01-video, 02-reading, 03-quiz.
+fn Neighbors.is_in_series(self, lead: Lead) -> Bool {
+  numbers = @numbers.get(lead.before) else return false
+  alike = numbers.keys().filter(other => other.width == lead.prefix.width)
+  alike.size >= 3 or alike.any(other => (other.number - lead.prefix.number).abs() == 1)
+}
+
+pub fn judge(name: Str, parents: Parents, neighbors: Neighbors, separator: Str) -> Verdict {
+  leads = leads_of(name)
+  count = count_repeated(name, leads, parents, neighbors) else return :unchanged
+  new_name = renumber(leads[..count], parents)
+  if new_name == name { return :unchanged }
+
+  last = leads[count - 1]
+  is_sure = if parents.titles.any(title => starts_like(last.after, title)) {
+    true
+  } else if leads.get(2) is some(third) and third.prefix.is_year() {
+    false  // It may be a date, as in 02-03-2024.
+  } else {
+    count >= 2
+      or (parents.is_direct
+        and not neighbors.is_in_series(last)
+        and not last.may_be_amount(separator))
+  }
+
+  if is_sure { :renamed(new_name) } else { :doubtful }
+}
+
+// As in "10 Tips" or "1.5 Volts".
+fn Lead.may_be_amount(self, separator: Str) -> Bool {
+  is_fraction = @after.bytes is ['.', '0'..='9', ..]
+  is_before_word = @after.starts_with(" ") and not @after.starts_with(separator)
+  not @prefix.is_padded() and (is_fraction or is_before_word)
+}
+
+// How many of the leading numbers are those of the nearest parents, exactly as they write them.
+fn count_repeated(name: Str, leads: [Lead], parents: Parents, neighbors: Neighbors) -> Int? {
+  before_title = leads.find_last_where(lead => {
+    parents.titles.any(title => starts_like(name[lead.before.size..], title))
+  }) else leads.size
+
+  prefixes = leads.map(lead => lead.prefix)
+  counts = List
+    .filled_by(before_title, at => at + 1)
+    .filter(count => prefixes[..count] == parents.old_positions.last_items(count))
+
+  // In lesson 01 of chapter 01, the file 01-01 is the lesson's first part if 01-02 is beside it.
+  counts.last_where(count => not neighbors.is_in_series(leads[count - 1])) else counts.last()
+}
+
+// Compares the first two words, so that 10_minute_answers starts like 10-Minute Drills.
+fn starts_like(text: Str, title: Str) -> Bool {
+  title_words = words_of(title)
+  start = title_words.first_items(2)
+  not start.is_empty() and words_of(text).first_items(start.size) == start
+}
+
+const word_breaks = ascii_set_where(byte => not byte.is_letter() and not byte.is_digit())
+
+fn words_of(text: Str) -> List<Text> {
+  text.split_in(word_breaks).filter(word => not word.is_empty()).map(word => unicode.lower(word))
+}
+
+// A name that had every level's number gets every level's again, even at another depth.
+fn renumber(leads: [Lead], parents: Parents) -> Text {
+  has_every_level = leads.size >= 2 and leads.size == parents.old_positions.size
+  count = if has_every_level { parents.new_positions.size } else { leads.size }
+  var name = ""
+  for at, position in parents.new_positions.last_items(count) {
+    if at > 0 { name.add(leads[min(at - 1, leads.size - 2)].joiner()) }
+    name.add(position.digits())
+  }
+
+  name + leads[leads.size - 1].after
+}
