@@ -1,11 +1,12 @@
 // All that has to change for a course to match an outline.
 import csv
 import system
-import ./course { Course, join_path, name_of }
+import ./course { Course, NodeId, join_path, name_of }
 import ./layout { Layout }
 import ./matching { Matching }
 import ./numbering { Priority }
 import ./outline { Outline }
+import ./repeats { Neighbors, Parents, Verdict }
 
 const max_name_bytes = 255  // This is Linux's limit.
 
@@ -32,6 +33,7 @@ pub BadName is Shown {
 pub fn Plan.new(course: Course, outline: Outline, priority: Priority) -> Plan {
   matching = Matching.new(course, outline)
   layout = Layout.new(course, outline, matching, priority)
+  verdicts = judge_files(course, matching, layout)
   var plan = Plan {}, new_paths: List<Text?> = [""]
   for id in 1..course.nodes.size {
     node = course.nodes[id]
@@ -45,10 +47,12 @@ pub fn Plan.new(course: Course, outline: Outline, priority: Priority) -> Plan {
       new_paths.push(none)
       plan.add(node.path, none, is_taken_along: false)
     } else if new_paths[node.parent] is some(folder) {
-      path = join_path(folder, node.name)
-      if is_in_listed_folder and course.numbered(id) is not none { plan.left_alone.push(path) }
+      name = if verdicts[id] is :renamed(new_name) { new_name } else { node.name }
+      path = join_path(folder, name)
+      is_doubtful_folder = is_in_listed_folder and course.numbered(id) is not none
+      if is_doubtful_folder or verdicts[id] is :doubtful { plan.left_alone.push(path) }
       new_paths.push(path)
-      plan.add(node.path, path, is_taken_along: true)
+      plan.add(node.path, path, is_taken_along: name == node.name)
     } else {
       new_paths.push(none)
       plan.add(node.path, none, is_taken_along: true)
@@ -69,6 +73,40 @@ fn Plan.add(edit self, take old_path: Text?, take new_path: Text?, is_taken_alon
   change = Move { old_path, new_path }
   if not is_taken_along { @moves.push(change) }
   if change.old_path != change.new_path { @changed_paths.push(change) }
+}
+
+// Says, for each node, whether it's a file that has to follow its parents' numbers.
+fn judge_files(course: Course, matching: Matching, layout: Layout) -> List<Verdict> {
+  var verdicts = List.filled(course.nodes.size, Verdict.unchanged)
+  for folder, node in course.nodes {
+    files = node.children.filter(id => not course.nodes[id].is_folder)
+    if files.is_empty() { continue }
+    parents = parents_of_files(course, matching, layout, folder)
+    neighbors = Neighbors.new(files.map(id => course.nodes[id].name))
+    for id in files {
+      verdicts[id] = repeats.judge(course.nodes[id].name, parents, neighbors, course.separator)
+    }
+  }
+
+  verdicts
+}
+
+fn parents_of_files(course: Course, matching: Matching, layout: Layout, folder: NodeId) -> Parents {
+  item = matching.item_of[folder] else {
+    above = parents_of_files(course, matching, layout, course.nodes[folder].parent)
+    return Parents { ..above, is_direct: false }
+  }
+
+  new_positions = layout.places[item].positions
+  var parents = Parents { old_positions: [], new_positions, titles: [], is_direct: true }
+  var id = folder
+  while layout.old_positions[id] is some(position) and course.numbered(id) is some(name) {
+    parents.old_positions.insert(0, position)
+    parents.titles.insert(0, name.title)
+    id = course.nodes[id].parent
+  }
+
+  parents
 }
 
 fn check_names(paths: [Text]) {

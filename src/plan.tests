@@ -30,8 +30,31 @@ test "only a folder that's surely numbered is removed" {
     == Plan { left_alone: ["2024-Archive"] }
 }
 
+test "files follow their lesson and their chapter" {
+  listing = "00-Z/ 01-A/ 01-intro 02-B/ 02-B/01-X/ 02-B/01-X/01-x 02-B/01-X/code/ 02-B/01-X/code/02-01-y 02-B/02-b"
+  expect moves(listing, "Z\nA\nN\nB\n X") == [
+    "02-B>03-B",
+    "02-B/01-X/code/02-01-y>03-B/01-X/code/03-01-y",
+    "02-B/02-b>03-B/03-b",
+    ">02-N",
+  ]
+}
+
+test "a file in doubt keeps its name, and is listed" {
+  listing = "00-Z/ 01-A/ 02-B/ 02-B/01-video 02-B/02-quiz"
+  expect moves(listing, "Z\nA\nN\nB") == ["02-B>03-B", ">02-N"]
+  expect plan_for(listing, "Z\nA\nN\nB").left_alone == ["03-B/02-quiz"]
+}
+
+test "files keep the number of a title that was never a position" {
+  expect moves("12-Factor/ 12-Factor/12-rules", "12-Factor") == ["12-Factor>01-12-Factor"]
+}
+
 test "a name that's taken or too long is refused" {
   expect plan_for("01-A", "A") fails BadName.taken("01-A")
+  expect plan_for("01-A/ 01-A/01-x 01-A/06-x 04-B/ 05-C/", "B\nC\nA") fails BadName.taken(
+    "06-A/06-x"
+  )
   expect plan_for("", "x".repeat(252)) succeeds
   expect plan_for("", "x".repeat(253)) fails BadName.too_long(_)
 }
