@@ -13,6 +13,10 @@ const max_name_bytes = 255  // This is Linux's limit.
 // Something that's new has no old path, and something that's removed has no new one.
 pub data Move { old_path: Text?, new_path: Text? }
 
+pub fn Move.removed_path(self) -> Text? {
+  if @new_path is none { @old_path } else { none }
+}
+
 pub data Plan {
   moves: List<Move> = [],          // A folder takes along whatever has no move of its own.
   changed_paths: List<Move> = [],  // These include what's taken along.

@@ -1,0 +1,154 @@
+// Carries out a plan so that it can be rolled back from any point, even after a power cut.
+//
+// Each move has a slot in a hidden folder. First everything that moves is gathered into its slot,
+// deepest first, which frees all the old names. Then each is placed at its new path, shallowest
+// first. So names may trade places, and a chapter may move into its own lesson.
+//
+// The journal's file name says which half is under way, and that's all that a rollback has to
+// know: whatever isn't in its slot is at its old path in the first half, and at its new path in
+// the second. A new folder starts in its slot, and a removed one stays there.
+import io
+import json { Json }
+import ./course { name_of }
+import ./plan { Move, Plan }
+
+const records = ".makeroom"
+const pending = ".makeroom/pending"
+const gathering = ".makeroom/pending/gathering.json"
+const placing = ".makeroom/pending/placing.json"
+
+data Journal { moves: List<Move> }
+
+Journal is Json { is_saved = true }
+
+// Makes the change, and returns the folder that has its table and the lessons that it removed.
+// If this fails, call `roll_back`.
+pub fn carry_out(folder: io.Folder, plan: Plan) -> Text {
+  journal = Journal { moves: plan.moves }
+  prepare(folder, journal, plan.path_table())
+  gather(folder, journal.old_spots())
+  folder.rename_new(gathering, placing)
+  place(folder, journal.new_spots())
+
+  record = "{records}/{(latest_number(folder) else 0) + 1}"
+  folder.rename_new(pending, record)
+  record
+}
+
+// Puts back whatever an unfinished change had moved. Returns false if there was no such change.
+pub fn roll_back(folder: io.Folder) -> Bool {
+  // A run that was killed may not have synced its last rename, and what follows builds on that.
+  folder.sync(records)
+  if not is_unfinished(folder) { return false }
+  folder.sync_tree()
+
+  if folder.exists(placing) {
+    spots = read_journal(folder, placing).new_spots()
+    drop_second_names(folder, spots)
+    gather(folder, spots)
+    folder.rename_new(placing, gathering)
+  }
+
+  if folder.exists(gathering) {
+    spots = read_journal(folder, gathering).old_spots()
+    drop_second_names(folder, spots)
+    place(folder, spots)
+    folder.remove(gathering)
+  }
+
+  clear_pending(folder)
+  true
+}
+
+pub fn is_unfinished(folder: io.Folder) -> Bool { folder.exists(pending) }
+
+// The folder that `carry_out` last returned.
+pub fn latest_record(folder: io.Folder) -> Text? {
+  latest_number(folder).map(number => "{records}/{number}")
+}
+
+fn latest_number(folder: io.Folder) -> Int? {
+  if not folder.exists(records) { return none }
+  folder.list_names(records).filter_map(name => name.parse_digits(10)).max()
+}
+
+fn prepare(folder: io.Folder, journal: Journal, path_table: [u8]) {
+  folder.make_folders("{pending}/moving")
+  for index, move in journal.moves {
+    if move.old_path is none { folder.make_folders(slot_of(index, move)) }
+    if move.new_path is none { folder.make_folders("{pending}/removed/{index}") }
+  }
+
+  folder.save_new("{pending}/paths.csv", path_table)
+  folder.save_new(gathering, json.encode(journal))
+}
+
+fn slot_of(index: Int, move: Move) -> Text {
+  if move.removed_path() is some(path) {
+    "{pending}/removed/{index}/{name_of(path)}"
+  } else {
+    "{pending}/moving/{index}"
+  }
+}
+
+// Where something is in the course, when it isn't in its slot.
+data Spot { path: Text, slot: Text }
+
+fn Journal.old_spots(self) -> List<Spot> { @spots(move => move.old_path) }
+
+fn Journal.new_spots(self) -> List<Spot> { @spots(move => move.new_path) }
+
+// Sorting puts each folder before its contents.
+fn Journal.spots(self, path_of: fn(Move) -> Text?) -> List<Spot> {
+  var spots = List<Spot>()
+  for index, move in @moves {
+    if path_of(move) is some(path) { spots.push(Spot { path, slot: slot_of(index, move) }) }
+  }
+
+  spots.sorted_by(spot => spot.path)
+}
+
+fn gather(folder: io.Folder, spots: [Spot]) {
+  for spot in reverse spots {
+    if not folder.exists(spot.slot) { folder.rename_new(spot.path, spot.slot) }
+  }
+}
+
+fn place(folder: io.Folder, spots: [Spot]) {
+  for spot in spots {
+    if folder.exists(spot.slot) { folder.rename_new(spot.slot, spot.path) }
+  }
+}
+
+// On some disks, a rename that's interrupted leaves a file under both of its names.
+fn drop_second_names(folder: io.Folder, spots: [Spot]) {
+  for spot in spots {
+    in_slot = folder.stat(spot.slot) else continue
+    in_course = folder.stat(spot.path) else continue
+    if in_slot.is_same_file(in_course) { folder.remove(spot.slot) }
+  }
+}
+
+pub data DamagedJournal { path: Text }
+
+pub DamagedJournal is Shown {
+  fn text(self) -> LogLine { "{@path} is damaged" }
+}
+
+fn read_journal(folder: io.Folder, path: Str) -> Journal {
+  contents = folder.read(path)
+  json.decode_saved<Journal>(contents) catch _ {
+    fail DamagedJournal { path: folder.name_of(path) }
+  }
+}
+
+// Removes this module's own files, and empty folders. It fails if a slot still holds anything.
+fn clear_pending(folder: io.Folder) {
+  for entry in reverse folder.walk(pending, below => not below.has('/')) {
+    if entry.stat.kind is :folder or not entry.name.has('/') {
+      folder.remove("{pending}/{entry.name}")
+    }
+  }
+
+  folder.remove(pending)
+}

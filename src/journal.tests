@@ -1,0 +1,83 @@
+import system { FakeDisk }
+
+fn disk_with_course() -> FakeDisk {
+  var disk = FakeDisk.new()
+  for path in ["a/x", "a/b/y", "c/p", "c/q", "d/z"] { disk.write_file("course/{path}", path) }
+  disk
+}
+
+with Fs, Disk, FileInfo, FileControl = disk_with_course()
+
+// A folder moves into its own child, two files trade names, one folder goes and another is new.
+fn tangled_plan() -> Plan {
+  Plan {
+    moves: [
+      Move { old_path: "a", new_path: "new/b/a" },
+      Move { old_path: "a/b", new_path: "new/b" },
+      Move { old_path: "c/p", new_path: "c/q" },
+      Move { old_path: "c/q", new_path: "c/p" },
+      Move { old_path: "d", new_path: none },
+      Move { old_path: none, new_path: "new" },
+    ],
+  }
+}
+
+const as_it_was = "a a/b a/b/y=a/b/y a/x=a/x c c/p=c/p c/q=c/q d d/z=d/z"
+const as_planned = "c c/p=c/q c/q=c/p new new/b new/b/a new/b/a/x=a/x new/b/y=a/b/y"
+
+fn described(folder: io.Folder) -> Text {
+  entries = folder.walk(enter: path => path != records).filter(entry => entry.name != records)
+  entries
+    .map(entry => {
+      if entry.stat.kind is :folder {
+        entry.name
+      } else {
+        "{entry.name}={folder.read_text(entry.name)}"
+      }
+    })
+    .join(" ")
+}
+
+test "a tangled plan is carried out, and what's removed is kept" {
+  folder = io.Folder.open_to_edit("course")
+  expect carry_out(folder, tangled_plan()) == ".makeroom/1"
+  expect not roll_back(folder)
+  expect described(folder) == as_planned
+  expect folder.read_text(".makeroom/1/removed/4/d/z") == "d/z"
+  expect carry_out(folder, Plan {}) == ".makeroom/2"
+}
+
+test "a name that was taken after planning isn't replaced" {
+  folder = io.Folder.open_to_edit("course")
+  folder.make_folders("new")
+  expect carry_out(folder, tangled_plan()) fails io.Error { reason: :exists, .. }
+  expect roll_back(folder)
+  expect described(folder) == "{as_it_was} new"
+}
+
+test "lessons in their slots outlive a lost journal" {
+  folder = io.Folder.open_to_edit("course")
+  folder.make_folders("new")
+  expect carry_out(folder, tangled_plan()) fails io.Error { .. }
+  folder.save(placing, "oops")
+  expect roll_back(folder) fails DamagedJournal { .. }
+  folder.remove(placing)
+  expect roll_back(folder) fails io.Error { reason: :not_empty, .. }
+  expect folder.read_text("{pending}/moving/0/x") == "a/x"
+}
+
+test "after a power cut at any point, a rollback leaves all of the change or none" {
+  io.sync_tree(".")
+  cut_after = each(0..=80)
+  Disk.power_loss_after = cut_after
+  is_done = (carry_out(io.Folder.open_to_edit("course"), tangled_plan()) != "") catch _ { false }
+  expect is_done or cut_after < 80  // The cuts have to reach the end of the work.
+  Disk.restart(each(0..4))
+
+  folder = io.Folder.open_to_edit("course")
+  _ = roll_back(folder)
+  is_recorded = latest_record(folder) is not none
+  expect is_recorded or not is_done
+  expect described(folder) == if is_recorded { as_planned } else { as_it_was }
+  expect not is_unfinished(folder)
+}
