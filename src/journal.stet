@@ -21,18 +21,15 @@ data Journal { moves: List<Move> }
 
 Journal is Json { is_saved = true }
 
-// Makes the change, and returns the folder that has its table and the lessons that it removed.
-// If this fails, call `roll_back`.
-pub fn carry_out(folder: io.Folder, plan: Plan) -> Text {
+// Makes the change, and keeps a numbered record of it. If this fails, call `roll_back`.
+pub fn carry_out(folder: io.Folder, plan: Plan) {
   journal = Journal { moves: plan.moves }
   prepare(folder, journal, plan.path_table())
   gather(folder, journal.old_spots())
   folder.rename_new(gathering, placing)
   place(folder, journal.new_spots())
 
-  record = "{records}/{(latest_number(folder) else 0) + 1}"
-  folder.rename_new(pending, record)
-  record
+  folder.rename_new(pending, "{records}/{(latest_number(folder) else 0) + 1}")
 }
 
 // Puts back whatever an unfinished change had moved. Returns false if there was no such change.
@@ -62,7 +59,7 @@ pub fn roll_back(folder: io.Folder) -> Bool {
 
 pub fn is_unfinished(folder: io.Folder) -> Bool { folder.exists(pending) }
 
-// The folder that `carry_out` last returned.
+// The folder that has the latest change's table, and the lessons that it removed.
 pub fn latest_record(folder: io.Folder) -> Text? {
   latest_number(folder).map(number => "{records}/{number}")
 }

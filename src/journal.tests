@@ -40,11 +40,12 @@ fn described(folder: io.Folder) -> Text {
 
 test "a tangled plan is carried out, and what's removed is kept" {
   folder = io.Folder.open_to_edit("course")
-  expect carry_out(folder, tangled_plan()) == ".makeroom/1"
+  carry_out(folder, tangled_plan())
   expect not roll_back(folder)
   expect described(folder) == as_planned
   expect folder.read_text(".makeroom/1/removed/4/d/z") == "d/z"
-  expect carry_out(folder, Plan {}) == ".makeroom/2"
+  carry_out(folder, Plan {})
+  expect latest_record(folder) == ".makeroom/2"
 }
 
 test "a name that was taken after planning isn't replaced" {
@@ -70,7 +71,13 @@ test "after a power cut at any point, a rollback leaves all of the change or non
   io.sync_tree(".")
   cut_after = each(0..=80)
   Disk.power_loss_after = cut_after
-  is_done = (carry_out(io.Folder.open_to_edit("course"), tangled_plan()) != "") catch _ { false }
+  is_done = {
+    carry_out(io.Folder.open_to_edit("course"), tangled_plan())
+    true
+  } catch _ {
+    false
+  }
+
   expect is_done or cut_after < 80  // The cuts have to reach the end of the work.
   Disk.restart(each(0..4))
 

@@ -1,9 +1,12 @@
 // The commands of makeroom, which renumbers a course's folders to match an outline.
 import cli
+import error
 import io
+import sockets
+import ./journal
 import ./names { Separator }
 import ./numbering { Priority }
-import ./outline
+import ./outline { Outline }
 import ./plan { Plan }
 import ./survey
 
@@ -15,23 +18,104 @@ data Options {
 }
 
 type Command =
-  | outline(course: cli.File)                  // print the course's outline, for you to edit
+  | outline(course: cli.File)  // print the course's outline, for you to edit
   | plan(course: cli.File, outline: cli.File)  // print the paths that an outline would change
+  | apply(course: cli.File, outline: cli.File, Consent)  // change them, and print the same table
+  | recover(course: cli.File)  // roll back a change that was interrupted
+
+data Consent {
+  remove: Bool,  // set aside the lessons that the outline leaves out
+}
 
 Options is cli.Cli { separator as "-s --separator", command as "COMMAND" }
+Consent is cli.Cli
 
-fn print_outline(path: Path, separator: Separator) {
+fn current_outline(path: Path, separator: Separator) -> Text {
+  claim never uses files except [files.read, io.Folder.lock]
+
   folder = io.Folder.open_to_read(path)
-  io.write_stdout(survey.outline_of(survey.read_course(folder, separator)))
+  _lock = lock_to_read(folder)
+  survey.outline_of(survey.read_course(folder, separator))
 }
 
-fn print_plan(path: Path, outline_path: Path, options: Options) {
-  wanted = outline.parse(io.read_text(outline_path))
+fn preview(path: Path, outline_path: Path, options: Options) -> Plan {
+  claim never uses files except [files.read, io.Folder.lock]
+
+  wanted = read_outline(outline_path)
   folder = io.Folder.open_to_read(path)
-  io.write_stdout(make_plan(folder, wanted, options).path_table())
+  _lock = lock_to_read(folder)
+  make_plan(folder, wanted, options)
 }
 
-fn make_plan(folder: io.Folder, wanted: outline.Outline, options: Options) -> Plan {
+// Waits for any change that's under way.
+fn lock_to_read(folder: io.Folder) -> io.Lock {
+  lock = folder.lock(shared: true)
+  if journal.is_unfinished(folder) {
+    fail error.other("a change was interrupted. Run recover to put the course back as it was")
+  }
+
+  lock
+}
+
+fn apply(path: Path, outline_path: Path, consent: Consent, options: Options) -> Plan {
+  claim before journal.carry_out(plan: carried) {
+    consent.remove or carried.moves.all(move => move.removed_path() is none)
+  }
+
+  wanted = read_outline(outline_path)
+  folder = io.Folder.open_to_edit(path)
+  _lock = folder.lock()
+  roll_back(folder)
+
+  plan = make_plan(folder, wanted, options)
+  removed = plan.moves.filter_map(move => move.removed_path())
+  if not removed.is_empty() and not consent.remove {
+    for lesson in removed { tell("{lesson} isn't in the outline") }
+    fail error.other("nothing was changed. To set those aside, add --remove")
+  }
+
+  if plan.moves.is_empty() {
+    tell("the course already matches the outline")
+  } else {
+    carry_out_or_roll_back(folder, plan)
+  }
+
+  if journal.latest_record(folder) is some(record) {
+    tell("the table of the latest change is in {folder.name_of("{record}/paths.csv")}")
+    if not removed.is_empty() {
+      tell("what was removed is in {folder.name_of("{record}/removed")}")
+    }
+  }
+
+  plan
+}
+
+// Ctrl-C is ignored meanwhile, since it would leave lessons hidden in the journal's folder.
+fn carry_out_or_roll_back(folder: io.Folder, plan: Plan) {
+  sockets.ignore_signals([:int, :term, :hup], () => {
+    journal.carry_out(folder, plan) catch failure {
+      roll_back(folder) catch e {
+        tell("can't roll back yet, so mend this and run recover: {e}")
+      }
+
+      fail failure
+    }
+  })
+}
+
+fn recover(path: Path) {
+  folder = io.Folder.open_to_edit(path)
+  _lock = folder.lock()
+  roll_back(folder)
+}
+
+fn roll_back(folder: io.Folder) {
+  if journal.roll_back(folder) { tell("an unfinished change was rolled back") }
+}
+
+fn read_outline(path: Path) -> Outline { outline.parse(io.read_text(path)) }
+
+fn make_plan(folder: io.Folder, wanted: Outline, options: Options) -> Plan {
   priority: Priority = if options.keep_numbers { :numbers } else { :paths }
   plan = Plan.new(survey.read_course(folder, options.separator), wanted, priority)
   for path in plan.left_alone {
@@ -41,12 +125,18 @@ fn make_plan(folder: io.Folder, wanted: outline.Outline, options: Options) -> Pl
   plan
 }
 
+// Printing comes after the lock is released, so that a pager holds up no other run.
 fn run(options: Options) {
   match options.command {
-    :outline(course) => print_outline(course.path(), options.separator)
-    :plan(course, wanted) => print_plan(course.path(), wanted.path(), options)
+    :outline(course) => io.write_stdout(current_outline(course.path(), options.separator))
+    :plan(course, wanted) => print_table(preview(course.path(), wanted.path(), options))
+    :apply(course, wanted, consent) =>
+      print_table(apply(course.path(), wanted.path(), consent, options))
+    :recover(course) => recover(course.path())
   }
 }
+
+fn print_table(plan: Plan) { io.write_stdout(plan.path_table()) }
 
 fn tell(message: LogLine) { Log.line("makeroom: {message}") }
 

@@ -1,5 +1,7 @@
 // These tests run the real main on a simulated machine.
-import server/scenarios { CommandResult, run_command, write_file }
+import server/scenarios {
+  CommandResult, check_all_or_nothing, check_concurrent, read_file, run_command, write_file,
+}
 
 // Runs a test's commands on a machine that has a small course in c/.
 fn with_course(scene: fn()) {
@@ -63,5 +65,61 @@ test "padding widens to save a number only on request" with scenarios {
     expect run_command("plan d o").stdout == "{header}moved,9-B,6-B\nadded,,7-C\n"
     expect run_command("plan d o --keep-numbers").stdout
       == "{header}moved,5-A,05-A\nmoved,9-B,09-B\nadded,,10-C\n"
+  })
+}
+
+const reordered = "Basics\n  Hello\nData\n  Lists\n  Loops\n  Sets\n"
+
+test "apply inserts, moves and removes, but only removes on request" with scenarios {
+  with_course(() => {
+    write_file("o", reordered)
+    expect run_command("apply c o") == CommandResult {
+      exit_code: 1,
+      stderr: "makeroom: \"02-Data/05-Maps\" isn't in the outline\n"
+        + "makeroom: nothing was changed. To set those aside, add --remove\n",
+    }
+
+    applied = run_command("apply c o --remove")
+    expect applied.exit_code == 0
+    expect applied.stdout == """
+      change,old path,new path
+      moved,01-Basics/02-Loops,02-Data/02-Loops
+      moved,01-Basics/02-Loops/01-02-slides.pdf,02-Data/02-Loops/02-02-slides.pdf
+      removed,02-Data/05-Maps,
+      removed,02-Data/05-Maps/notes.txt,
+      added,,02-Data/03-Sets
+
+      """
+    expect run_command("outline c").stdout == reordered
+    expect read_file("c/02-Data/02-Loops/02-02-slides.pdf") == "loops"
+    expect read_file("c/.makeroom/1/removed/2/05-Maps/notes.txt") == "maps"
+    expect read_file("c/.makeroom/1/paths.csv") == applied.stdout
+  })
+}
+
+test "a course can't be read until an interrupted change is rolled back" with scenarios {
+  with_course(() => {
+    before = run_command("outline c")
+    write_file("c/.makeroom/pending/paths.csv", "")
+    expect run_command("outline c").stderr.contains("Run recover")
+    expect run_command("recover c").exit_code == 0
+    expect run_command("outline c") == before
+  })
+}
+
+test "whatever fails, the course is the old one or the new one" with scenarios {
+  with_course(() => {
+    write_file("o", reordered)
+    write_file("empty", "")  // Its plan lists every path.
+    check_all_or_nothing("apply c o --remove", reads: ["recover c", "plan c empty"])
+  })
+}
+
+test "two commands at once act as if one ran after the other" with scenarios {
+  second = each("apply c other --remove", "outline c", "recover c")
+  with_course(() => {
+    write_file("o", reordered)
+    write_file("other", "Data\n  Maps\n  Hello\n")
+    check_concurrent("apply c o --remove", second)
   })
 }
