@@ -22,9 +22,9 @@ data Journal { moves: List<Move> }
 Journal is Json { is_saved = true }
 
 // Makes the change, and keeps a numbered record of it. If this fails, call `roll_back`.
-pub fn carry_out(folder: io.Folder, plan: Plan) {
+pub fn carry_out(folder: io.Folder, plan: Plan, outline_text: Str) {
   journal = Journal { moves: plan.moves }
-  prepare(folder, journal, plan.path_table())
+  prepare(folder, journal, plan.path_table(), outline_text)
   gather(folder, journal.old_spots())
   folder.rename_new(gathering, placing)
   place(folder, journal.new_spots())
@@ -64,12 +64,21 @@ pub fn latest_record(folder: io.Folder) -> Text? {
   latest_number(folder).map(number => "{records}/{number}")
 }
 
+pub fn was_last_applied(folder: io.Folder, outline_text: Str) -> Bool {
+  record = latest_record(folder) else return false
+  saved = folder.read("{record}/outline.txt") catch io.Error { reason: :missing, .. } {
+    return false
+  }
+
+  saved == outline_text.bytes
+}
+
 fn latest_number(folder: io.Folder) -> Int? {
   if not folder.exists(records) { return none }
   folder.list_names(records).filter_map(name => name.parse_digits(10)).max()
 }
 
-fn prepare(folder: io.Folder, journal: Journal, path_table: [u8]) {
+fn prepare(folder: io.Folder, journal: Journal, path_table: [u8], outline_text: Str) {
   folder.make_folders("{pending}/moving")
   for index, move in journal.moves {
     if move.old_path is none { folder.make_folders(slot_of(index, move)) }
@@ -77,6 +86,7 @@ fn prepare(folder: io.Folder, journal: Journal, path_table: [u8]) {
   }
 
   folder.save_new("{pending}/paths.csv", path_table)
+  folder.save_new("{pending}/outline.txt", outline_text)
   folder.save_new(gathering, json.encode(journal))
 }
 

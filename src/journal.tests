@@ -40,18 +40,18 @@ fn described(folder: io.Folder) -> Text {
 
 test "a tangled plan is carried out, and what's removed is kept" {
   folder = io.Folder.open_to_edit("course")
-  carry_out(folder, tangled_plan())
+  carry_out(folder, tangled_plan(), "")
   expect not roll_back(folder)
   expect described(folder) == as_planned
   expect folder.read_text(".makeroom/1/removed/4/d/z") == "d/z"
-  carry_out(folder, Plan {})
+  carry_out(folder, Plan {}, "")
   expect latest_record(folder) == ".makeroom/2"
 }
 
 test "a name that was taken after planning isn't replaced" {
   folder = io.Folder.open_to_edit("course")
   folder.make_folders("new")
-  expect carry_out(folder, tangled_plan()) fails io.Error { reason: :exists, .. }
+  expect carry_out(folder, tangled_plan(), "") fails io.Error { reason: :exists, .. }
   expect roll_back(folder)
   expect described(folder) == "{as_it_was} new"
 }
@@ -59,7 +59,7 @@ test "a name that was taken after planning isn't replaced" {
 test "lessons in their slots outlive a lost journal" {
   folder = io.Folder.open_to_edit("course")
   folder.make_folders("new")
-  expect carry_out(folder, tangled_plan()) fails io.Error { .. }
+  expect carry_out(folder, tangled_plan(), "") fails io.Error { .. }
   folder.save(placing, "oops")
   expect roll_back(folder) fails DamagedJournal { .. }
   folder.remove(placing)
@@ -72,7 +72,7 @@ test "after a power cut at any point, a rollback leaves all of the change or non
   cut_after = each(0..=80)
   Disk.power_loss_after = cut_after
   is_done = {
-    carry_out(io.Folder.open_to_edit("course"), tangled_plan())
+    carry_out(io.Folder.open_to_edit("course"), tangled_plan(), "")
     true
   } catch _ {
     false

@@ -6,8 +6,8 @@ import sockets
 import ./journal
 import ./names { Separator }
 import ./numbering { Priority }
-import ./outline { Outline }
-import ./plan { Plan }
+import ./outline
+import ./plan { Plan, already_matches }
 import ./survey
 
 // Renumbers a course's folders to match an outline, and breaks as few paths as it can.
@@ -41,10 +41,10 @@ fn current_outline(path: Path, separator: Separator) -> Text {
 fn preview(path: Path, outline_path: Path, options: Options) -> Plan {
   claim never uses files except [files.read, io.Folder.lock]
 
-  wanted = read_outline(outline_path)
+  outline_text = io.read_text(outline_path)
   folder = io.Folder.open_to_read(path)
   _lock = lock_to_read(folder)
-  make_plan(folder, wanted, options)
+  make_plan(folder, outline_text, options)
 }
 
 // Waits for any change that's under way.
@@ -62,12 +62,12 @@ fn apply(path: Path, outline_path: Path, consent: Consent, options: Options) -> 
     consent.remove or carried.moves.all(move => move.removed_path() is none)
   }
 
-  wanted = read_outline(outline_path)
+  outline_text = io.read_text(outline_path)
   folder = io.Folder.open_to_edit(path)
   _lock = folder.lock()
   roll_back(folder)
 
-  plan = make_plan(folder, wanted, options)
+  plan = make_plan(folder, outline_text, options)
   removed = plan.moves.filter_map(move => move.removed_path())
   if not removed.is_empty() and not consent.remove {
     for lesson in removed { tell("{lesson} isn't in the outline") }
@@ -77,7 +77,7 @@ fn apply(path: Path, outline_path: Path, consent: Consent, options: Options) -> 
   if plan.moves.is_empty() {
     tell("the course already matches the outline")
   } else {
-    carry_out_or_roll_back(folder, plan)
+    carry_out_or_roll_back(folder, plan, outline_text)
   }
 
   if journal.latest_record(folder) is some(record) {
@@ -91,9 +91,9 @@ fn apply(path: Path, outline_path: Path, consent: Consent, options: Options) -> 
 }
 
 // Ctrl-C is ignored meanwhile, since it would leave lessons hidden in the journal's folder.
-fn carry_out_or_roll_back(folder: io.Folder, plan: Plan) {
+fn carry_out_or_roll_back(folder: io.Folder, plan: Plan, outline_text: Str) {
   sockets.ignore_signals([:int, :term, :hup], () => {
-    journal.carry_out(folder, plan) catch failure {
+    journal.carry_out(folder, plan, outline_text) catch failure {
       roll_back(folder) catch e {
         tell("can't roll back yet, so mend this and run recover: {e}")
       }
@@ -113,11 +113,17 @@ fn roll_back(folder: io.Folder) {
   if journal.roll_back(folder) { tell("an unfinished change was rolled back") }
 }
 
-fn read_outline(path: Path) -> Outline { outline.parse(io.read_text(path)) }
+fn make_plan(folder: io.Folder, outline_text: Str, options: Options) -> Plan {
+  wanted = outline.parse(outline_text)
+  course = survey.read_course(folder, options.separator)
 
-fn make_plan(folder: io.Folder, wanted: Outline, options: Options) -> Plan {
+  // Once an outline has been applied, its paths and its + marks are out of date.
+  if journal.was_last_applied(folder, outline_text) and already_matches(course, wanted) {
+    return Plan {}
+  }
+
   priority: Priority = if options.keep_numbers { :numbers } else { :paths }
-  plan = Plan.new(survey.read_course(folder, options.separator), wanted, priority)
+  plan = Plan.new(course, wanted, priority)
   for path in plan.left_alone {
     tell("{path} keeps its name, since its number may not be a position")
   }

@@ -123,3 +123,28 @@ test "two commands at once act as if one ran after the other" with scenarios {
     check_concurrent("apply c o --remove", second)
   })
 }
+
+test "applying an outline again changes nothing, though its paths now mean other folders"
+    with scenarios {
+  with_course(() => {
+    write_file("d/01-A/01-Quiz/q", "from A")
+    write_file("d/02-B/01-Quiz/q", "from B")
+    write_file("o", "A\n Quiz <- 02-B/01-Quiz\nB\n Quiz <- 01-A/01-Quiz\n+ C\n")
+    expect run_command("apply d o").exit_code == 0
+    expect run_command("apply d o") == CommandResult {
+      stdout: header,
+      stderr: "makeroom: the course already matches the outline\n"
+        + "makeroom: the table of the latest change is in d/.makeroom/1/paths.csv\n",
+    }
+
+    expect read_file("d/01-A/01-Quiz/q") == "from B"
+  })
+}
+
+test "an outline is applied again if the course was restored from a backup" with scenarios {
+  with_course(() => {
+    write_file("d/07-A/a", "")
+    for path in ["o", "d/.makeroom/1/outline.txt"] { write_file(path, "B <- 07-A") }
+    expect run_command("apply d o").stdout == "{header}moved,07-A,07-B\nmoved,07-A/a,07-B/a\n"
+  })
+}
