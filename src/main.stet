@@ -10,6 +10,21 @@ import ./outline
 import ./plan { Plan, already_matches }
 import ./survey
 
+// Nothing that the program calls can replace a file, and it only removes names in its own folder.
+claim never uses files except [
+  files.read,
+  io.Folder.open_to_edit,
+  io.Folder.lock,
+  io.Folder.sync,
+  io.Folder.sync_tree,
+  io.Folder.make_folders,
+  io.Folder.save_new,
+  io.Folder.rename_new,
+  io.Folder.remove,
+]
+
+claim before io.Folder.remove(path: removed) { removed.starts_with(".makeroom/pending") }
+
 // Renumbers a course's folders to match an outline, and breaks as few paths as it can.
 data Options {
   separator: Separator = "-",  // what stands between a folder's number and its title
