@@ -92,7 +92,7 @@ fn judge_files(course: Course, matching: Matching, layout: Layout) -> List<Verdi
     files = node.children.filter(id => not course.nodes[id].is_folder)
     if files.is_empty() { continue }
     parents = parents_of_files(course, matching, layout, folder)
-    neighbors = Neighbors.new(files.map(id => course.nodes[id].name))
+    neighbors = Neighbors.new(files.map(id => course.nodes[id].name), parents)
     for id in files {
       verdicts[id] = repeats.judge(course.nodes[id].name, parents, neighbors, course.separator)
     }

@@ -29,13 +29,24 @@ fn leads_of(name: Str) -> List<Lead> {
   leads
 }
 
-// The leading numbers of all the files in one folder, by the text that comes before them.
+// Each count of leading numbers that are those of the nearest parents, exactly as they write them.
+fn Parents.repeated_counts(self, leads: [Lead]) -> List<Int> {
+  prefixes = leads.map(lead => lead.prefix)
+  counts = List.filled_by(leads.size, at => at + 1)
+  counts.filter(count => prefixes[..count] == @old_positions.last_items(count))
+}
+
+// The leading numbers of the files in one folder, by the text that comes before them.
 pub type Neighbors { numbers: Map<Text, Set<Prefix>> }
 
-pub fn Neighbors.new(file_names: [Text]) -> Neighbors {
+pub fn Neighbors.new(file_names: [Text], parents: Parents) -> Neighbors {
   var numbers = Map<Text, Set<Prefix>>()
   for name in file_names {
-    for lead in leads_of(name) { numbers.get_or_insert(lead.before, Set()).add(lead.prefix) }
+    leads = leads_of(name)
+
+    // The chapter's number in 01-02-slides doesn't make a series with the lesson's in 02-notes.
+    if parents.repeated_counts(leads).any(count => count >= 2) { continue }
+    for lead in leads { numbers.get_or_insert(lead.before, Set()).add(lead.prefix) }
   }
 
   Neighbors { numbers }
@@ -44,8 +55,8 @@ pub fn Neighbors.new(file_names: [Text]) -> Neighbors {
 // Whether the number seems to count the files themselves, as in 01-video, 02-reading, 03-quiz.
 fn Neighbors.is_in_series(self, lead: Lead) -> Bool {
   numbers = @numbers.get(lead.before) else return false
-  alike = numbers.keys().filter(other => other.width == lead.prefix.width)
-  alike.size >= 3 or alike.any(other => (other.number - lead.prefix.number).abs() == 1)
+  alike = numbers.keys().filter(other => other.width == lead.prefix.width and other != lead.prefix)
+  alike.size >= 2 or alike.any(other => (other.number - lead.prefix.number).abs() == 1)
 }
 
 pub fn judge(name: Str, parents: Parents, neighbors: Neighbors, separator: Str) -> Verdict {
@@ -76,16 +87,13 @@ fn Lead.may_be_amount(self, separator: Str) -> Bool {
   not @prefix.is_padded() and (is_fraction or is_before_word)
 }
 
-// How many of the leading numbers are those of the nearest parents, exactly as they write them.
+// How many of the leading numbers are taken to be positions.
 fn count_repeated(name: Str, leads: [Lead], parents: Parents, neighbors: Neighbors) -> Int? {
   before_title = leads.find_last_where(lead => {
     parents.titles.any(title => starts_like(name[lead.before.size..], title))
   }) else leads.size
 
-  prefixes = leads.map(lead => lead.prefix)
-  counts = List
-    .filled_by(before_title, at => at + 1)
-    .filter(count => prefixes[..count] == parents.old_positions.last_items(count))
+  counts = parents.repeated_counts(leads[..before_title])
 
   // In lesson 01 of chapter 01, the file 01-01 is the lesson's first part if 01-02 is beside it.
   counts.last_where(count => not neighbors.is_in_series(leads[count - 1])) else counts.last()

@@ -12,7 +12,7 @@ fn after(path: Str, numbers: Str, beside: Str = "") -> Text {
   match judge(
     name,
     parents,
-    Neighbors.new("{name},{beside}".split(',').map(each => "{each}")),
+    Neighbors.new("{name},{beside}".split(',').map(each => "{each}"), parents),
     "-",
   ) {
     :unchanged => "unchanged"
@@ -61,6 +61,10 @@ test "a number that may be a coincidence is doubted" {
   expect after("10-B/10 Tips.pdf", "11") == "doubtful"
   expect after("1-B/1.5 Volts.pdf", "2") == "doubtful"
   expect after("02-A/03-B/02-03-2024.mp4", "04 05") == "doubtful"
+}
+
+test "files that repeat different levels aren't a series" {
+  expect after("01-A/02-B/02-notes", "01 04", beside: "01-02-slides") == "04-notes"
 }
 
 test "a part's own number isn't taken for its lesson's" {

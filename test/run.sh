@@ -22,5 +22,30 @@ mkdir -p course/01-Basics/01-Hello course/01-Basics/02-Loops course/02-Data
 expect_exit 0 "$PROGRAM" outline course
 printf 'Basics\n  Hello\n  Loops\nData\n' | diff - out
 
+# A file keeps its identity, a name needn't be UTF-8, and a link isn't followed.
+latin1=$(printf 'caf\351')
+mkdir outside "course/02-Data/01-$latin1"
+touch outside/02-private course/01-Basics/02-Loops/01-02-slides.pdf
+ln -s "$PWD/outside" course/01-Basics/02-Loops/02-link
+mkfifo course/01-Basics/02-Loops/pipe
+inode=$(stat -c %i course/01-Basics/02-Loops/01-02-slides.pdf)
+"$PROGRAM" outline course | sed 's/^  Loops/  Names\n  Types\n&/' > outline
+expect_exit 0 "$PROGRAM" plan course outline
+mv out planned
+test ! -e course/.makeroom
+expect_exit 0 "$PROGRAM" apply course outline
+diff planned out
+test "$(stat -c %i course/01-Basics/04-Loops/01-04-slides.pdf)" = "$inode"
+test -L course/01-Basics/04-Loops/04-link
+test -f outside/02-private
+test -d "course/02-Data/01-$latin1"
+
+# The outline may come through a pipe.
+"$PROGRAM" outline course | grep -v Names | "$PROGRAM" apply course /dev/stdin --remove > out
+expect_text out removed,01-Basics/02-Names,
+
+expect_exit 1 "$PROGRAM" apply missing outline
+expect_text err 'no such file or folder'
+expect_exit 2 "$PROGRAM" apply course
 expect_exit 0 "$PROGRAM" --help
 expect_text out usage
