@@ -52,7 +52,8 @@ pub fn best_numbers(wishes: [Wish], lowest: Natural, limit: Natural) -> List<Int
   max_slack = limit - wishes.size
   var gains = List.filled(wishes.size, 0)
   for at in reverse 0..wishes.size {
-    invariant gains.size == wishes.size and are_gains(wishes, gains, at, max_slack)
+    // The gains so far are what trying every choice would give, as `most` does.
+    invariant are_gains(wishes, gains, at, max_slack)
 
     wish = wishes[at]
     gains[at] = wish.weight + best_gain(wishes, gains, at + 1, wish.number - at, max_slack)
@@ -71,9 +72,7 @@ pub fn best_numbers(wishes: [Wish], lowest: Natural, limit: Natural) -> List<Int
       to_gain -= wish.weight
     }
 
-    spec before = numbers
     numbers.push(at + slack)
-    proof granted_grows(wishes, before, numbers, at)
   }
 
   prove every other: [Int] {
@@ -96,8 +95,6 @@ fn best_gain(wishes: [Wish], gains: [Int], from: Size, slack: Int, max_slack: In
 
   var best = 0
   for at in reverse from..wishes.size {
-    invariant best == most(wishes, at, slack, max_slack)
-
     if slack <= wishes[at].number - at <= max_slack { best = max(best, gains[at]) }
   }
 
@@ -128,7 +125,7 @@ proof fn more_slack_gains_less(wishes: [Wish], from: Int, less: Int, more: Int, 
   claim most(wishes, from, more, max_slack) <= most(wishes, from, less, max_slack)
 }
 
-pub proof fn leaves_room(numbers: [Int], lowest: Int, limit: Int, at: Int) {
+proof fn leaves_room(numbers: [Int], lowest: Int, limit: Int, at: Int) {
   require rises_within(numbers, lowest, limit), 0 <= at < numbers.size
   decreases numbers.size - at
   claim numbers[at] - at <= limit - numbers.size
@@ -146,6 +143,8 @@ proof fn none_grants_more(wishes: [Wish], numbers: [Int], lowest: Int, limit: In
 
   if count > 0 {
     none_grants_more(wishes, numbers, lowest, limit, count - 1)
+
+    // A wish that these numbers grant leaves room for the rest, so `most` tries it too.
     leaves_room(numbers, lowest, limit, count - 1)
     more_slack_gains_less(
       wishes,

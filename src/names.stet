@@ -77,7 +77,6 @@ pub proof fn names_sort_by_number(first: Prefix, second: Prefix, a: [u8], b: [u8
   fills_width(first)
   fills_width(second)
   digits_sort_by_value(low, high)
-  less_before(low + a, high + b, first.width)
 }
 
 proof fn fills_width(prefix: Prefix) {
@@ -86,7 +85,6 @@ proof fn fills_width(prefix: Prefix) {
   claim zero_padded(prefix.number, prefix.width).parse_digits(10) == some(prefix.number)
   claim every byte in zero_padded(prefix.number, prefix.width) { '0' <= byte <= '9' }
 
-  number_reads_back(prefix.number, prefix.width)
   is_short(prefix.number, prefix.width)
 }
 
@@ -110,7 +108,6 @@ proof fn digits_sort_by_value(low: [u8], high: [u8]) {
     less_before(low, high, last)
   } else {
     one_spelling(low[..last], high[..last])
-    less_past(low, high, last)
   }
 }
 

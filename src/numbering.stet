@@ -61,8 +61,6 @@ pub fn choose(entries: [Entry], priority: Priority) -> Numbering {
 
   proof keeping.granted_grows(best.wishes, best.numbers, numbers, entries.size)
   proof weight_tells_count(entries, scale, best.width, best.wishes, numbers, entries.size)
-  spec kept = unchanged(entries, priority, best.width, numbers, entries.size)
-  prove granted(best.wishes, best.numbers, entries.size) < scale.priority_unit * (kept + 1)
   Numbering { width: best.width, numbers }
 }
 
@@ -183,19 +181,7 @@ fn better_numbers(wishes: [Wish], lowest: Natural, limit: Natural, to_beat: Natu
     }
   }
 
-  prove every other: [Int] {
-    if other.size > 0 and rises_within(other, lowest, limit) { lowest + other.size <= limit }
-  } by {
-    keeping.leaves_room(other, lowest, limit, 0)
-  }
-
   if lowest + wishes.size > limit { return none }
-
-  prove every other: [Int] {
-    granted(wishes, other, wishes.size) <= wishes.sum(wish => wish.weight)
-  } by {
-    at_most_all(wishes, other, wishes.size)
-  }
 
   // Most widths lose even if every wish is granted, which saves searching them.
   if wishes.sum(wish => wish.weight) <= to_beat { return none }
@@ -209,8 +195,6 @@ fn worth(wishes: [Wish], numbers: [Int]) -> Natural {
 
   var total = 0
   for at, wish in wishes {
-    invariant total == granted(wishes, numbers, at)
-
     if numbers[at] == wish.number { total += wish.weight }
   }
 
@@ -229,7 +213,6 @@ fn spread(wishes: [Wish], packed: [Int], limit: Natural, step: Natural) -> List<
 
   var numbers = copy packed, above: Int = limit
   for at in reverse 0..packed.size {
-    invariant numbers.size == packed.size
     invariant above == if at == packed.size { limit } else { numbers[at] }
     invariant every i in at..packed.size {
       packed[i] <= numbers[i] < limit
@@ -289,11 +272,6 @@ spec fn none_beats(entries: [Entry], scale: Scale, lowest: Int, width: Int, weig
       scale.priority_unit * unchanged(entries, scale.priority, width, other, entries.size) <= weight
     }
   }
-}
-
-proof fn at_most_all(wishes: [Wish], numbers: [Int], count: Int) {
-  require 0 <= count <= wishes.size
-  claim granted(wishes, numbers, count) <= wishes[..count].sum(wish => wish.weight)
 }
 
 proof fn weight_tells_count(
