@@ -50,7 +50,9 @@ fn current_outline(path: Path, separator: Separator) -> Text {
 
   folder = io.Folder.open_to_read(path)
   _lock = lock_to_read(folder)
-  survey.outline_of(survey.read_course(folder, separator))
+  text = survey.outline_of(survey.read_course(folder, separator))
+  if text.is_empty() { tell("no folder is numbered with --separator {separator}") }
+  text
 }
 
 fn preview(path: Path, outline_path: Path, options: Options) -> Plan {

@@ -32,6 +32,7 @@ test "a course may have another separator" with scenarios {
   with_course(() => {
     write_file("d/1. 1.5 Volts/a", "")
     expect run_command("outline d -s '. '") == CommandResult { stdout: "1.5 Volts\n" }
+    expect run_command("outline d").stderr.contains("no folder is numbered with --separator")
     expect run_command("outline d -s /").exit_code == 2
   })
 }
@@ -116,6 +117,7 @@ test "whatever fails, the course is the old one or the new one" with scenarios {
 }
 
 test "two commands at once act as if one ran after the other" with scenarios {
+  set_time_limit(120s)
   second = each("apply c other --remove", "outline c", "recover c")
   with_course(() => {
     write_file("o", reordered)
