@@ -89,12 +89,15 @@ data Style { width: Int?, is_padded: Bool, count: Int }
 fn Style.new(prefixes: [Prefix], parent: Prefix?) -> Style {
   // Titles seldom start with a zero, so padded numbers are the best evidence.
   padded = prefixes.filter(prefix => prefix.is_padded())
+
+  // A number such as 2024 only passes if a neighbor that's no year is as wide.
+  not_years = prefixes.filter(prefix => not prefix.is_year())
   width = if not padded.is_empty() {
     commonest_width(padded)
-  } else if prefixes.size == 1 and parent is some(above) {
+  } else if prefixes is [only] and not only.is_year() and parent is some(above) {
     above.width
   } else {
-    commonest_width(prefixes)
+    commonest_width(not_years)
   }
 
   Style { width, is_padded: not padded.is_empty(), count: prefixes.size }
@@ -111,5 +114,5 @@ fn Style.allows(self, prefix: Prefix) -> Bool {
   if @is_padded { return @width == prefix.width }
 
   // Without padding, a plain count grows wider, as in 8, 9, 10.
-  prefix.number <= @count or (@width == prefix.width and not prefix.is_year())
+  prefix.number <= @count or @width == prefix.width
 }

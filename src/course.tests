@@ -11,6 +11,7 @@ test doubtful {
   "10-a 20-b"                                => ""
   "1-a 2-b 3-c 4-d 5-e 6-f 7-g 8-h 9-i 10-j" => ""
   "0010-a 2020-b"                            => ""
+  "1999-a 2000-b 2100-c"                     => ""
   "1-a"                                      => ""
   "01-a 3-Way-Merge 4-Square"                => "3-Way-Merge 4-Square"
   "01-a 007-Films"                           => "007-Films"

@@ -68,7 +68,7 @@ pub fn judge(name: Str, parents: Parents, neighbors: Neighbors, separator: Str) 
   last = leads[count - 1]
   is_sure = if parents.titles.any(title => starts_like(last.after, title)) {
     true
-  } else if leads.get(2) is some(third) and third.prefix.is_year() {
+  } else if count < 3 and leads.get(2) is some(third) and third.prefix.is_year() {
     false  // It may be a date, as in 02-03-2024.
   } else {
     count >= 2

@@ -25,6 +25,7 @@ test "a file follows the numbers that it repeats" {
   expect after("02-A/03-B/02-03-slides.pdf", "04 010") == "04-010-slides.pdf"
   expect after("02-A/03-B/02.03 part 03.pdf", "04 05") == "04.05 part 03.pdf"
   expect after("02-A/03-B/03_notes.txt", "04 05") == "05_notes.txt"
+  expect after("01-A/02-B/2000-C/01-02-2000-x", "01 02 2001") == "01-02-2001-x"
   expect after("9-A/9.mp4", "10") == "10.mp4"
   expect after("02-A/02-03-summary", "04") == "04-03-summary"
   expect after("02-A/03-B/code/02-03-answer.py", "04 05") == "04-05-answer.py"

@@ -1,5 +1,5 @@
 #!/bin/sh
-# Reverses a chapter of 1,000 lessons, kills one run partway, and checks that the next finishes.
+# Reverses a chapter of 1,000 lessons on a real disk, and sends signals to runs partway.
 set -eu
 export LC_ALL=C
 
@@ -28,3 +28,12 @@ diff planned course/.makeroom/1/paths.csv
     echo "  $title"
   done
 } | diff outline -
+
+# Unlike SIGKILL, SIGTERM lets a change finish.
+{ echo Drills; seq 1 1000 | sed 's/^/  Drill/'; } > outline
+"$PROGRAM" apply course outline > /dev/null 2>&1 &
+run=$!
+while [ ! -d course/.makeroom/pending ] && kill -0 "$run" 2> /dev/null; do :; done
+kill -TERM "$run" 2> /dev/null || true
+wait "$run" 2> /dev/null || true
+"$PROGRAM" outline course | diff outline -
