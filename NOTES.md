@@ -2,7 +2,8 @@
 
 ## Open questions
 - **Keep the paths or the numbers, when both can't be kept?** To add a lesson after `10 20 99`, either 99 changes, which breaks one path, or the padding widens to `010 020 099 100`, which changes no number's value and breaks every path. The spec asks for both. Bookmarks are its reason, so a number counts as changed when it's written differently, and 99 moves. `--keep-numbers` gives the other reading.
-- **Is 0 a spare number?** It's taken to be one, but only where using it saves a rename.
+- **Is 0 a spare number?** It's taken to be one, but only where using it saves a path or a number.
+- **What if a name can be read both ways?** Nothing in a hand-made `12-Factor App`, beside `01-Intro`, shows that 12 isn't its position. The outline decides, but the `outline` command suggests `Factor App`, and the teacher has to correct that once. Likewise, `10-minute-timer.mp3` in `10-Testing` is taken to repeat the lesson's number.
 
 ## Rules that must always hold
 1. Sorting the lessons' names as plain text gives exactly my outline's order.
@@ -11,3 +12,25 @@
 4. None of my files is ever deleted or overwritten, even if the power fails halfway.
 5. Every path that changes is in the students' table, and leads to the same file as before.
 6. Looking at a plan changes nothing.
+
+## Other rules
+
+### Numbers
+- A folder's lessons all get one width, of at most 18 digits. A new folder counts from 01.
+- Of the ways that keep the most names, it takes one that keeps the most numbers, counting lessons that arrive or are retitled, and then the most paths inside the lessons.
+- New numbers are spread evenly across their gap. At the end they go up by 1, or by 10 in a folder that counts in tens.
+
+### Folders
+- Only folders are lessons, and only a name's first number can be its position. A link counts as a file, and its target is neither followed nor updated.
+- A folder with no number stays with its parent, unless the outline names it.
+- So does one whose number is in doubt, with a warning: one that's wider or narrower than its neighbors' (or, if it's alone and has no leading zero, its parent's), or that looks like a year where no other number has four digits. A plain count such as 1 to 12 isn't in doubt.
+- Lessons with the same title in one chapter are matched in order, if there are as many lines as folders.
+- Names that start with a dot, and lost+found, aren't looked into, renamed or listed in the table. Any other folder that can't be read stops the command.
+- Applying the latest outline again changes nothing while the course has its titles in its order, even if it has `<-` or `+`.
+
+### Files
+- A file repeats its parents' numbers if its name starts with those of its nearest one or more lessons, written exactly as theirs are, with dashes, underscores, dots or spaces between and after them. Its contents never change.
+- At a new depth, a name that had two or more numbers, one for every level, gets every level's. Any other keeps as many as it had, if there are that many.
+- A number that starts one of those lessons' titles is left alone, going by the title's first two words.
+- Unless the title follows the numbers, a file keeps its name, with a warning, if they may be a date (`02-03-2024`). So does one with a single number that's in a series with its neighbors (`01-video`, `02-quiz`), is in a subfolder (`images/01.png`), or may be an amount (`10 Tips`, `1.5 Volts`).
+- A change that would give two things one path, or a name over 255 bytes, is refused before anything moves.
