@@ -3,6 +3,7 @@
 ## Open questions
 - **Keep the paths or the numbers, when both can't be kept?** To add a lesson after `10 20 99`, either 99 changes, which breaks one path, or the padding widens to `010 020 099 100`, which changes no number's value and breaks every path. The spec asks for both. Bookmarks are its reason, so a number counts as changed when it's written differently, and 99 moves. `--keep-numbers` gives the other reading.
 - **Is 0 a spare number?** It's taken to be one, but only where using it saves a path or a number.
+- **May the program rely on its own records?** The names alone can't show that a lone `2-Data/10-Lists` is a lesson while a lone `01-Basics/404-page` isn't, and renumbering it would break rule 2. So each change records which folders are lessons. A copy of the course without `.makeroom` has `10-Lists` in doubt again, until an outline names it.
 - **What if a name can be read both ways?** Nothing in a hand-made `12-Factor App`, beside `01-Intro`, shows that 12 isn't its position. The outline decides, but the `outline` command suggests `Factor App`, and the teacher has to correct that once. Likewise, `10-minute-timer.mp3` in `10-Testing` is taken to repeat the lesson's number.
 
 ## Rules that must always hold
@@ -12,6 +13,7 @@
 4. None of my files is ever deleted or overwritten, even if the power fails halfway.
 5. Every path that changes is in the students' table, and leads to the same file as before.
 6. Looking at a plan changes nothing.
+7. After a change, `outline` lists exactly the lessons that it placed.
 
 ## Other rules
 
@@ -24,6 +26,7 @@
 - Only folders are lessons, and only a name's first number can be its position. A link counts as a file, and its target is neither followed nor updated.
 - A folder with no number stays with its parent, unless the outline names it.
 - So does one whose number is in doubt, with a warning: one that's wider or narrower than its neighbors' (or, if it's alone and has no leading zero, its parent's), or that looks like a year where no other number has four digits. A plain count such as 1 to 12 isn't in doubt.
+- That guess is only made for a folder that the latest change didn't settle. While it stays at the path where that change left it, a lesson stays a lesson, and a folder in doubt stays in doubt until an outline names it. This is kept in `.makeroom/N/settled.json`. If that's missing, every folder is guessed at again, and if it's damaged, the command stops.
 - Lessons with the same title in one chapter are matched in order, if there are as many lines as folders.
 - Names that start with a dot, and lost+found, aren't looked into, renamed or listed in the table. Any other folder that can't be read stops the command.
 - Applying the latest outline again changes nothing while the course has its titles in its order, even if it has `<-` or `+`.

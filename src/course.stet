@@ -1,4 +1,5 @@
 // The files and folders of a course, as they are before a change.
+import json { Json }
 import ./names { Numbered, Prefix, Separator }
 
 // An index into a course's nodes. A folder's is lower than those of its contents.
@@ -14,14 +15,25 @@ pub data Node {
   children: List<NodeId> = [],
 }
 
+// What the latest change took each numbered folder for, by the path that it left it at. A guess
+// from a folder's neighbors could come out differently, now that they've changed.
+pub data Settled { is_lesson: Map<Text, Bool> = Map() }
+
+pub Settled is Json { is_saved = true }
+
 pub type Course {
   pub readonly nodes: List<Node>,
   pub readonly separator: Separator,
   folders: Map<Text, NodeId>,
+  settled: Settled,
 }
 
 // In `listing`, a folder's path ends in a slash, and comes before those of its contents.
-pub fn Course.new(listing: [Text], separator: Separator) -> Course {
+pub fn Course.new(
+  listing: [Text],
+  separator: Separator,
+  take settled: Settled = Settled {},
+) -> Course {
   var nodes: List<Node> = [Node { name: "", path: "", is_folder: true, parent: top }]
   var folders = Map<Text, NodeId>()
   folders[""] = top
@@ -36,7 +48,7 @@ pub fn Course.new(listing: [Text], separator: Separator) -> Course {
     nodes.push(Node { name, path, is_folder, parent })
   }
 
-  Course { nodes, separator, folders }
+  Course { nodes, separator, folders, settled }
 }
 
 fn split_path(path: Str) -> (Str, Str) {
@@ -77,7 +89,10 @@ pub fn Course.numbered_in(self, folder: NodeId) -> List<NumberedFolder> {
   })
 
   style = Style.new(found.map(each => each.prefix), @numbered(folder)?.prefix)
-  for edit each in found { each.is_doubtful = not style.allows(each.prefix) }
+  for edit each in found {
+    is_lesson = @settled.is_lesson.get(@nodes[each.id].path) else style.allows(each.prefix)
+    each.is_doubtful = not is_lesson
+  }
 
   found.sort_by(each => each.prefix.number)
   found

@@ -9,7 +9,7 @@
 // the second. A new folder starts in its slot, and a removed one stays there.
 import io
 import json { Json }
-import ./course { name_of }
+import ./course { Settled, name_of }
 import ./plan { Move, Plan }
 
 const records = ".makeroom"
@@ -24,7 +24,7 @@ Journal is Json { is_saved = true }
 // Makes the change, and keeps a numbered record of it. If this fails, call `roll_back`.
 pub fn carry_out(folder: io.Folder, plan: Plan, outline_text: Str) {
   journal = Journal { moves: plan.moves }
-  prepare(folder, journal, plan.path_table(), outline_text)
+  prepare(folder, journal, plan, outline_text)
   gather(folder, journal.old_spots())
   folder.rename_new(gathering, placing)
   place(folder, journal.new_spots())
@@ -40,14 +40,14 @@ pub fn roll_back(folder: io.Folder) -> Bool {
   folder.sync_tree()
 
   if folder.exists(placing) {
-    spots = read_journal(folder, placing).new_spots()
+    spots = read_saved<Journal>(folder, placing).new_spots()
     drop_second_names(folder, spots)
     gather(folder, spots)
     folder.rename_new(placing, gathering)
   }
 
   if folder.exists(gathering) {
-    spots = read_journal(folder, gathering).old_spots()
+    spots = read_saved<Journal>(folder, gathering).old_spots()
     drop_second_names(folder, spots)
     place(folder, spots)
     folder.remove(gathering)
@@ -73,19 +73,27 @@ pub fn was_last_applied(folder: io.Folder, outline_text: Str) -> Bool {
   saved == outline_text.bytes
 }
 
+// A record from an earlier version of this program has settled nothing.
+pub fn last_settled(folder: io.Folder) -> Settled {
+  record = latest_record(folder) else return Settled {}
+  path = "{record}/settled.json"
+  if folder.exists(path) { read_saved<Settled>(folder, path) } else { Settled {} }
+}
+
 fn latest_number(folder: io.Folder) -> Int? {
   if not folder.exists(records) { return none }
   folder.list_names(records).filter_map(name => name.parse_digits(10)).max()
 }
 
-fn prepare(folder: io.Folder, journal: Journal, path_table: [u8], outline_text: Str) {
+fn prepare(folder: io.Folder, journal: Journal, plan: Plan, outline_text: Str) {
   folder.make_folders("{pending}/moving")
   for index, move in journal.moves {
     if move.old_path is none { folder.make_folders(slot_of(index, move)) }
     if move.new_path is none { folder.make_folders("{pending}/removed/{index}") }
   }
 
-  folder.save_new("{pending}/paths.csv", path_table)
+  folder.save_new("{pending}/paths.csv", plan.path_table())
+  folder.save_new("{pending}/settled.json", json.encode(plan.settled))
   folder.save_new("{pending}/outline.txt", outline_text)
   folder.save_new(gathering, json.encode(journal))
 }
@@ -142,11 +150,9 @@ pub DamagedJournal is Shown {
   fn text(self) -> LogLine { "{@path} is damaged" }
 }
 
-fn read_journal(folder: io.Folder, path: Str) -> Journal {
+fn read_saved<T: Json + Owned>(folder: io.Folder, path: Str) -> T {
   contents = folder.read(path)
-  json.decode_saved<Journal>(contents) catch _ {
-    fail DamagedJournal { path: folder.name_of(path) }
-  }
+  json.decode_saved<T>(contents) catch _ { fail DamagedJournal { path: folder.name_of(path) } }
 }
 
 // Removes this module's own files, and empty folders. It fails if a slot still holds anything.

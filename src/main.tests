@@ -150,3 +150,61 @@ test "an outline is applied again if the course was restored from a backup" with
     expect run_command("apply d o").stdout == "{header}moved,07-A,07-B\nmoved,07-A/a,07-B/a\n"
   })
 }
+
+// Makes a course of these folders in d/, applies the outline, and returns what `outline` prints.
+fn outline_after(folders: Str, wanted: Str) -> Text {
+  for folder in folders.words() { write_file("d/{folder}/.keep", "") }
+  write_file("o", wanted)
+  expect run_command("apply d o --remove").exit_code == 0
+  run_command("outline d").stdout
+}
+
+fn left_out(name: Str) -> Text {
+  "# \"{name}\" is left out, since its number may be part of its title.\n"
+}
+
+test "a lesson that's left alone in its chapter is still a lesson" with scenarios {
+  with_course(() => {
+    folders = "1-Basics/10-Hello 1-Basics/20-Loops 2-Data/10-Lists 2-Data/20-Maps"
+    wanted = "Basics\n  Hello\n  Loops\n  Maps\nData\n  Lists\n"
+    expect outline_after(folders, wanted) == wanted
+    expect read_file("d/.makeroom/1/paths.csv") == "{header}moved,2-Data/20-Maps,1-Basics/30-Maps\n"
+
+    // It can be left out of an outline too, which a folder that's in doubt can't.
+    write_file("o", "Basics\n  Hello\n  Loops\n  Maps\nData\n")
+    expect run_command("plan d o").stdout == "{header}removed,2-Data/10-Lists,\n"
+  })
+}
+
+test "a lesson whose number looks like a year is still a lesson" with scenarios {
+  with_course(() => { expect outline_after("0010-A 2020-B", "B") == "B\n" })
+}
+
+test "a title's number doesn't become a position when the count reaches it" with scenarios {
+  with_course(() => {
+    expect outline_after("10-A 20-B 4-Way", "A\nB\nC") == "A\nB\nC\n" + left_out("4-Way")
+  })
+}
+
+test "a title's number doesn't become a position when the padded lessons go" with scenarios {
+  with_course(() => {
+    expect outline_after("01-A 02-B 50-C 007-Films", "C") == "C\n" + left_out("007-Films")
+
+    // The next change hands that on.
+    expect outline_after("", "C\nD") == "C\nD\n" + left_out("007-Films")
+  })
+}
+
+test "a damaged record is reported, and the folders are guessed at without one" with scenarios {
+  with_course(() => {
+    write_file("d/01-A/.keep", "")
+    write_file("d/.makeroom/1/settled.json", "oops")
+    expect run_command("outline d") == CommandResult {
+      exit_code: 1,
+      stderr: "makeroom: \"d/.makeroom/1/settled.json\" is damaged\n",
+    }
+
+    write_file("d/.makeroom/2/paths.csv", "")
+    expect run_command("outline d") == CommandResult { stdout: "A\n" }
+  })
+}

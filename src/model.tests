@@ -103,5 +103,5 @@ test "names sort as the outline does, and the table leads to every file" (lesson
   }
 
   expect plan.path_table().utf8_lossy().lines().sorted().join("\n") == rows.sorted().join("\n")
-  expect Plan.new(survey.read_course(course, "-"), wanted, :paths) == Plan {}
+  expect Plan.new(survey.read_course(course, "-"), wanted, :paths) == Plan { settled: plan.settled }
 }

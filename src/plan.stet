@@ -1,7 +1,7 @@
 // All that has to change for a course to match an outline.
 import csv
 import system
-import ./course { Course, NodeId, join_path, name_of }
+import ./course { Course, NodeId, Settled, join_path, name_of }
 import ./layout { Layout }
 import ./matching { Matching }
 import ./numbering { Priority }
@@ -21,6 +21,7 @@ pub data Plan {
   moves: List<Move> = [],          // A folder takes along whatever has no move of its own.
   changed_paths: List<Move> = [],  // These include what's taken along.
   left_alone: List<Text> = [],     // the new paths of names whose numbers are in doubt
+  settled: Settled = Settled {},
 }
 
 pub type BadName = taken(Text) | too_long(Text)
@@ -54,6 +55,7 @@ pub fn Plan.new(course: Course, outline: Outline, priority: Priority) -> Plan {
       name = if verdicts[id] is :renamed(new_name) { new_name } else { node.name }
       path = join_path(folder, name)
       is_doubtful_folder = is_in_listed_folder and course.numbered(id) is not none
+      if is_doubtful_folder { plan.settled.is_lesson[path] = false }
       if is_doubtful_folder or verdicts[id] is :doubtful { plan.left_alone.push(path) }
       new_paths.push(path)
       plan.add(node.path, path, is_taken_along: name == node.name)
@@ -68,6 +70,8 @@ pub fn Plan.new(course: Course, outline: Outline, priority: Priority) -> Plan {
     new_paths.push(place.path)
     plan.add(none, place.path, is_taken_along: false)
   }
+
+  for place in layout.places[1..] { plan.settled.is_lesson[place.path] = true }
 
   check_names(new_paths.filter_map(path => path))
   plan

@@ -26,8 +26,10 @@ test "a lesson that keeps its path in a new chapter is moved, but isn't in the t
 }
 
 test "only a folder that's surely numbered is removed" {
-  expect plan_for("01-A/ 2024-Archive/ code/ code/01-x/", "A")
-    == Plan { left_alone: ["2024-Archive"] }
+  expect plan_for("01-A/ 2024-Archive/ code/ code/01-x/", "A") == Plan {
+    left_alone: ["2024-Archive"],
+    settled: Settled { is_lesson: Map.of_pairs([("01-A", true), ("2024-Archive", false)]) },
+  }
 }
 
 test "files follow their lesson and their chapter" {

@@ -2,6 +2,7 @@
 import io
 import json
 import ./course { Course, NodeId, top }
+import ./journal
 import ./names { Separator }
 import ./outline
 
@@ -10,7 +11,7 @@ pub fn read_course(folder: io.Folder, separator: Separator) -> Course {
   entries = folder.walk(enter: path => is_visible(path)).filter(entry => is_visible(entry.name))
   listing =
     entries.map(entry => if entry.stat.kind is :folder { "{entry.name}/" } else { entry.name })
-  Course.new(listing, separator)
+  Course.new(listing, separator, journal.last_settled(folder))
 }
 
 fn is_visible(path: Str) -> Bool {
