@@ -91,11 +91,8 @@ fn apply(path: Path, outline_path: Path, consent: Consent, options: Options) -> 
     fail error.other("nothing was changed. To set those aside, add --remove")
   }
 
-  if plan.moves.is_empty() {
-    tell("the course already matches the outline")
-  } else {
-    carry_out_or_roll_back(folder, plan, outline_text)
-  }
+  if plan.moves.is_empty() { tell("the course already matches the outline") }
+  if plan.is_needed { carry_out_or_roll_back(folder, plan, outline_text) }
 
   if journal.latest_record(folder) is some(record) {
     tell("the table of the latest change is in {folder.name_of("{record}/paths.csv")}")

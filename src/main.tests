@@ -180,6 +180,17 @@ test "a lesson whose number looks like a year is still a lesson" with scenarios 
   with_course(() => { expect outline_after("0010-A 2020-B", "B") == "B\n" })
 }
 
+test "an outline that names a folder in doubt settles it, though nothing moves" with scenarios {
+  with_course(() => {
+    expect outline_after("1-A/10-X", "A\n  X") == "A\n  X\n"
+    expect read_file("d/.makeroom/1/paths.csv") == header
+
+    // Now there's nothing to record.
+    expect outline_after("", "A\n X") == "A\n  X\n"
+    expect read_file("d/.makeroom/2/paths.csv") is none
+  })
+}
+
 test "a title's number doesn't become a position when the count reaches it" with scenarios {
   with_course(() => {
     expect outline_after("10-A 20-B 4-Way", "A\nB\nC") == "A\nB\nC\n" + left_out("4-Way")

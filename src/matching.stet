@@ -131,6 +131,13 @@ fn Matching.unpaired_by_title(self, outline: Outline, among: [ItemId]) -> Map<Te
   unpaired.group_by(id => outline.items[id].title)
 }
 
+// Whether any line is about a folder whose number is in doubt.
+pub fn Matching.has_doubtful(self, course: Course) -> Bool {
+  @folder_of.filter_map(folder => folder).any(parent => {
+    course.numbered_in(parent).any(folder => folder.is_doubtful and @item_of[folder.id] is not none)
+  })
+}
+
 // The numbered folders directly inside this one that no line is about.
 pub fn Matching.unlisted_in(self, course: Course, parent: NodeId) -> List<NumberedFolder> {
   course.numbered_in(parent).filter(folder => @item_of[folder.id] is none)

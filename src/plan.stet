@@ -22,6 +22,7 @@ pub data Plan {
   changed_paths: List<Move> = [],  // These include what's taken along.
   left_alone: List<Text> = [],     // the new paths of names whose numbers are in doubt
   settled: Settled = Settled {},
+  is_needed: Bool = false,  // True if anything moves, or the outline names a folder in doubt.
 }
 
 pub type BadName = taken(Text) | too_long(Text)
@@ -73,6 +74,7 @@ pub fn Plan.new(course: Course, outline: Outline, priority: Priority) -> Plan {
 
   for place in layout.places[1..] { plan.settled.is_lesson[place.path] = true }
 
+  plan.is_needed = not plan.moves.is_empty() or matching.has_doubtful(course)
   check_names(new_paths.filter_map(path => path))
   plan
 }
