@@ -1,107 +1,207 @@
 // Rearranges generated courses on a fake disk, and checks the result against the spec's words.
+import csv
 import io
 import system { FakeDisk }
+import ./course { Settled }
 import ./journal
+import ./numbering { Priority }
 import ./outline
 import ./plan { Plan }
 import ./survey
 
 with Fs, Disk, FileInfo, FileControl = FakeDisk.new()
 
+// How a digit is made into a position. Those that start with 9 run out of room.
+table Style | before: Str         | after: Str {
+  ones      | ""                  | ""
+  padded    | "0"                 | ""
+  tens      | ""                  | "0"
+  nineties  | "9"                 | ""
+  hundreds  | "0"                 | "0"
+  years     | "202"               | ""
+  widest    | "99999999999999999" | ""
+}
+
+table Mark   | text: Str {
+  dash       | "-"
+  underscore | "_"
+  space      | " "
+  dot        | "."
+  dot_space  | ". "
+  long_dash  | " - "
+}
+
 type Digit = Int where 0 <= it <= 9
 type Fate = stays | moves | added | removed
-data Lesson { number: Digit, old_parent: Digit, new_parent: Digit, rank: Digit, fate: Fate }
+
+data Lesson {
+  number: Digit,
+  style: Style,  // of the lessons inside it
+  old_parent: Digit,
+  new_parent: Digit,
+  rank: Digit,
+  fate: Fate,
+  is_retitled: Bool,
+}
+
 type Lessons = List<Lesson> where it.size <= 12
 
-// Each title starts with the same digits as its position.
-fn title_of(lessons: [Lesson], id: Int) -> Text { "{lessons[id].number}-Topic{id}" }
+// A course, and a change to it. A lesson's id is its index.
+data Trial {
+  lessons: Lessons,
+  top_style: Style,
+  is_mixed: Bool,  // If so, each lesson is numbered in its own style, and not its chapter's.
+  separator: Mark,
+  priority: Priority,
+}
+
+fn Trial.ids(self) -> List<Int> { List.filled_by(@lessons.size, id => id) }
+
+// ## The course as it starts
+
+fn Trial.old_ids(self) -> List<Int> { @ids().filter(id => @lessons[id].fate is not :added) }
 
 // A lesson's parent is an earlier lesson, or none at the top.
-fn old_parent(lessons: [Lesson], id: Int) -> Int? {
-  parent = lessons[id].old_parent
-  if parent < id and lessons[parent].fate is not :added { parent } else { none }
+fn Trial.old_parent(self, id: Int) -> Int? {
+  parent = @lessons[id].old_parent
+  if parent < id and @lessons[parent].fate is not :added { parent } else { none }
 }
 
-fn new_parent(lessons: [Lesson], id: Int) -> Int? {
-  lesson = lessons[id]
-  parent = if lesson.fate is :stays { lesson.old_parent } else { lesson.new_parent }
-  if parent < id and lessons[parent].fate is not :removed { parent } else { none }
+fn Trial.old_digits(self, id: Int) -> Text {
+  styled = if @is_mixed { id } else { @old_parent(id) }
+  style = styled.map(by => @lessons[by].style) else @top_style
+  "{style.before}{@lessons[id].number}{style.after}"
 }
 
-fn old_folder(lessons: [Lesson], id: Int) -> Text {
-  above = old_parent(lessons, id).map(parent => old_folder(lessons, parent) + "/") else ""
-  "{above}{lessons[id].number}-{title_of(lessons, id)}"
+// Each title starts with the same digits as its position.
+fn Trial.old_title(self, id: Int) -> Text { "{@old_digits(id)}{@separator.text}Topic{id}" }
+
+fn Trial.old_folder(self, id: Int) -> Text {
+  above = @old_parent(id).map(parent => @old_folder(parent) + "/") else ""
+  "{above}{@old_digits(id)}{@separator.text}{@old_title(id)}"
 }
 
-fn new_children(lessons: [Lesson], parent: Int?) -> List<Int> {
-  List
-    .filled_by(lessons.size, id => id)
-    .filter(id => lessons[id].fate is not :removed and new_parent(lessons, id) == parent)
-    .sorted_by(id => lessons[id].rank)
-}
-
-fn outline_text(lessons: [Lesson], parent: Int?, indent: Str) -> Text {
-  new_children(lessons, parent)
-    .map(id => "{indent}{title_of(lessons, id)}\n" + outline_text(lessons, id, "{indent} "))
-    .join("")
-}
+fn digits_of(name: Str) -> Text { name[..name.skip(0, ascii_set("0123456789"))] }
 
 // A lesson's folder, a file that repeats all of its numbers, and one that's named after its title.
 // A file from the top level has only its lesson's number, wherever that goes.
-fn paths_of(folder: Str, lessons: [Lesson], id: Int) -> List<Text> {
-  numbers = folder.split('/').map(name => name.cut('-').0)
-  repeated = numbers.last_items(if old_parent(lessons, id) is none { 1 } else { numbers.size })
-  [folder, "{folder}/{repeated.join(".")}_slides", "{folder}/{title_of(lessons, id)}.txt"]
+fn Trial.paths_of(self, id: Int, folder: Str) -> List<Text> {
+  numbers = folder.split('/').map(name => digits_of(name))
+  repeated = numbers.last_items(if @old_parent(id) is none { 1 } else { numbers.size })
+  [folder, "{folder}/{repeated.join(".")}_slides", "{folder}/{@old_title(id)}.txt"]
 }
 
+fn Trial.make_course(self) -> io.Folder {
+  folder = io.Folder.open_or_create("course")
+  for id in @old_ids() {
+    paths = @paths_of(id, @old_folder(id))
+    folder.make_folders(paths[0])
+    for at in 1..3 { folder.save(paths[at], "{id}.{at}") }
+  }
+
+  folder
+}
+
+// Whether anything that NOTES.md lists might put this lesson's number in doubt.
+fn Trial.may_be_doubted(self, id: Int) -> Bool {
+  width = @old_digits(id).size
+  others = @old_ids().filter(other => other != id and @old_parent(other) == @old_parent(id))
+  compared = if others.is_empty() and @old_parent(id) is some(parent) { [parent] } else { others }
+  @old_digits(id).starts_with("202") or compared.any(other => @old_digits(other).size != width)
+}
+
+// Records those as lessons, as an earlier change would have. The rest have to be recognized.
+fn Trial.settle_doubts(self, folder: io.Folder) {
+  doubted = @old_ids().filter(id => @may_be_doubted(id))
+  if doubted.is_empty() { return }
+  settled = Settled { is_lesson: Map.of(doubted, id => (@old_folder(id), true)) }
+  journal.carry_out(folder, Plan { settled }, "")
+}
+
+// ## The change
+
+fn Trial.new_parent(self, id: Int) -> Int? {
+  lesson = @lessons[id]
+  parent = if lesson.fate is :stays { lesson.old_parent } else { lesson.new_parent }
+  if parent < id and @lessons[parent].fate is not :removed { parent } else { none }
+}
+
+fn Trial.new_title(self, id: Int) -> Text {
+  @old_title(id) + if @lessons[id].is_retitled { " Revised" } else { "" }
+}
+
+fn Trial.new_children(self, parent: Int?) -> List<Int> {
+  @ids()
+    .filter(id => @lessons[id].fate is not :removed and @new_parent(id) == parent)
+    .sorted_by(id => @lessons[id].rank)
+}
+
+// The lines of the new outline, where `has_path` says which old lessons are given by their paths.
+fn Trial.lines(self, has_path: fn(Int) -> Bool, parent: Int? = none) -> List<Text> {
+  var lines = List<Text>()
+  for id in @new_children(parent) {
+    is_by_path = @lessons[id].fate is not :added and has_path(id)
+    lines.push(@new_title(id) + if is_by_path { " <- {@old_folder(id)}" } else { "" })
+    lines += @lines(has_path, id).map(line => "  {line}")
+  }
+
+  lines
+}
+
+fn Trial.plan(self, folder: io.Folder, lines: [Text]) -> Plan {
+  course = survey.read_course(folder, @separator.text)
+  Plan.new(course, outline.parse(lines.join("\n")), @priority)
+}
+
+fn Trial.apply(self, folder: io.Folder) -> Plan {
+  @settle_doubts(folder)
+  plan = @plan(folder, @lines(id => @lessons[id].is_retitled))
+  journal.carry_out(folder, plan, "")
+  plan
+}
+
+// ## What has to hold afterward
+
 // Checks the lessons below `parent`, whose path is `above`, and notes each one's folder.
-fn visit(
-  course: io.Folder,
-  lessons: [Lesson],
-  parent: Int?,
-  above: Str,
-  edit found: Map<Int, Text>,
-) {
-  entries = course.list(above.trim_suffix("/"))
-  names = entries
+fn Trial.visit(self, folder: io.Folder, parent: Int?, above: Str, edit found: Map<Int, Text>) {
+  names = folder.list(above.trim_suffix("/"))
     .filter(entry => entry.stat.kind is :folder and entry.name != ".makeroom")
     .map(entry => entry.name)
     .sorted()
-  children = new_children(lessons, parent)
-  expect names.map(name => "{name.cut('-').1 else ""}") == children.map(id => title_of(lessons, id))
+  children = @new_children(parent)
+  expect names.map(name => "{name.trim_prefix(digits_of(name))}")
+    == children.map(id => "{@separator.text}{@new_title(id)}")
   for at, id in children {
     found[id] = above + names[at]
-    visit(course, lessons, id, "{above}{names[at]}/", edit found)
+    @visit(folder, id, "{above}{names[at]}/", edit found)
   }
 }
 
-test "names sort as the outline does, and the table leads to every file" (lessons: Lessons) {
-  course = io.Folder.open_or_create("course")
-  for id, lesson in lessons {
-    if lesson.fate is :added { continue }
-    paths = paths_of(old_folder(lessons, id), lessons, id)
-    course.make_folders(paths[0])
-    for at in 1..3 { course.save(paths[at], "{id}.{at}") }
-  }
+// Each lesson's new folder, by its id.
+fn Trial.find_lessons(self, folder: io.Folder) -> Map<Int, Text> {
+  var found = Map<Int, Text>()
+  @visit(folder, none, "", edit found)
+  found
+}
 
-  wanted = outline.parse(outline_text(lessons, none, ""))
-  plan = Plan.new(survey.read_course(course, "-"), wanted, :paths)
-  journal.carry_out(course, plan, "")
+test "names sort as the outline does, and the table leads to every file" (trial: Trial) {
+  folder = trial.make_course()
+  plan = trial.apply(folder)
 
-  var found = Map<Int, Text>(), rows: List<Text> = ["change,old path,new path"]
-  visit(course, lessons, none, "", edit found)
-  for id, lesson in lessons {
-    before = paths_of(old_folder(lessons, id), lessons, id)
+  found = trial.find_lessons(folder)
+  var rows: List<List<Text>> = [["change", "old path", "new path"]]
+  for id, lesson in trial.lessons {
+    before = trial.paths_of(id, trial.old_folder(id))
     match lesson.fate {
-      :added => rows.push("added,,{found[id]}")
-      :removed => rows += before.map(path => "removed,{path},")
-      :stays | :moves => for at, path in paths_of(found[id], lessons, id) {
-        if at > 0 { expect course.read_text(path) == "{id}.{at}" }
-        if path != before[at] { rows.push("moved,{before[at]},{path}") }
+      :added => rows.push(["added", "", found[id]])
+      :removed => for path in before { rows.push(["removed", path, ""]) }
+      :stays | :moves => for at, path in trial.paths_of(id, found[id]) {
+        if at > 0 { expect folder.read_text(path) == "{id}.{at}" }
+        if path != before[at] { rows.push(["moved", before[at], path]) }
       }
     }
   }
 
-  expect plan.path_table().utf8_lossy().lines().sorted().join("\n") == rows.sorted().join("\n")
-  expect Plan.new(survey.read_course(course, "-"), wanted, :paths) == Plan { settled: plan.settled }
+  expect csv.rows(plan.path_table().utf8_lossy(), ',').sorted() == rows.sorted()
+  expect trial.plan(folder, trial.lines(_ => false)) == Plan { settled: plan.settled }
 }
