@@ -205,3 +205,63 @@ test "names sort as the outline does, and the table leads to every file" (trial:
   expect csv.rows(plan.path_table().utf8_lossy(), ',').sorted() == rows.sorted()
   expect trial.plan(folder, trial.lines(_ => false)) == Plan { settled: plan.settled }
 }
+
+// Every way to number these lessons from `lowest` up, where each keeps its number or gets the next.
+fn Trial.numberings(self, ids: [Int], lowest: Int) -> List<List<Int>> {
+  id = ids.first() else return [[]]
+  var firsts: List<Int> = [lowest], found = List<List<Int>>()
+  if @old_digits(id).to_int() is some(had) and had > lowest { firsts.push(had) }
+  for first in firsts {
+    for rest in @numberings(ids[1..], first + 1) { found.push([first] + rest) }
+  }
+
+  found
+}
+
+// What one folder's lessons keep with these positions: first their names, and then their numbers.
+fn Trial.kept(self, ids: [Int], positions: [Text]) -> (Int, Int) {
+  var names = 0, numbers = 0
+  for at, id in ids {
+    if @lessons[id].fate is :added { continue }
+    can_stay = @new_parent(id) == @old_parent(id) and not @lessons[id].is_retitled
+    names += Int(can_stay and positions[at] == @old_digits(id))
+    numbers += Int(positions[at].to_int() == @old_digits(id).to_int())
+  }
+
+  (if @priority is :paths { names } else { 0 }, numbers)
+}
+
+fn Trial.most_kept(self, ids: [Int]) -> (Int, Int) {
+  var most = (0, 0)
+  for numbers in @numberings(ids, 0) {
+    for width in 1..=18 {
+      positions = numbers.map(number => number.zero_pad(width))
+      if positions.all(digits => digits.size == width) { most = max(most, @kept(ids, positions)) }
+    }
+  }
+
+  most
+}
+
+test "each folder keeps as many names and numbers as any numbering could" (trial: Trial) {
+  folder = trial.make_course()
+  _ = trial.apply(folder)
+
+  found = trial.find_lessons(folder)
+  for _, siblings in found.keys().group_by(id => trial.new_parent(id)) {
+    positions = siblings.map(id => digits_of(found[id].split('/').last() else ""))
+    expect positions.all(digits => digits.size == positions[0].size)
+    expect trial.kept(siblings, positions) == trial.most_kept(siblings)
+  }
+}
+
+// Nothing is settled beforehand here, so a lesson that the outline drops may stay, in doubt.
+test "outline reads back just the lessons that were placed" (trial: Trial) {
+  folder = trial.make_course()
+  journal.carry_out(folder, trial.plan(folder, trial.lines(_ => true)), "")
+
+  printed = survey.outline_of(survey.read_course(folder, trial.separator.text)).lines()
+  lines = printed.filter(line => not line.trim().starts_with("#")).map(line => "{line}")
+  expect lines == trial.lines(_ => false)
+  expect not trial.plan(folder, lines).is_needed
+}
