@@ -43,7 +43,13 @@ pub fn roll_back(folder: io.Folder) -> Bool {
     spots = read_saved<Journal>(folder, placing).new_spots()
     drop_second_names(folder, spots)
     gather(folder, spots)
-    folder.rename_new(placing, gathering)
+
+    // The journal itself may have been left under both of its names.
+    if folder.exists(gathering) {
+      folder.remove(placing)
+    } else {
+      folder.rename_new(placing, gathering)
+    }
   }
 
   if folder.exists(gathering) {

@@ -1,4 +1,6 @@
+import file_details
 import system { FakeDisk }
+import ./faults { Fault, interrupt }
 
 fn disk_with_course() -> FakeDisk {
   var disk = FakeDisk.new()
@@ -80,11 +82,58 @@ test "after a power cut at any point, a rollback leaves all of the change or non
 
   expect is_done or cut_after < 80  // The cuts have to reach the end of the work.
   Disk.restart(each(0..4))
+  expect_all_or_none(is_done)
+}
 
+fn expect_all_or_none(is_done: Bool) {
   folder = io.Folder.open_to_edit("course")
   _ = roll_back(folder)
   is_recorded = latest_record(folder) is not none
   expect is_recorded or not is_done
   expect described(folder) == if is_recorded { as_planned } else { as_it_was }
   expect not is_unfinished(folder)
+}
+
+test "a rollback that's cut at any point is finished by the next" {
+  set_time_limit(120s)
+  var disk = disk_with_course()
+  disk.supports_new_renames = each(true, false)
+  with Fs, Disk, FileInfo, FileControl = edit disk { io.sync_tree(".") }
+
+  // Until the change has synced what it did, a later power cut can still undo it.
+  (first, second) = each(
+    (Fault.kill, Fault.power_cut(0)),
+    (Fault.power_cut(1), Fault.power_cut(2)),
+    (Fault.power_cut(0), Fault.kill),
+  )
+  cut_after = each(0..=100)
+  is_done = interrupt(edit disk, :change(tangled_plan()), first, cut_after)
+  expect is_done or cut_after < 100  // The cuts have to reach the end of the work.
+
+  var changes = 0, is_rolled_back = false
+  while not is_rolled_back {
+    var later = disk.at_snapshot()
+    is_rolled_back = interrupt(edit later, :rollback, second, changes)
+    with Fs, Disk, FileInfo, FileControl = edit later {
+      // What a rollback has finished, or found to be done, outlasts the fault.
+      if is_rolled_back { expect not is_unfinished(io.Folder.open_to_read("course")) }
+      expect_all_or_none(is_done)
+    }
+
+    changes += 1
+    expect changes < 100
+  }
+}
+
+test "a journal that was left under both of its names is rolled back" {
+  folder = io.Folder.open_to_edit("course")
+  journal = Journal { moves: tangled_plan().moves }
+  prepare(folder, journal, tangled_plan(), "")
+  gather(folder, journal.old_spots())
+  file_details.make_hard_link(
+    "course/.makeroom/pending/gathering.json",
+    "course/.makeroom/pending/placing.json",
+  )
+  expect roll_back(folder)
+  expect described(folder) == as_it_was
 }
