@@ -15,7 +15,7 @@ pub fn interrupt(edit disk: FakeDisk, job: Job, fault: Fault, changes: Int) -> B
   match fault {
     :kill => {
       disk.snapshot_at = changes
-      expect attempt(edit disk, job)
+      finish(edit disk, job)
       is_done = not disk.has_snapshot()
       disk = disk.at_snapshot()
       disk.snapshot_at = -1
@@ -37,17 +37,16 @@ pub fn interrupt(edit disk: FakeDisk, job: Job, fault: Fault, changes: Int) -> B
 }
 
 fn attempt(edit disk: FakeDisk, job: Job) -> Bool {
-  with Fs, Disk, FileInfo, FileControl = edit disk {
-    run(job) catch _ { return false }
-  }
-
+  finish(edit disk, job) catch _ { return false }
   true
 }
 
-fn run(job: Job) {
-  folder = io.Folder.open_to_edit("course")
-  match job {
-    :change(plan) => journal.carry_out(folder, plan, "")
-    :rollback => _ = journal.roll_back(folder)
+pub fn finish(edit disk: FakeDisk, job: Job) {
+  with Fs, Disk, FileInfo, FileControl = edit disk {
+    folder = io.Folder.open_to_edit("course")
+    match job {
+      :change(plan) => journal.carry_out(folder, plan, "")
+      :rollback => _ = journal.roll_back(folder)
+    }
   }
 }

@@ -1,8 +1,10 @@
 // Rearranges generated courses on a fake disk, and checks the result against the spec's words.
 import csv
 import io
+import random
 import system { FakeDisk }
 import ./course { Settled }
+import ./faults { Fault, interrupt }
 import ./journal
 import ./numbering { Priority }
 import ./outline
@@ -153,9 +155,13 @@ fn Trial.plan(self, folder: io.Folder, lines: [Text]) -> Plan {
   Plan.new(course, outline.parse(lines.join("\n")), @priority)
 }
 
-fn Trial.apply(self, folder: io.Folder) -> Plan {
+fn Trial.prepare(self, folder: io.Folder) -> Plan {
   @settle_doubts(folder)
-  plan = @plan(folder, @lines(id => @lessons[id].is_retitled))
+  @plan(folder, @lines(id => @lessons[id].is_retitled))
+}
+
+fn Trial.apply(self, folder: io.Folder) -> Plan {
+  plan = @prepare(folder)
   journal.carry_out(folder, plan, "")
   plan
 }
@@ -264,4 +270,61 @@ test "outline reads back just the lessons that were placed" (trial: Trial) {
   lines = printed.filter(line => not line.trim().starts_with("#")).map(line => "{line}")
   expect lines == trial.lines(_ => false)
   expect not trial.plan(folder, lines).is_needed
+}
+
+// ## Faults
+
+// Interrupts the job anywhere, with any fault. Generated values would lean toward its two ends.
+fn strike(edit disk: FakeDisk, job: faults.Job, edit rng: random.Rng) -> Bool {
+  var rehearsal = disk.at_snapshot()
+  start = rehearsal.changes_tried
+  faults.finish(edit rehearsal, job)
+  changes = rng.below(rehearsal.changes_tried - start + 1)
+  fault: Fault = match rng.below(4) {
+    0 => :kill
+    1 => :disk_error
+    else => :power_cut(u8(rng.below(8)))
+  }
+
+  interrupt(edit disk, job, fault, changes)
+}
+
+// Every path in the course and its records, and what each file holds.
+fn contents(edit disk: FakeDisk) -> List<Text> {
+  with Fs, Disk, FileInfo, FileControl = edit disk {
+    folder = io.Folder.open_to_read("course")
+    folder.walk(enter: _ => true).filter(entry => entry.name != ".makeroom").map(entry => {
+      is_folder = entry.stat.kind is :folder
+      if is_folder { entry.name } else { "{entry.name}={folder.read_text(entry.name)}" }
+    })
+  }
+}
+
+test "whatever cuts a change and its rollbacks short, all of it is made or none" (
+  trial: Trial,
+  is_like_nfs: Bool,
+  seed: u64,
+) {
+  var disk = FakeDisk.new(), plan = Plan {}
+  disk.supports_new_renames = not is_like_nfs
+  with Fs, Disk, FileInfo, FileControl = edit disk { plan = trial.prepare(trial.make_course()) }
+
+  as_it_was = contents(edit disk)
+  var undisturbed = disk.at_snapshot()
+  faults.finish(edit undisturbed, :change(plan))
+  as_planned = contents(edit undisturbed)
+
+  var rng = random.new(seed)
+  for rollbacks_cut in [0, 0, 1, 1, 2, 3] {
+    var struck = disk.at_snapshot()
+    is_done = strike(edit struck, :change(plan), edit rng)
+    for _ in 0..rollbacks_cut { _ = strike(edit struck, :rollback, edit rng) }
+
+    faults.finish(edit struck, :rollback)
+    if contents(edit struck) != as_planned {
+      expect not is_done and contents(edit struck) == as_it_was
+      faults.finish(edit struck, :change(plan))
+      expect contents(edit struck) == as_planned
+    }
+  }
 }
