@@ -40,7 +40,7 @@ pub fn roll_back(folder: io.Folder) -> Bool {
   folder.sync_tree()
 
   if folder.exists(placing) {
-    spots = read_saved<Journal>(folder, placing).new_spots()
+    spots = read_journal(folder, placing).new_spots()
     drop_second_names(folder, spots)
     gather(folder, spots)
 
@@ -53,7 +53,7 @@ pub fn roll_back(folder: io.Folder) -> Bool {
   }
 
   if folder.exists(gathering) {
-    spots = read_saved<Journal>(folder, gathering).old_spots()
+    spots = read_journal(folder, gathering).old_spots()
     drop_second_names(folder, spots)
     place(folder, spots)
     folder.remove(gathering)
@@ -104,7 +104,9 @@ fn prepare(folder: io.Folder, journal: Journal, plan: Plan, outline_text: Str) {
   folder.save_new(gathering, json.encode(journal))
 }
 
-fn slot_of(index: Int, move: Move) -> Text {
+type Slot = Text where it.starts_with("{pending}/moving/") or it.starts_with("{pending}/removed/")
+
+fn slot_of(index: Int, move: Move) -> Slot {
   if move.removed_path() is some(path) {
     "{pending}/removed/{index}/{name_of(path)}"
   } else {
@@ -112,8 +114,11 @@ fn slot_of(index: Int, move: Move) -> Text {
   }
 }
 
+// A plan never touches what's hidden at the top of a course, where the journal is.
+type CoursePath = Text where not it.starts_with(".")
+
 // Where something is in the course, when it isn't in its slot.
-data Spot { path: Text, slot: Text }
+data Spot { path: CoursePath, slot: Slot }
 
 fn Journal.old_spots(self) -> List<Spot> { @spots(move => move.old_path) }
 
@@ -156,6 +161,16 @@ pub DamagedJournal is Shown {
   fn text(self) -> LogLine { "{@path} is damaged" }
 }
 
+fn read_journal(folder: io.Folder, path: Str) -> Journal {
+  journal = read_saved<Journal>(folder, path)
+  paths = journal.moves.flat_map(move => [move.old_path, move.new_path]).filter_map(each => each)
+  if paths.any(each => CoursePath.of(each) is none) {
+    fail DamagedJournal { path: folder.name_of(path) }
+  }
+
+  journal
+}
+
 fn read_saved<T: Json + Owned>(folder: io.Folder, path: Str) -> T {
   contents = folder.read(path)
   json.decode_saved<T>(contents) catch _ { fail DamagedJournal { path: folder.name_of(path) } }
@@ -164,10 +179,17 @@ fn read_saved<T: Json + Owned>(folder: io.Folder, path: Str) -> T {
 // Removes this module's own files, and empty folders. It fails if a slot still holds anything.
 fn clear_pending(folder: io.Folder) {
   for entry in reverse folder.walk(pending, below => not below.has('/')) {
-    if entry.stat.kind is :folder or not entry.name.has('/') {
-      folder.remove("{pending}/{entry.name}")
+    path = "{pending}/{entry.name}"
+    if entry.stat.kind is :folder {
+      remove_empty(folder, path)
+    } else if not entry.name.has('/') {
+      folder.remove(path)
     }
   }
 
-  folder.remove(pending)
+  remove_empty(folder, pending)
+}
+
+fn remove_empty(folder: io.Folder, path: Str) {
+  if not folder.remove_folder_if_empty(path) { fail folder.error(path, :not_empty) }
 }

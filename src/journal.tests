@@ -69,6 +69,30 @@ test "lessons in their slots outlive a lost journal" {
   expect folder.read_text("{pending}/moving/0/x") == "a/x"
 }
 
+test "a journal can't pass a slot off as its file's second name" {
+  folder = io.Folder.open_to_edit("course")
+  slot = "{pending}/moving/0"
+  folder.make_folders("{pending}/moving")
+  folder.rename_new("a/x", slot)
+  folder.save(gathering, json.encode(Journal { moves: [Move { old_path: slot, new_path: "a/y" }] }))
+  expect roll_back(folder) fails DamagedJournal { .. }
+  expect folder.read_text(slot) == "a/x"
+}
+
+test "a file that has taken an old name isn't mistaken for the one in the slot" {
+  folder = io.Folder.open_to_edit("course")
+  plan = Plan { moves: [Move { old_path: "c/p", new_path: "c/r" }] }
+  journal = Journal { moves: plan.moves }
+  prepare(folder, journal, plan, "")
+  gather(folder, journal.old_spots())
+  folder.save("c/p", "newer")
+  expect roll_back(folder) fails io.Error { reason: :exists, .. }
+
+  folder.rename_new("c/p", "newer")
+  expect roll_back(folder)
+  expect described(folder) == "{as_it_was} newer=newer"
+}
+
 test "after a power cut at any point, a rollback leaves all of the change or none" {
   io.sync_tree(".")
   cut_after = each(0..=80)

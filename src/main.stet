@@ -10,7 +10,7 @@ import ./outline
 import ./plan { Plan, already_matches }
 import ./survey
 
-// Nothing that the program calls can replace a file, and it only removes names in its own folder.
+// Nothing that the program calls can replace a file, and only `remove` can delete one.
 claim never uses files except [
   files.read,
   io.Folder.open_to_edit,
@@ -21,9 +21,42 @@ claim never uses files except [
   io.Folder.save_new,
   io.Folder.rename_new,
   io.Folder.remove,
+  io.Folder.remove_folder_if_empty,
 ]
 
-claim before io.Folder.remove(path: removed) { removed.starts_with(".makeroom/pending") }
+// The teacher's files wait in folders below .makeroom/pending during a change. One of them only
+// loses its name there if it has another in the course, and nothing has moved since that was seen.
+claim before io.Folder.remove(path: removed) {
+  is_journal_file(removed)
+    or (removed.starts_with(".makeroom/pending/")
+      and has_name_in_course(removed)
+      and after io.Folder.rename_new returned _ { has_name_in_course(removed) })
+}
+
+// Nothing of the teacher's can be moved to where it would pass for one of the journal's files.
+claim before io.Folder.rename_new(from: from, to: to) {
+  to != ".makeroom"
+    and to != ".makeroom/pending"
+    and (is_journal_file(from) or not is_journal_file(to))
+}
+
+claim before io.Folder.remove_folder_if_empty(path: removed) {
+  removed == ".makeroom/pending" or removed.starts_with(".makeroom/pending/")
+}
+
+// Whether the path is directly inside .makeroom/pending.
+spec fn is_journal_file(path: Str) -> Bool {
+  path.strip_prefix(".makeroom/pending/") is some(name) and not name.has('/')
+}
+
+// Whether the file at this path was seen to be the same as one that isn't hidden.
+spec fn has_name_in_course(path: Str) -> Bool {
+  any io.Folder.stat(path: hidden) returned some(one) {
+    hidden == path and any io.Folder.stat(path: visible) returned some(other) {
+      not visible.starts_with(".") and one.device == other.device and one.inode == other.inode
+    }
+  }
+}
 
 // Renumbers a course's folders to match an outline, and breaks as few paths as it can.
 data Options {
