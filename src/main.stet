@@ -24,6 +24,12 @@ claim never uses files except [
   io.Folder.remove_folder_if_empty,
 ]
 
+// Only two commands write anything, and only one of them carries out a plan.
+claim never uses files except [files.read, io.Folder.lock, apply, recover]
+claim never uses journal.carry_out except [apply]
+claim never uses apply except [run]
+claim never uses recover except [run]
+
 // The teacher's files wait in folders below .makeroom/pending during a change. One of them only
 // loses its name there if it has another in the course, and nothing has moved since that was seen.
 claim before io.Folder.remove(path: removed) {
@@ -109,7 +115,7 @@ fn lock_to_read(folder: io.Folder) -> io.Lock {
 
 fn apply(path: Path, outline_path: Path, consent: Consent, options: Options) -> Plan {
   claim before journal.carry_out(plan: carried) {
-    consent.remove or carried.moves.all(move => move.removed_path() is none)
+    consent.remove or carried.moves.all(move => move.old_path is none or move.new_path is not none)
   }
 
   outline_text = io.read_text(outline_path)
@@ -180,6 +186,9 @@ fn make_plan(folder: io.Folder, outline_text: Str, options: Options) -> Plan {
 
 // Printing comes after the lock is released, so that a pager holds up no other run.
 fn run(options: Options) {
+  claim before apply(consent: given) { options.command is :apply(_, _, asked) and given == asked }
+  claim before recover { options.command is :recover(_) }
+
   match options.command {
     :outline(course) => io.write_stdout(current_outline(course.path(), options.separator))
     :plan(course, wanted) => print_table(preview(course.path(), wanted.path(), options))
