@@ -59,7 +59,13 @@ fn split_path(path: Str) -> (Str, Str) {
 pub fn name_of(path: Str) -> Str { split_path(path).1 }
 
 pub fn join_path(folder: Str, name: Str) -> Text {
+  claim result == path_inside(folder, name)
+
   if folder.is_empty() { name } else { "{folder}/{name}" }
+}
+
+pub spec fn path_inside(folder: [u8], name: [u8]) -> [u8] {
+  if folder.is_empty() { name } else { folder + ['/'] + name }
 }
 
 pub fn Course.folder_at(self, path: Str) -> NodeId? {

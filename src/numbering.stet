@@ -34,7 +34,7 @@ spec fn unchanged(
   unchanged(entries, priority, width, numbers, count - 1) + Int(is_same)
 }
 
-spec fn fits(numbers: [Int], count: Int, width: Width) -> Bool {
+pub spec fn fits(numbers: [Int], count: Int, width: Width) -> Bool {
   numbers.size == count and rises_within(numbers, 0, 10.power(width))
 }
 
@@ -49,6 +49,7 @@ pub fn choose(entries: [Entry], priority: Priority) -> Numbering {
     }
   }
 
+  if entries.is_empty() { return Numbering { width: new_folder_width, numbers: [] } }
   scale = Scale.new(entries, priority)
   width = usual_width(entries)
   wishes = scale.wishes(entries, width)

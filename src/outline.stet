@@ -22,7 +22,25 @@ pub data Item {
   children: List<ItemId> = [],
 }
 
-pub data Outline { items: List<Item> }
+pub type Outline { pub readonly items: List<Item> }
+  claim is_tree(@items)
+
+// Each chapter lists its own lessons, once each and in the order of their lines.
+pub spec fn is_tree(items: [Item]) -> Bool {
+  every id, item in items {
+    every at, child in item.children {
+      id < child < items.size
+        and items[child].parent == id
+        and items[child].title.size > 0
+        and every earlier in 0..at { item.children[earlier] < child }
+    }
+  }
+}
+
+// The same outline, without its paths and + marks.
+pub fn Outline.titles_only(self) -> Outline {
+  Outline { items: @items.map(item => Item { ..item, origin: :by_title }) }
+}
 
 pub fn Outline.ids(self) -> List<ItemId> { List.filled_by(@items.size, id => id) }
 
@@ -48,6 +66,8 @@ pub fn parse(text: Str) -> Outline {
   var items: List<Item> = [Item { title: "", origin: :by_title, line_number: 0, parent: root }]
   var levels = List<Level>()
   for index, line in text.lines() {
+    invariant is_tree(items)
+
     if line.is_blank() or line.trim().starts_with("#") { continue }
     line_number = index + 1
     indent = line[..line.skip(0, indentation)]
@@ -78,6 +98,8 @@ fn enter_level(edit levels: List<Level>, indent: Str, previous: ItemId) -> ItemI
 }
 
 fn parse_item(line: Str) -> (Text, Origin) {
+  claim if succeeds { result.0.size > 0 }
+
   is_new = line == "+" or line.starts_with("+ ")
   (written_title, written_path) = cut_at_arrow(if is_new { line[1..].trim() } else { line })
   title = unquote(written_title.trim())

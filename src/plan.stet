@@ -5,7 +5,7 @@ import ./course { Course, NodeId, Settled, join_path, name_of }
 import ./layout { Layout }
 import ./matching { Matching }
 import ./numbering { Priority }
-import ./outline { Item, Outline }
+import ./outline { Outline }
 import ./repeats { Neighbors, Parents, Verdict }
 
 const max_name_bytes = 255  // This is Linux's limit.
@@ -81,8 +81,7 @@ pub fn Plan.new(course: Course, outline: Outline, priority: Priority) -> Plan {
 
 // Whether the course has just these titles, in this order, with nothing to rename.
 pub fn already_matches(course: Course, outline: Outline) -> Bool {
-  titles_only = Outline { items: outline.items.map(item => Item { ..item, origin: :by_title }) }
-  Plan.new(course, titles_only, :paths).moves.is_empty() catch _ { false }
+  Plan.new(course, outline.titles_only(), :paths).moves.is_empty() catch _ { false }
 }
 
 fn Plan.add(edit self, take old_path: Text?, take new_path: Text?, is_taken_along: Bool) {
