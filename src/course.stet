@@ -74,6 +74,8 @@ pub fn Course.folder_at(self, path: Str) -> NodeId? {
 
 // For each node, how many paths there are at or below it.
 pub fn Course.tree_sizes(self) -> List<Int> {
+  claim every size in result { size >= 1 }
+
   var sizes = List.filled(@nodes.size, 1)
   for id in reverse 1..@nodes.size { sizes[@nodes[id].parent] += sizes[id] }
 

@@ -1,8 +1,8 @@
 // Gives each item of an outline its new number and path.
-import ./course { Course, NumberedFolder, join_path, path_inside }
+import ./course { Course, NodeId, NumberedFolder, join_path, path_inside }
 import ./matching { Matching }
-import ./names { Prefix }
-import ./numbering { Entry, Numbering, Priority, fits }
+import ./names { Prefix, Width }
+import ./numbering { Entry, Numbering, Priority, fits, unchanged }
 import ./outline { ItemId, Outline }
 
 pub data Place {
@@ -27,30 +27,192 @@ pub fn Layout.new(
     is_placed(outline, course.separator, parent, result.numberings[parent], result.places)
   }
 
+  claim every parent in 0..outline.items.size {
+    source = Source { course, outline, matching, old_positions: result.old_positions }
+    source.keeps_most(parent, priority, result.numberings[parent])
+  }
+
   old_positions = find_positions(course, outline, matching)
+  source = Source { course, outline, matching, old_positions }
   sizes = course.tree_sizes()
   var places = List.filled(outline.items.size, Place { path: "", positions: [] })
   var numberings = List<Numbering>()
-  for parent, chapter in outline.items {
+  for parent in 0..outline.items.size {
     invariant places.size == outline.items.size and numberings.size == parent
     invariant every done in 0..parent {
       is_placed(outline, course.separator, done, numberings[done], places)
     }
 
-    entries = chapter.children.map(item => {
-      folder = matching.folder_of[item] else return Entry { had: none, paths: 0 }
-      can_stay = matching.folder_of[parent] == course.nodes[folder].parent
-        and course.numbered(folder)?.title == outline.items[item].title
-      Entry { had: old_positions[folder], paths: if can_stay { sizes[folder] } else { 0 } }
-    })
+    invariant every done in 0..parent { source.keeps_most(done, priority, numberings[done]) }
 
-    chosen = numbering.choose(entries, priority)
+    chosen = source.number_lessons(sizes, parent, priority)
     place_lessons(edit places, outline, course.separator, parent, chosen)
     numberings.push(chosen)
   }
 
   Layout { old_positions, numberings, places }
 }
+
+// ## Keeping names
+
+// What the numbers are chosen from.
+data Source {
+  course: read Course,
+  outline: read Outline,
+  matching: read Matching,
+  old_positions: [Prefix?],
+} where old_positions.size == course.nodes.size
+
+// No other rising numbers, at any width, let more of this chapter's lessons keep what they had.
+spec fn Source.keeps_most(self, parent: ItemId, priority: Priority, chosen: Numbering) -> Bool {
+  count = @outline.items.get(parent)?.children.size else return false
+  every width: Width, other: [Int] {
+    if fits(other, count, width) {
+      @kept(parent, priority, width, other, count)
+        <= @kept(parent, priority, chosen.width, chosen.numbers, count)
+    }
+  }
+}
+
+// How many of the chapter's first `count` lessons keep what they had, given these numbers.
+spec fn Source.kept(
+  self,
+  parent: ItemId,
+  priority: Priority,
+  width: Int,
+  numbers: [Int],
+  count: Int,
+) -> Int {
+  decreases count
+
+  if count <= 0 { return 0 }
+  item = @outline.items.get(parent)?.children.get(count - 1) else return 0
+  number = numbers.get(count - 1) else return 0
+  @kept(parent, priority, width, numbers, count - 1)
+    + Int(@keeps(parent, item, priority, width, number))
+}
+
+// Whether the lesson's folder is already in this chapter, under the very name that it would get.
+// With `:numbers`, it only has to have had this number, wherever it was.
+spec fn Source.keeps(
+  self,
+  parent: ItemId,
+  item: ItemId,
+  priority: Priority,
+  width: Int,
+  number: Int,
+) -> Bool {
+  some(some(folder)) = @matching.folder_of.get(item) else return false
+  node = @course.nodes.get(folder) else return false
+  title = @outline.items.get(item)?.title else return false
+  match priority {
+    :paths => node.is_folder
+      and @matching.folder_of.get(parent) is some(some(chapter))
+      and node.parent == chapter
+      and node.name == zero_padded(number, width) + @course.separator.bytes + title.bytes
+    :numbers => @position_of(folder, title)?.number == number
+  }
+}
+
+fn Source.number_lessons(self, sizes: [Int], parent: ItemId, priority: Priority) -> Numbering {
+  proved require parent < @outline.items.size, every size in sizes { size >= 1 }
+  claim fits(result.numbers, @outline.items[parent].children.size, result.width)
+  claim @keeps_most(parent, priority, result)
+
+  entries = @outline.items[parent].children.map(item => @entry(sizes, parent, item))
+  chosen = numbering.choose(entries, priority)
+  prove every width: Width, other: [Int] {
+    if fits(other, entries.size, width) {
+      @kept(parent, priority, width, other, entries.size)
+        == unchanged(entries, priority, width, other, entries.size)
+    }
+  } by {
+    counts_agree(self, parent, entries, priority, width, other, entries.size)
+  }
+
+  proof counts_agree(self, parent, entries, priority, chosen.width, chosen.numbers, entries.size)
+  chosen
+}
+
+fn Source.entry(self, sizes: [Int], parent: ItemId, item: ItemId) -> Entry {
+  proved require every size in sizes { size >= 1 }
+  proved require item < @outline.items.size and @outline.items[item].title.size > 0
+  claim @describes(parent, item, result)
+
+  folder = @matching.folder_of[item] else return Entry { had: none, paths: 0 }
+  title = @outline.items[item].title
+  can_stay = @matching.folder_of[parent] == @course.nodes[folder].parent
+    and @course.numbered(folder)?.title == title
+
+  proof names.parts_spell_name(@course.nodes[folder].name, @course.separator)
+  prove every prefix: Prefix {
+    if prefix.number < 10.power(prefix.width)
+        and @course.nodes[folder].name
+          == zero_padded(prefix.number, prefix.width) + @course.separator.bytes + title.bytes {
+      names.split(@course.nodes[folder].name, @course.separator) is some(parts)
+        and parts.prefix == prefix
+        and parts.title == title
+    }
+  } by {
+    names.name_reads_back(prefix, @course.separator, title)
+  }
+
+  Entry { had: @position_of(folder, title), paths: if can_stay { sizes[folder] } else { 0 } }
+}
+
+// The first case repeats `old_positions`, so that the proof needn't rely on how those were found.
+fn Source.position_of(self, folder: NodeId, title: Str) -> Prefix? {
+  if @course.numbered(folder) is some(name) and name.title == title {
+    name.prefix
+  } else {
+    @old_positions[folder]
+  }
+}
+
+// The numbering counts this entry as unchanged just when the lesson keeps what it had.
+spec fn Source.describes(self, parent: ItemId, item: ItemId, entry: Entry) -> Bool {
+  every priority: Priority, prefix: Prefix {
+    if prefix.number < 10.power(prefix.width) {
+      entry.is_unchanged(priority, prefix.width, prefix.number)
+        == @keeps(parent, item, priority, prefix.width, prefix.number)
+    }
+  }
+}
+
+proof fn counts_agree(
+  source: Source,
+  parent: ItemId,
+  entries: [Entry],
+  priority: Priority,
+  width: Width,
+  numbers: [Int],
+  count: Int,
+) {
+  require parent < source.outline.items.size,
+    source.outline.items[parent].children.size == entries.size
+  require every at, item in source.outline.items[parent].children {
+    source.describes(parent, item, entries[at])
+  }
+
+  require fits(numbers, entries.size, width), 0 <= count <= entries.size
+  decreases count
+  claim source.kept(parent, priority, width, numbers, count)
+    == unchanged(entries, priority, width, numbers, count)
+
+  if count > 0 {
+    counts_agree(source, parent, entries, priority, width, numbers, count - 1)
+    prefix = Prefix { number: numbers[count - 1], width }
+    prove entries[count - 1].is_unchanged(priority, prefix.width, prefix.number) == source.keeps(
+      parent,
+      source.outline.items[parent].children[count - 1],
+      priority,
+      prefix.width,
+      prefix.number,
+    )
+  }
+}
+
+// ## Placing lessons
 
 // Each of the chapter's lessons is inside it, under its own number and title, and their paths sort
 // as plain text in the outline's order.
@@ -119,6 +281,8 @@ proof fn paths_sort_as_names(folder: [u8], first: [u8], second: [u8]) {
     less_past(path_inside(folder, first), path_inside(folder, second), folder.size + 1)
   }
 }
+
+// ## Old positions
 
 fn find_positions(course: Course, outline: Outline, matching: Matching) -> List<Prefix?> {
   var positions: List<Prefix?> = List.filled(course.nodes.size, none)

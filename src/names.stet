@@ -65,6 +65,29 @@ pub proof fn name_reads_back(prefix: Prefix, separator: Separator, title: Str) {
   fills_width(prefix)
 }
 
+// A name that splits is spelled just as its two parts would be, so keeping both keeps the name.
+pub proof fn parts_spell_name(name: Str, separator: Separator) {
+  claim if split(name, separator) is some(parts) {
+    name
+      == zero_padded(parts.prefix.number, parts.prefix.width) + separator.bytes + parts.title.bytes
+  }
+
+  if split(name, separator) is some(parts) {
+    digits = leading_digits(name)
+    fits_in_digits(digits)
+    fills_width(parts.prefix)
+    one_spelling(digits, zero_padded(parts.prefix.number, parts.prefix.width))
+  }
+}
+
+proof fn fits_in_digits(digits: [u8]) {
+  require every byte in digits { '0' <= byte <= '9' }
+  decreases digits.size
+  claim 0 <= value_of_digits(digits, 10) < 10.power(digits.size)
+
+  if digits.size > 0 { fits_in_digits(digits[..digits.size - 1]) }
+}
+
 // Whatever the titles are, names of one width sort as their numbers do.
 pub proof fn names_sort_by_number(first: Prefix, second: Prefix, a: [u8], b: [u8]) {
   require first.width == second.width, first.number < second.number < 10.power(first.width)

@@ -17,7 +17,7 @@ pub type Priority = paths | numbers
 pub data Numbering { width: Width, numbers: List<Int> }
 
 // How many of the first `count` entries keep their names, or with `:numbers`, just their numbers.
-spec fn unchanged(
+pub spec fn unchanged(
   entries: [Entry],
   priority: Priority,
   width: Int,
@@ -27,11 +27,14 @@ spec fn unchanged(
   decreases count
 
   if count <= 0 or count > entries.size or count > numbers.size { return 0 }
-  last = entries[count - 1]
-  is_same = last.had is some(had)
-    and had.number == numbers[count - 1]
-    and (priority is :numbers or (had.width == width and last.paths > 0))
+  is_same = entries[count - 1].is_unchanged(priority, width, numbers[count - 1])
   unchanged(entries, priority, width, numbers, count - 1) + Int(is_same)
+}
+
+pub spec fn Entry.is_unchanged(self, priority: Priority, width: Int, number: Int) -> Bool {
+  @had is some(had)
+    and had.number == number
+    and (priority is :numbers or (had.width == width and @paths > 0))
 }
 
 pub spec fn fits(numbers: [Int], count: Int, width: Width) -> Bool {
