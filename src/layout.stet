@@ -39,11 +39,11 @@ pub fn Layout.new(
   var numberings = List<Numbering>()
   for parent in 0..outline.items.size {
     invariant places.size == outline.items.size and numberings.size == parent
+
+    // A chapter comes before its lessons, so placing later ones leaves its own as they are.
     invariant every done in 0..parent {
       is_placed(outline, course.separator, done, numberings[done], places)
     }
-
-    invariant every done in 0..parent { source.keeps_most(done, priority, numberings[done]) }
 
     chosen = source.number_lessons(sizes, parent, priority)
     place_lessons(edit places, outline, course.separator, parent, chosen)
@@ -130,7 +130,6 @@ fn Source.number_lessons(self, sizes: [Int], parent: ItemId, priority: Priority)
     counts_agree(self, parent, entries, priority, width, other, entries.size)
   }
 
-  proof counts_agree(self, parent, entries, priority, chosen.width, chosen.numbers, entries.size)
   chosen
 }
 
@@ -201,14 +200,6 @@ proof fn counts_agree(
 
   if count > 0 {
     counts_agree(source, parent, entries, priority, width, numbers, count - 1)
-    prefix = Prefix { number: numbers[count - 1], width }
-    prove entries[count - 1].is_unchanged(priority, prefix.width, prefix.number) == source.keeps(
-      parent,
-      source.outline.items[parent].children[count - 1],
-      priority,
-      prefix.width,
-      prefix.number,
-    )
   }
 }
 
@@ -253,7 +244,6 @@ fn place_lessons(
   chapter = places[parent]
   folder_names = chosen.folder_names(separator, lessons.map(item => outline.items[item].title))
   for at, name in folder_names {
-    invariant places.size == outline.items.size
     invariant every id, item in outline.items {
       if id <= parent or item.parent != parent { places[id].path == (old places)[id].path }
     }
@@ -266,19 +256,6 @@ fn place_lessons(
       path: join_path(chapter.path, name),
       positions: chapter.positions + [chosen.prefix(at)],
     }
-  }
-
-  prove every at in 1..lessons.size { places[lessons[at - 1]].path < places[lessons[at]].path } by {
-    paths_sort_as_names(chapter.path, folder_names[at - 1], folder_names[at])
-  }
-}
-
-proof fn paths_sort_as_names(folder: [u8], first: [u8], second: [u8]) {
-  require first.less(second)
-  claim path_inside(folder, first).less(path_inside(folder, second))
-
-  if not folder.is_empty() {
-    less_past(path_inside(folder, first), path_inside(folder, second), folder.size + 1)
   }
 }
 

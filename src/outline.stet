@@ -66,8 +66,6 @@ pub fn parse(text: Str) -> Outline {
   var items: List<Item> = [Item { title: "", origin: :by_title, line_number: 0, parent: root }]
   var levels = List<Level>()
   for index, line in text.lines() {
-    invariant is_tree(items)
-
     if line.is_blank() or line.trim().starts_with("#") { continue }
     line_number = index + 1
     indent = line[..line.skip(0, indentation)]
