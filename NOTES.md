@@ -5,6 +5,7 @@
 - **Is 0 a spare number?** It's taken to be one, but only where using it saves a path or a number.
 - **May the program rely on its own records?** The names alone can't show that a lone `2-Data/10-Lists` is a lesson while a lone `01-Basics/404-page` isn't, and renumbering it would break rule 2. So each change records which folders are lessons. A copy of the course without `.makeroom` has `10-Lists` in doubt again, until an outline names it.
 - **What if a name can be read both ways?** Nothing in a hand-made `12-Factor App`, beside `01-Intro`, shows that 12 isn't its position. The outline decides, but the `outline` command suggests `Factor App`, and the teacher has to correct that once. Likewise, `10-minute-timer.mp3` in `10-Testing` is taken to repeat the lesson's number.
+- **Must the table be exact, or safe to open in a spreadsheet?** It's kept safe. Where a path could run as a formula, as `a;=b` could, the table has a `'` before the sign (`a;'=b`). So rule 5 holds for such a path only once that mark is taken out.
 
 ## Rules that must always hold
 1. Sorting the lessons' names as plain text gives exactly my outline's order.

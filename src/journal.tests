@@ -5,12 +5,14 @@ import ./faults { Fault, interrupt }
 fn disk_with_course() -> FakeDisk {
   var disk = FakeDisk.new()
   for path in ["a/x", "a/b/y", "c/p", "c/q", "d/z"] { disk.write_file("course/{path}", path) }
+  disk.folders["course/empty"] = true
   disk
 }
 
 with Fs, Disk, FileInfo, FileControl = disk_with_course()
 
 // A folder moves into its own child, two files trade names, one folder goes and another is new.
+// One that moves is empty, as the slot of the new one is.
 fn tangled_plan() -> Plan {
   Plan {
     moves: [
@@ -20,12 +22,13 @@ fn tangled_plan() -> Plan {
       Move { old_path: "c/q", new_path: "c/p" },
       Move { old_path: "d", new_path: none },
       Move { old_path: none, new_path: "new" },
+      Move { old_path: "empty", new_path: "new/empty" },
     ],
   }
 }
 
-const as_it_was = "a a/b a/b/y=a/b/y a/x=a/x c c/p=c/p c/q=c/q d d/z=d/z"
-const as_planned = "c c/p=c/q c/q=c/p new new/b new/b/a new/b/a/x=a/x new/b/y=a/b/y"
+const as_it_was = "a a/b a/b/y=a/b/y a/x=a/x c c/p=c/p c/q=c/q d d/z=d/z empty"
+const as_planned = "c c/p=c/q c/q=c/p new new/b new/b/a new/b/a/x=a/x new/b/y=a/b/y new/empty"
 
 fn described(folder: io.Folder) -> Text {
   entries = folder.walk(enter: path => path != records).filter(entry => entry.name != records)
@@ -95,7 +98,7 @@ test "a file that has taken an old name isn't mistaken for the one in the slot" 
 
 test "after a power cut at any point, a rollback leaves all of the change or none" {
   io.sync_tree(".")
-  cut_after = each(0..=80)
+  cut_after = each(0..=100)
   Disk.power_loss_after = cut_after
   is_done = {
     carry_out(io.Folder.open_to_edit("course"), tangled_plan(), "")
@@ -104,7 +107,7 @@ test "after a power cut at any point, a rollback leaves all of the change or non
     false
   }
 
-  expect is_done or cut_after < 80  // The cuts have to reach the end of the work.
+  expect is_done or cut_after < 100  // The cuts have to reach the end of the work.
   Disk.restart(each(0..4))
   expect_all_or_none(is_done)
 }

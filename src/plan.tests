@@ -20,6 +20,16 @@ test "the table has every path that changes, though only folders are moved" {
     """
 }
 
+test "a path is only altered in the table where a spreadsheet could run it as a formula" {
+  (name, written) =
+    each(("Signs (+, -, =)", "Signs (+, -, =)"), ("a\n\"b\", c", "a\n\"b\", c"), ("a;=b", "a;'=b"))
+  course = Course.new(["01-A/", "01-A/{name}"], "-")
+  table_text = Plan.new(course, outline.parse("B <- 01-A"), :paths).path_table().utf8_lossy()
+  row = csv.rows(table_text, ',')[2]
+  expect row == ["moved", "01-A/{written}", "01-B/{written}"]
+  expect csv.unescape_formula(row[2]) == "01-B/{name}"
+}
+
 test "a lesson that keeps its path in a new chapter is moved, but isn't in the table" {
   expect moves("01-A/ 01-A/01-X/", "+ A\n X") == ["01-A>", "01-A/01-X>01-A/01-X", ">01-A"]
   expect plan_for("01-A/ 01-A/01-X/", "+ A\n X").changed_paths.size == 2
