@@ -24,6 +24,10 @@ pub data Item {
 
 pub type Outline { pub readonly items: List<Item> }
   claim is_tree(@items)
+  // No line is left out of its chapter.
+  claim every id in 1..@items.size {
+    @items[id].parent < id and @items[@items[id].parent].children.has(id)
+  }
 
 // Each chapter lists its own lessons, once each and in the order of their lines.
 pub spec fn is_tree(items: [Item]) -> Bool {
