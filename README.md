@@ -32,7 +32,7 @@ Build it with `stet build`, and copy tmp/main onto your PATH as `makeroom`.
 
 Folders are named like `01-Title`. For another style, give `--separator`, as in `-s _` or `-s '. '`. With `--keep-numbers`, the padding widens whenever that saves a number, though that renames everything in the folder. The exit code is 1 for a refusal or a failure, and 2 for a wrong command line.
 
-Each change leaves its table, its outline and any lessons that it removed in `COURSE/.makeroom/N/`. Leave `.makeroom` out of what you publish.
+Each change leaves its table, its outline and any lessons that it removed in `COURSE/.makeroom/N/`. It also records which folders are lessons, for when their names alone would leave that in doubt. So keep `.makeroom` with your own copy, and leave it out of what you publish.
 
 ## The outline
 
@@ -49,18 +49,32 @@ Write a title on each line, without its position, and indent it below its chapte
 
 ## What's proved
 
-- In each folder, the names that are chosen sort as plain text in the order that they were asked for, whatever the titles are.
-- No other rising numbers, at any one width of up to 18 digits, leave more of a folder's own entries with their names. With `--keep-numbers`, none leave more entries with their numbers.
+- Each line of an outline is planned a path inside its chapter's, made of a number and that line's title. Each chapter's paths sort as plain text in the outline's order, whatever the titles are.
+- In each chapter, no other rising numbers, at any one width of up to 18 digits, leave more lessons with the names that they already have there. With `--keep-numbers`, none leave more lessons with their numbers.
 - A name made from a position and a title splits back into the same two, whatever digits the title has.
 - `outline` and `plan` only read files and take a lock.
 - `apply` carries out no plan that removes a lesson unless it's given `--remove`.
-- The program only renames and saves with calls that refuse to replace anything, and only deletes paths that start with `.makeroom/pending`.
+- The program only renames and saves with calls that refuse to replace anything.
+- None of your files is deleted, even while it waits in `.makeroom/pending` or after its lesson is removed. The program only deletes three things:
+  - files directly inside `.makeroom/pending`, where it keeps its journal and never moves anything of yours
+  - a name below there that an interrupted rename left behind, once it has seen the same file in the course, with nothing moved since
+  - that folder and those below it, when they're empty.
+
+The first two start once the outline has been read and its lines matched to folders, and end at the planned paths. With `--keep-numbers`, the second also takes as given which old numbers were positions. The last two are about the program's own calls. They don't cover another program that changes the course at the same moment, or what a disk loses in a power cut.
 
 ## What's only tested
 
-- Reading outlines, matching lines to folders, and giving the proved numbering the right entries.
+- Reading outlines, and matching lines to folders.
 - Telling a position from a title in a name that someone else made, and finding the files that repeat their parents' numbers. These are rules of thumb, which NOTES.md lists, so read the plan first.
-- That the course ends up as planned, and that the table has every changed path. This is tested on generated courses.
-- That a change is made whole or rolled back after a kill, a power cut or a failing disk, and that two runs take turns.
+- On generated courses, with several widths and separators, retitled lessons and `--keep-numbers`:
+  - The course ends up as planned, and the table has every changed path.
+  - The names on the disk keep as much as the best of all numberings. Among those that keep the most names, the one that's chosen keeps the most numbers.
+  - `outline` reads back the lessons that were placed, and no others.
+- That a change is made whole or rolled back after a kill, a power cut or a failing disk, even if the rollback is cut short too, and on a disk that renames as NFS does. This is tried at every step of one tangled plan, and at random steps of generated ones.
+- That an empty lesson is put back before the empty folders in `.makeroom/pending` are deleted. It wouldn't be if you deleted the journal by hand.
+- That two runs take turns.
 
-That no folder is given to two lines is checked at run time.
+## What's checked at run time
+
+- No folder is given to two lines, and no two things are given one path.
+- No path in a plan or a journal starts with a dot, so none leads into `.makeroom`. The proof about deleting relies on this check.
