@@ -38,8 +38,6 @@ pub fn Layout.new(
   var places = List.filled(outline.items.size, Place { path: "", positions: [] })
   var numberings = List<Numbering>()
   for parent in 0..outline.items.size {
-    invariant places.size == outline.items.size and numberings.size == parent
-
     // A chapter comes before its lessons, so placing later ones leaves its own as they are.
     invariant every done in 0..parent {
       is_placed(outline, course.separator, done, numberings[done], places)
