@@ -164,3 +164,12 @@ test "a journal that was left under both of its names is rolled back" {
   expect roll_back(folder)
   expect described(folder) == as_it_was
 }
+
+// Some disks, such as eCryptfs, have a lower limit than the one that a plan is checked against.
+test "a change is rolled back when the disk refuses a new name as too long" {
+  folder = io.Folder.open_to_edit("course")
+  plan = Plan { moves: [Move { old_path: "a", new_path: "x".repeat(256) }] }
+  expect carry_out(folder, plan, "") fails io.Error { reason: :invalid, .. }
+  expect roll_back(folder)
+  expect described(folder) == as_it_was
+}
