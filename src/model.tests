@@ -1,5 +1,6 @@
 // Rearranges generated courses on a fake disk, and checks the result against the spec's words.
 import csv
+import file_details
 import io
 import random
 import system { FakeDisk }
@@ -8,7 +9,7 @@ import ./faults { Fault, interrupt }
 import ./journal
 import ./numbering { Priority }
 import ./outline
-import ./plan { Plan }
+import ./plan { Move, Plan }
 import ./survey
 
 with Fs, Disk, FileInfo, FileControl = FakeDisk.new()
@@ -326,5 +327,41 @@ test "whatever cuts a change and its rollbacks short, all of it is made or none"
       faults.finish(edit struck, :change(plan))
       expect contents(edit struck) == as_planned
     }
+  }
+}
+
+// Why a new path can't be used, however often it's tried.
+type Obstacle = too_long | file | link
+
+test "a change is rolled back, whichever of its new paths can't be used" (
+  trial: Trial,
+  obstacle: Obstacle,
+) {
+  var disk = FakeDisk.new(), plan = Plan {}
+  with Fs, Disk, FileInfo, FileControl = edit disk { plan = trial.prepare(trial.make_course()) }
+
+  for path in plan.moves.filter_map(move => move.new_path) {
+    // The obstacle is at the top, so that the change doesn't carry it away.
+    blocked = if obstacle is :too_long { "x".repeat(256) } else { "x" }
+    moves = plan.moves.map(move => {
+      rest = move.new_path?.strip_prefix(path) else return move
+      if rest == "" or rest.starts_with("/") {
+        Move { ..move, new_path: blocked + rest }
+      } else {
+        move
+      }
+    })
+
+    var struck = disk.at_snapshot()
+    with Fs, Disk, FileInfo, FileControl = edit struck {
+      if obstacle is :file { io.save("course/x", "") }
+      if obstacle is :link { file_details.make_symlink("elsewhere", "course/x") }
+    }
+
+    expect faults.finish(edit struck, :change(Plan { moves })) fails io.Error { .. }
+    faults.finish(edit struck, :rollback)
+    with Fs, Disk, FileInfo, FileControl = edit struck { io.remove("course/x") }
+
+    expect contents(edit struck) == contents(edit disk)
   }
 }
