@@ -150,9 +150,14 @@ fn place(folder: io.Folder, spots: [Spot]) {
 fn drop_second_names(folder: io.Folder, spots: [Spot]) {
   for spot in spots {
     in_slot = folder.stat(spot.slot) else continue
-    in_course = folder.stat(spot.path) else continue
+    in_course = look_at(folder, spot.path) else continue
     if in_slot.is_same_file(in_course) { folder.remove(spot.slot) }
   }
+}
+
+// Nothing can have been moved to a name that the disk refuses, or through a link.
+inline fn look_at(folder: io.Folder, path: Str) -> io.Stat? {
+  folder.stat(path) catch io.Error { reason: :invalid | :link, .. } { none }
 }
 
 pub data DamagedJournal { path: Text }
