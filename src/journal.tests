@@ -173,3 +173,15 @@ test "a change is rolled back when the disk refuses a new name as too long" {
   expect roll_back(folder)
   expect described(folder) == as_it_was
 }
+
+test "a file that can't be read doesn't stop a rollback" {
+  folder = io.Folder.open_to_edit("course")
+  folder.save("c/.swap", "another user's")
+  folder.make_folders("new")
+  expect carry_out(folder, tangled_plan(), "") fails io.Error { reason: :exists, .. }
+
+  Disk.file_system = 0x65735546  // This is FUSE, which has no call to sync a whole disk.
+  Disk.denied = ["course/c/.swap"]
+  expect roll_back(folder)
+  expect not is_unfinished(folder)
+}
