@@ -16,7 +16,6 @@ claim never uses files except [
   io.Folder.open_to_edit,
   io.Folder.lock,
   io.Folder.sync,
-  io.Folder.sync_tree,
   io.Folder.make_folders,
   io.Folder.save_new,
   io.Folder.rename_new,
