@@ -56,6 +56,8 @@ fn split_path(path: Str) -> (Str, Str) {
   (folder, name)
 }
 
+pub fn parent_of(path: Str) -> Str { split_path(path).0 }
+
 pub fn name_of(path: Str) -> Str { split_path(path).1 }
 
 pub fn join_path(folder: Str, name: Str) -> Text {

@@ -9,7 +9,7 @@
 // the second. A new folder starts in its slot, and a removed one stays there.
 import io
 import json { Json }
-import ./course { Settled, name_of }
+import ./course { Settled, name_of, parent_of }
 import ./plan { Move, Plan }
 
 const records = ".makeroom"
@@ -34,10 +34,8 @@ pub fn carry_out(folder: io.Folder, plan: Plan, outline_text: Str) {
 
 // Puts back whatever an unfinished change had moved. Returns false if there was no such change.
 pub fn roll_back(folder: io.Folder) -> Bool {
-  // A run that was killed may not have synced its last rename, and what follows builds on that.
-  folder.sync(records)
+  sync_last_step(folder)
   if not is_unfinished(folder) { return false }
-  folder.sync_tree()
 
   if folder.exists(placing) {
     spots = read_journal(folder, placing).new_spots()
@@ -143,6 +141,25 @@ fn gather(folder: io.Folder, spots: [Spot]) {
 fn place(folder: io.Folder, spots: [Spot]) {
   for spot in spots {
     if folder.exists(spot.slot) { folder.rename_new(spot.slot, spot.path) }
+  }
+}
+
+// A run that was killed may not have synced its last rename, and a rollback builds on that.
+fn sync_last_step(folder: io.Folder) {
+  spots = if folder.exists(placing) {
+    read_journal(folder, placing).new_spots()
+  } else if folder.exists(gathering) {
+    read_journal(folder, gathering).old_spots()
+  } else {
+    []
+  }
+
+  var parents = Set<Text>()
+  parents.extend([records, pending])
+  for spot in spots { parents.extend([parent_of(spot.path), parent_of(spot.slot)]) }
+
+  for parent in parents {
+    if look_at(folder, parent)?.kind == :folder { folder.sync(parent) }
   }
 }
 

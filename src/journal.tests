@@ -185,3 +185,22 @@ test "a file that can't be read doesn't stop a rollback" {
   expect roll_back(folder)
   expect not is_unfinished(folder)
 }
+
+test "what a killed change had moved is on the disk before its rollback starts" {
+  var disk = disk_with_course()
+  with Fs, Disk, FileInfo, FileControl = edit disk { io.sync_tree(".") }
+
+  cut_after = each(0..=100)
+  is_done = interrupt(edit disk, :change(tangled_plan()), :kill, cut_after)
+  expect is_done or cut_after < 100  // The cuts have to reach the end of the work.
+
+  with Fs, Disk, FileInfo, FileControl = edit disk {
+    folder = io.Folder.open_to_edit("course")
+    has_begun = [gathering, placing, ".makeroom/1"].any(path => folder.exists(path))
+    sync_last_step(folder)
+    seen = folder.walk(enter: _ => true).map(entry => entry.name)
+    Disk.restart(0)
+    kept = io.Folder.open_to_read("course").walk(enter: _ => true).map(entry => entry.name)
+    if has_begun { expect kept == seen }
+  }
+}
