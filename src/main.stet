@@ -49,6 +49,15 @@ claim before io.Folder.remove_folder_if_empty(path: removed) {
   removed == ".makeroom/pending" or removed.starts_with(".makeroom/pending/")
 }
 
+// Each step is on the disk before the next one starts, and so is the last of a run that was killed.
+claim before io.Folder.rename_new { journal.sync_last_step returned _ }
+claim before io.Folder.remove { journal.sync_last_step returned _ }
+claim before io.Folder.make_folders(durable: is_durable) { is_durable }
+claim before io.Folder.save_new(durable: is_durable) { is_durable }
+claim before io.Folder.rename_new(durable: is_durable) { is_durable }
+claim before io.Folder.remove(durable: is_durable) { is_durable }
+claim before io.Folder.remove_folder_if_empty(durable: is_durable) { is_durable }
+
 // Whether the path is directly inside .makeroom/pending.
 spec fn is_journal_file(path: Str) -> Bool {
   path.strip_prefix(".makeroom/pending/") is some(name) and not name.has('/')
