@@ -72,6 +72,15 @@ test "lessons in their slots outlive a lost journal" {
   expect folder.read_text("{pending}/moving/0/x") == "a/x"
 }
 
+test "the table that says where they belong outlives it too" {
+  folder = io.Folder.open_to_edit("course")
+  plan = Plan { moves: [Move { old_path: "a", new_path: "c" }] }
+  expect carry_out(folder, plan, "") fails io.Error { reason: :exists, .. }
+  folder.remove(placing)
+  expect roll_back(folder) fails io.Error { reason: :not_empty, .. }
+  expect folder.exists("{pending}/paths.csv")
+}
+
 test "a journal can't pass a slot off as its file's second name" {
   folder = io.Folder.open_to_edit("course")
   slot = "{pending}/moving/0"
