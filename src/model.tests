@@ -365,3 +365,26 @@ test "a change is rolled back, whichever of its new paths can't be used" (
     expect contents(edit struck) == contents(edit disk)
   }
 }
+
+test "without its journal, a rollback keeps the table for as long as any file is in a slot" (
+  trial: Trial,
+  seed: u64,
+) {
+  var disk = FakeDisk.new(), plan = Plan {}, rng = random.new(seed)
+  with Fs, Disk, FileInfo, FileControl = edit disk { plan = trial.prepare(trial.make_course()) }
+
+  _ = strike(edit disk, :change(plan), edit rng)
+  with Fs, Disk, FileInfo, FileControl = edit disk {
+    for half in ["gathering", "placing"] { io.remove("course/.makeroom/pending/{half}.json") }
+  }
+
+  files = contents(edit disk).filter(entry => entry.has('='))
+  is_stranded =
+    files.any(file => file.contains("pending/moving/") or file.contains("pending/removed/"))
+  if is_stranded {
+    expect faults.finish(edit disk, :rollback) fails io.Error { reason: :not_empty, .. }
+    expect contents(edit disk).filter(entry => entry.has('=')) == files
+  } else {
+    faults.finish(edit disk, :rollback)
+  }
+}
