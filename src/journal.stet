@@ -198,14 +198,17 @@ fn read_saved<T: Json + Owned>(folder: io.Folder, path: Str) -> T {
   json.decode_saved<T>(contents) catch _ { fail DamagedJournal { path: folder.name_of(path) } }
 }
 
-// Removes this module's own files, and empty folders. It fails if a slot still holds anything.
+// Removes empty folders, and then this module's own files. If a slot still holds anything, it fails
+// while the table is still there to say where that belongs.
 fn clear_pending(folder: io.Folder) {
-  for entry in reverse folder.walk(pending, below => not below.has('/')) {
-    path = "{pending}/{entry.name}"
-    if entry.stat.kind is :folder {
-      remove_empty(folder, path)
-    } else if not entry.name.has('/') {
-      folder.remove(path)
+  entries = folder.walk(pending, below => not below.has('/'))
+  for entry in reverse entries {
+    if entry.stat.kind is :folder { remove_empty(folder, "{pending}/{entry.name}") }
+  }
+
+  for entry in entries {
+    if entry.stat.kind is not :folder and not entry.name.has('/') {
+      folder.remove("{pending}/{entry.name}")
     }
   }
 
