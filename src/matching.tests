@@ -51,3 +51,21 @@ test "a wrong separator doesn't lead to an empty copy of the course" {
   expect folders("01_Intro", "Intro") fails :other_separator(1, "01_Intro")
   expect folders("01_Intro", "+ Intro") == "new"
 }
+
+test "a lesson can move to a chapter where another folder looks like it" {
+  expect folders("01-A 01-A/Quiz 02-B 02-B/01-Quiz", "A\n Quiz\nB") == "01-A 02-B/01-Quiz 02-B"
+  expect folders("01-A 01-A/01-Recap 2024-Recap", "A\nRecap") == "01-A 01-A/01-Recap"
+  expect folders("10-A 10-A/10-Tips 20-B 20-B/10-10-Tips", "A\n Tips\n 10-Tips\nB")
+    == "10-A 10-A/10-Tips 20-B/10-10-Tips 20-B"
+}
+
+test "a line that may be new doesn't take a lesson from its own line" {
+  expect folders("10-Tips", "Tips\n10-Tips") fails :ambiguous(2, ["10-Tips"])
+  expect folders("10-Tips", "Tips\n+ 10-Tips") == "10-Tips new"
+  expect folders("10-Tips", "Tips <- 10-Tips\n10-Tips") == "10-Tips new"
+}
+
+test "a line that may be new doesn't fetch a folder in doubt, and drop its number" {
+  expect folders("01-A 2024-Recap", "A\n Recap") fails :ambiguous(2, ["2024-Recap"])
+  expect folders("01-A 2024-Recap", "A\n 2024-Recap") == "01-A 2024-Recap"
+}
