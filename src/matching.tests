@@ -69,3 +69,88 @@ test "a line that may be new doesn't fetch a folder in doubt, and drop its numbe
   expect folders("01-A 2024-Recap", "A\n Recap") fails :ambiguous(2, ["2024-Recap"])
   expect folders("01-A 2024-Recap", "A\n 2024-Recap") == "01-A 2024-Recap"
 }
+
+// ## Generated courses
+
+// Each of these can be taken for some of the others.
+table Name    | text: Str {
+  tips        | "Tips"
+  tips_at_1   | "01-Tips"
+  tips_at_10  | "10-Tips"
+  ten_tips    | "20-10-Tips"
+  old_tips    | "2024-Tips"
+  dated_tips  | "03-2024-Tips"
+  quiz        | "Quiz"
+  quiz_at_2   | "02-Quiz"
+  narrow_quiz | "4-Quiz"
+  four_quiz   | "05-4-Quiz"
+  part        | "06-Part"
+}
+
+type Digit = Int where 0 <= it <= 9
+
+data Draft { name: Name, parent: Digit, new_parent: Digit }
+
+type Drafts = List<Draft> where it.size <= 10
+
+fn course_of(drafts: Drafts) -> Course {
+  var paths: List<Text> = [""]
+  for draft in drafts {
+    paths.push_unique("{paths[draft.parent % paths.size]}{draft.name.text}/")
+  }
+
+  Course.new(paths[1..], "-")
+}
+
+// What `outline` would list.
+fn lessons_in(course: Course, parent: NodeId) -> List<NumberedFolder> {
+  course.numbered_in(parent)
+    .filter(folder => not folder.is_doubtful)
+    .flat_map(folder => [folder] + lessons_in(course, folder.id))
+}
+
+// Every lesson's line, in a new place. One whose title another lesson shares has its path.
+fn moved_lines(course: Course, drafts: Drafts) -> List<Text> {
+  lessons = lessons_in(course, top)
+  var lines = List<Text>(), depth = -1
+  for at, lesson in lessons.reversed() {
+    depth = drafts[at].new_parent % (depth + 2)
+    is_shared = lessons.count(other => other.title == lesson.title) > 1
+    path = if is_shared { " <- {course.nodes[lesson.id].path}" } else { "" }
+    lines.push("{" ".repeat(depth)}{lesson.title}{path}")
+  }
+
+  lines
+}
+
+test "a lesson's line stays with its folder, wherever it's moved to" (drafts: Drafts) {
+  course = course_of(drafts)
+  found = Matching.new(course, outline.parse(moved_lines(course, drafts).join("\n"))).folder_of
+  expect found[1..] == lessons_in(course, top).reversed().map(lesson => some(lesson.id))
+}
+
+test "an added line takes no lesson, and no folder from afar without its whole name" (
+  drafts: Drafts,
+  added: Name,
+  is_indented: Bool,
+) {
+  course = course_of(drafts)
+  lines = moved_lines(course, drafts)
+  indent = if is_indented and lines.last() is some(last) {
+    " ".repeat(last.skip(0, " ") + 1)
+  } else {
+    ""
+  }
+
+  wanted = outline.parse((lines + [indent + added.text]).join("\n"))
+  found = Matching.new(course, wanted).folder_of catch :ambiguous(_, _) | :other_separator(_, _) {
+    return
+  }
+
+  lessons = lessons_in(course, top).reversed()
+  expect found[1..=lessons.size] == lessons.map(lesson => some(lesson.id))
+  if found[lessons.size + 1] is some(folder) {
+    chapter = found[wanted.items[lessons.size + 1].parent]
+    expect course.nodes[folder].parent == chapter or course.nodes[folder].name == added.text
+  }
+}
