@@ -29,6 +29,7 @@
 - So does one whose number is in doubt, with a warning: one that's wider or narrower than its neighbors' (or, if it's alone and has no leading zero, its parent's), or that looks like a year where no other number has four digits. A plain count such as 1 to 12 isn't in doubt.
 - That guess is only made for a folder that the latest change didn't settle. While it stays at the path where that change left it, a lesson stays a lesson, and a folder in doubt stays in doubt until an outline names it. This is kept in `.makeroom/N/settled.json`. If that's missing, every folder is guessed at again, and if it's damaged, the command stops.
 - An outline that moves nothing, but names a folder in doubt, counts as a change. Its record has an empty table.
+- A folder in doubt is only moved to another chapter by its whole name or its path. A line with just the rest of its name is refused there, and so is one with the whole name of a lesson that also has its own line (`10-Tips` beside `Tips`).
 - Lessons with the same title in one chapter are matched in order, if there are as many lines as folders.
 - Names that start with a dot, and lost+found, aren't looked into, renamed or listed in the table. Any other folder that can't be read stops the command.
 - Applying the latest outline again changes nothing while the course has its titles in its order, even if it has `<-` or `+`.

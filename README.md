@@ -40,8 +40,8 @@ Write a title on each line, without its position, and indent it below its chapte
 
 | Line | Meaning |
 |-|-|
-| `Loops` | The folder with this title in this chapter, or else the only one left elsewhere, or else a new one. If several could be meant, it's refused. |
-| `12-Factor App` | The same. If a folder's whole name is this, the 12 is part of its title, and it gets a position in front. |
+| `Loops` | The lesson with this title in this chapter, or else the only one left elsewhere, or else another folder in this chapter that has the title, or else a new one. If several could be meant, it's refused. |
+| `12-Factor App` | The same. If no lesson has this title, but a folder's whole name is this, the 12 is part of its title, and it gets a position in front. |
 | `For Loops <- 01-Basics/03-Loops` | The folder that's at this path now, with this title. |
 | `+ Quiz` | A new folder, even if another has this title. |
 | `"#1 Tip"` | A JSON string, for a title that would otherwise be read as something else. |

@@ -1,5 +1,5 @@
 // Works out which folder each line of an outline is about.
-import ./course { Course, NodeId, NumberedFolder, top }
+import ./course { Course, NodeId, NumberedFolder, join_path, top }
 import ./names { Prefix }
 import ./outline { ItemId, Outline, root }
 
@@ -34,11 +34,7 @@ pub fn Matching.new(course: Course, outline: Outline) -> Matching {
 
   matching.pair(root, top)
   matching.pair_by_path(course, outline)
-  loop {
-    for item in 0..outline.items.size { matching.pair_children(course, outline, item) }
-
-    if not matching.pair_moved(course, outline) { break }
-  }
+  while matching.pair_in_chapters(course, outline) or matching.pair_moved(course, outline) {}
 
   matching.check_rest_are_new(course, outline)
   matching
@@ -60,31 +56,58 @@ fn Matching.pair_by_path(edit self, course: Course, outline: Outline) {
   }
 }
 
-// Namesakes are paired in order, but only if there are as many lines as folders.
-fn Matching.pair_children(edit self, course: Course, outline: Outline, parent: ItemId) {
-  chapter = @folder_of[parent] else return
-  wanted = @unpaired_by_title(outline, outline.items[parent].children)
-  if wanted.is_empty() { return }
-  var found = by_title(course, @unlisted_in(course, chapter), wanted)
+// Pairs lines with the folders in their own chapters. Returns whether there were any.
+fn Matching.pair_in_chapters(edit self, course: Course, outline: Outline) -> Bool {
+  left = @titles_left(course, outline)
+  var has_paired = false
+  for parent, chapter_line in outline.items {
+    chapter = @folder_of[parent] else continue
+    wanted = @unpaired_by_title(outline, chapter_line.children)
+    if wanted.is_empty() { continue }
+    found = @candidates_in(course, chapter, wanted, left)
+
+    // Namesakes are paired in order, but only if there are as many lines as folders.
+    for title, items in wanted {
+      if found.get(title) is some(folders) and folders.size == items.size {
+        for at, item in items { @pair(item, folders[at]) }
+        has_paired = true
+      }
+    }
+  }
+
+  has_paired
+}
+
+// The folders directly inside a chapter, by the title of the line that could take each.
+fn Matching.candidates_in(
+  self,
+  course: Course,
+  chapter: NodeId,
+  wanted: Map<Text, List<ItemId>>,
+  left: TitlesLeft,
+) -> Map<Text, List<NodeId>> {
+  var found = by_title(course, @unlisted_in(course, chapter), wanted, left)
   for id in course.nodes[chapter].children {
     node = course.nodes[id]
-    is_unnumbered = node.is_folder and course.numbered(id) is none
-    if is_unnumbered and @item_of[id] is none and not found.has(node.name) {
+    is_free = node.is_folder and course.numbered(id) is none and @item_of[id] is none
+    if is_free and not found.has(node.name) and not left.of_lessons.has(node.name) {
       found[node.name] = [id]
     }
   }
 
-  for title, items in wanted {
-    if found.get(title) is some(folders) and folders.size == items.size {
-      for at, item in items { @pair(item, folders[at]) }
-    }
-  }
+  found
 }
 
 // Pairs each title that only one line and one folder still have. Returns whether there was any.
 fn Matching.pair_moved(edit self, course: Course, outline: Outline) -> Bool {
   wanted = @unpaired_by_title(outline, outline.ids())
-  found = by_title(course, @unlisted(course), wanted)
+
+  // A folder in doubt is only fetched from another chapter by its whole name.
+  movable = @unlisted(course).filter(folder => {
+    not folder.is_doubtful or wanted.has(course.nodes[folder.id].name)
+  })
+
+  found = by_title(course, movable, wanted, @titles_left(course, outline))
   var has_paired = false
   for title, items in wanted {
     if items is [item] and found.get(title) is some([folder]) {
@@ -98,7 +121,7 @@ fn Matching.pair_moved(edit self, course: Course, outline: Outline) -> Bool {
 
 fn Matching.check_rest_are_new(self, course: Course, outline: Outline) {
   wanted = @unpaired_by_title(outline, outline.ids())
-  found = by_title(course, @unlisted(course), wanted)
+  found = by_title(course, @unlisted(course), wanted, @titles_left(course, outline))
   for title, items in wanted {
     for id in items {
       item = outline.items[id]
@@ -106,8 +129,17 @@ fn Matching.check_rest_are_new(self, course: Course, outline: Outline) {
         fail Mismatch.ambiguous(item.line_number, folders.map(folder => course.nodes[folder].path))
       }
 
-      if @folder_of[item.parent] is some(chapter)
-          and @look_alike(course, chapter, title) is some(folder) {
+      chapter = @folder_of[item.parent] else continue
+
+      // The folder 10-Tips went to the line Tips, though this line has its whole name.
+      path = join_path(course.nodes[chapter].path, title)
+      if course.folder_at(path) is some(folder)
+          and @item_of[folder] is some(rival)
+          and outline.items[rival].origin is :by_title {
+        fail Mismatch.ambiguous(item.line_number, [path])
+      }
+
+      if @look_alike(course, chapter, title) is some(folder) {
         fail Mismatch.other_separator(item.line_number, course.nodes[folder].path)
       }
     }
@@ -157,19 +189,33 @@ fn Matching.unlisted(self, course: Course) -> List<NumberedFolder> {
   found
 }
 
-// If the outline asks for a folder's whole name, as in 12-Factor App, then that's its title.
+// The titles that aren't paired yet, anywhere in the course or the outline.
+data TitlesLeft { of_lessons: Set<Text>, of_lines: Set<Text> }
+
+fn Matching.titles_left(self, course: Course, outline: Outline) -> TitlesLeft {
+  lessons = @unlisted(course).filter(folder => not folder.is_doubtful)
+  TitlesLeft {
+    of_lessons: Set.of(lessons.map(lesson => lesson.title)),
+    of_lines: Set.of(@unpaired_by_title(outline, outline.ids()).keys()),
+  }
+}
+
+// If the outline asks for a folder's whole name, as in 12-Factor App, then that's its title. But a
+// lesson and a line with the same title are kept for each other, wherever they are.
 fn by_title(
   course: Course,
   folders: [NumberedFolder],
   wanted: Map<Text, List<ItemId>>,
+  left: TitlesLeft,
 ) -> Map<Text, List<NodeId>> {
-  sure_titles = Set.of(folders.filter(each => not each.is_doubtful).map(each => each.title))
   var found = Map<Text, List<NodeId>>()
   for folder in folders {
     name = course.nodes[folder.id].name
-    if wanted.has(name) and not sure_titles.has(name) {
-      found.get_or_insert(name, []).push(folder.id)
-    } else if not (folder.is_doubtful and sure_titles.has(folder.title)) {
+    title = if wanted.has(name) { name } else { folder.title }
+    has_own_line = not folder.is_doubtful and left.of_lines.has(folder.title)
+    if not has_own_line and not left.of_lessons.has(title) {
+      found.get_or_insert(title, []).push(folder.id)
+    } else if not folder.is_doubtful {
       found.get_or_insert(folder.title, []).push(folder.id)
     }
   }

@@ -37,7 +37,7 @@ test "a path has to name a folder, once" {
 }
 
 test "a whole name can be a title" {
-  expect folders("01-A 12-Factor 3D", "Factor\n12-Factor\n3D") == "new 12-Factor 3D"
+  expect folders("01-A 12-Factor 3D", "+ Factor\n12-Factor\n3D") == "new 12-Factor 3D"
   expect folders("01-A 02-01-A", "A\n01-A") == "01-A 02-01-A"
 }
 
@@ -148,8 +148,13 @@ test "an added line takes no lesson, and no folder from afar without its whole n
   }
 
   lessons = lessons_in(course, top).reversed()
-  expect found[1..=lessons.size] == lessons.map(lesson => some(lesson.id))
-  if found[lessons.size + 1] is some(folder) {
+  taken = found[lessons.size + 1]
+  for at, lesson in lessons {
+    // Nothing shows which of two lines with the same title was added.
+    expect found[at + 1] == lesson.id or (lesson.title == added.text and taken == lesson.id)
+  }
+
+  if taken is some(folder) and not lessons.any(lesson => lesson.id == folder) {
     chapter = found[wanted.items[lessons.size + 1].parent]
     expect course.nodes[folder].parent == chapter or course.nodes[folder].name == added.text
   }
