@@ -143,6 +143,26 @@ test "applying an outline again changes nothing, though its paths now mean other
   })
 }
 
+// Prints the outline of d/, trades two of its lessons' lines, and applies it.
+fn trade_lines(first: Int, second: Int) {
+  var lines = run_command("outline d").stdout.lines().map(line => "{line}")
+  comments = lines.count(line => line.starts_with("#"))
+  lines.swap(comments + first, comments + second)
+  write_file("o", lines.join("\n"))
+  expect run_command("apply d o").exit_code == 0
+}
+
+test "namesakes that have traded places can trade back" with scenarios {
+  with_course(() => {
+    for name in ["00-A", "01-Quiz", "02-Quiz", "03-B"] { write_file("d/{name}/f", name) }
+    write_file("d/03-B/g", "This makes B the one that keeps its number.")
+    trade_lines(1, 2)
+    expect read_file("d/01-Quiz/f") == "02-Quiz"
+    trade_lines(1, 2)
+    expect read_file("d/01-Quiz/f") == "01-Quiz"
+  })
+}
+
 test "an outline is applied again if the course was restored from a backup" with scenarios {
   with_course(() => {
     write_file("d/07-A/a", "")
