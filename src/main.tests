@@ -163,6 +163,41 @@ test "namesakes that have traded places can trade back" with scenarios {
   })
 }
 
+// The lessons in d/ that have these titles, in the order of their names.
+fn lessons_titled(titles: [Text]) -> List<Text> {
+  paths = List
+    .filled_by(10, number => number)
+    .flat_map(number => { Set.of(titles).keys().map(title => "0{number}-{title}") })
+
+  paths.filter(path => read_file("d/{path}/f") is not none)
+}
+
+test "each outline that's printed and edited is followed, and only once" with scenarios {
+  titles: List<Text> = if each(true, false) { ["Quiz", "Quiz"] } else { ["Quiz", "Test"] }
+  trades = [each(true, false), each(true, false), true]
+  with_course(() => {
+    for name in ["00-A/f", "03-B/f", "03-B/g"] { write_file("d/{name}", "") }
+    var files: List<Text> = ["one", "two"]
+    for at, title in titles { write_file("d/0{at + 1}-{title}/f", files[at]) }
+
+    for is_traded in trades {
+      var paths = lessons_titled(titles)
+      if is_traded {
+        paths.reverse()
+        files.reverse()
+      }
+
+      printed = run_command("outline d").stdout
+      comments = printed.lines().filter(line => line.starts_with("#")).join("\n")
+      write_file("o", "{comments}\nA\n{titles[0]} <- {paths[0]}\n{titles[1]} <- {paths[1]}\nB")
+      for _ in 0..2 {
+        expect run_command("apply d o").exit_code == 0
+        expect lessons_titled(titles).filter_map(path => read_file("d/{path}/f")) == files
+      }
+    }
+  })
+}
+
 test "an outline is applied again if the course was restored from a backup" with scenarios {
   with_course(() => {
     write_file("d/07-A/a", "")
