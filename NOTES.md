@@ -32,7 +32,7 @@
 - A folder in doubt is only moved to another chapter by its whole name or its path. A line with just the rest of its name is refused there, and so is one with the whole name of a lesson that also has its own line (`10-Tips` beside `Tips`).
 - Lessons with the same title in one chapter are matched in order, if there are as many lines as folders.
 - Names that start with a dot, and lost+found, aren't looked into, renamed or listed in the table. Any other folder that can't be read stops the command.
-- Applying the latest outline again changes nothing while the course has its titles in its order, even if it has `<-` or `+`.
+- Applying the latest outline again changes nothing while the course has its titles in its order, even if it has `<-` or `+`. It has to be the very same text. `outline` starts with a comment that numbers the latest change, so an outline that's printed afresh is always followed.
 
 ### Files
 - A file repeats its parents' numbers if its name starts with those of its nearest one or more lessons, written exactly as theirs are, with dashes, underscores, dots or spaces between and after them. Its contents never change.

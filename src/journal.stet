@@ -84,7 +84,7 @@ pub fn last_settled(folder: io.Folder) -> Settled {
   if folder.exists(path) { read_saved<Settled>(folder, path) } else { Settled {} }
 }
 
-fn latest_number(folder: io.Folder) -> Int? {
+pub fn latest_number(folder: io.Folder) -> Int? {
   if not folder.exists(records) { return none }
   folder.list_names(records).filter_map(name => name.parse_digits(10)).max()
 }

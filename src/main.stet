@@ -99,7 +99,11 @@ fn current_outline(path: Path, separator: Separator) -> Text {
   _lock = lock_to_read(folder)
   text = survey.outline_of(survey.read_course(folder, separator))
   if text.is_empty() { tell("no folder is numbered with --separator {separator}") }
-  text
+
+  // This line keeps a new outline from passing for a retry of the last one, if the rest is the
+  // same.
+  change = journal.latest_number(folder) else return text
+  "# The course after change {change}.\n{text}"
 }
 
 fn preview(path: Path, outline_path: Path, options: Options) -> Plan {

@@ -91,7 +91,7 @@ test "apply inserts, moves and removes, but only removes on request" with scenar
       added,,02-Data/03-Sets
 
       """
-    expect run_command("outline c").stdout == reordered
+    expect run_command("outline c").stdout == "# The course after change 1.\n{reordered}"
     expect read_file("c/02-Data/02-Loops/02-02-slides.pdf") == "loops"
     expect read_file("c/.makeroom/1/removed/2/05-Maps/notes.txt") == "maps"
     expect read_file("c/.makeroom/1/paths.csv") == applied.stdout
@@ -206,12 +206,15 @@ test "an outline is applied again if the course was restored from a backup" with
   })
 }
 
-// Makes a course of these folders in d/, applies the outline, and returns what `outline` prints.
+// Makes a course of these folders in d/, applies the outline, and returns what `outline` lists.
 fn outline_after(folders: Str, wanted: Str) -> Text {
   for folder in folders.words() { write_file("d/{folder}/.keep", "") }
   write_file("o", wanted)
   expect run_command("apply d o --remove").exit_code == 0
-  run_command("outline d").stdout
+  printed = run_command("outline d").stdout
+  (heading, some(rest)) = printed.cut('\n') else panic("there's a heading")
+  expect heading.starts_with("# The course after change ")
+  rest
 }
 
 fn left_out(name: Str) -> Text {
@@ -271,6 +274,6 @@ test "a damaged record is reported, and the folders are guessed at without one" 
     }
 
     write_file("d/.makeroom/2/paths.csv", "")
-    expect run_command("outline d") == CommandResult { stdout: "A\n" }
+    expect run_command("outline d") == CommandResult { stdout: "# The course after change 2.\nA\n" }
   })
 }

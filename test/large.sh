@@ -36,4 +36,5 @@ run=$!
 while [ ! -d course/.makeroom/pending ] && kill -0 "$run" 2> /dev/null; do :; done
 kill -TERM "$run" 2> /dev/null || true
 wait "$run" 2> /dev/null || true
-"$PROGRAM" outline course | diff outline -
+"$PROGRAM" outline course > printed
+{ echo '# The course after change 2.'; cat outline; } | diff - printed
