@@ -1,8 +1,8 @@
 // Each line's new path, in a course that has these folders.
-fn new_paths(listing: Str, text: Str) -> Text {
+fn new_paths(listing: Str, text: Str, priority: Priority = :paths) -> Text {
   course = Course.new(listing.words().map(path => "{path}/"), "-")
   wanted = outline.parse(text)
-  layout = Layout.new(course, wanted, Matching.new(course, wanted), :paths)
+  layout = Layout.new(course, wanted, Matching.new(course, wanted), priority)
   layout.places[1..].map(place => place.path).join(" ")
 }
 
@@ -19,6 +19,17 @@ test "a lesson that arrives gives way to one that's already there" {
 test "the larger of two chapters stays" {
   expect new_paths("03-A 03-A/01-X 04-B", "B\nA\n X") == "01-B 03-A 03-A/01-X"
   expect new_paths("03-A 04-B 04-B/01-X", "B\n X\nA") == "04-B 04-B/01-X 05-A"
+}
+
+test "a chapter's size doesn't count the lessons that leave it" {
+  listing = "03-A 03-A/01-X 03-A/02-Y 04-B 04-B/01-Z"
+  expect new_paths(listing, "B\n Z\nA") == "04-B 04-B/01-Z 05-A"
+}
+
+test "lessons that arrive don't change the padding when that saves no number" {
+  listing = "1-A 1-A/1-W 2-B 2-B/02-X 2-B/03-Y 2-B/04-Z"
+  expect new_paths(listing, "A\n W\n X\n Y\n Z\nB", :numbers)
+    == "1-A 1-A/1-W 1-A/2-X 1-A/3-Y 1-A/4-Z 2-B"
 }
 
 test "a new title keeps the position" {
