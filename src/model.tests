@@ -238,16 +238,21 @@ fn Trial.kept(self, ids: [Int], positions: [Text]) -> (Int, Int) {
   (if @priority is :paths { names } else { 0 }, numbers)
 }
 
-fn Trial.most_kept(self, ids: [Int]) -> (Int, Int) {
-  var most = (0, 0)
+// Each of those numberings, written at each width that it fits in.
+fn Trial.spellings(self, ids: [Int]) -> List<List<Text>> {
+  var found = List<List<Text>>()
   for numbers in @numberings(ids, 0) {
     for width in 1..=18 {
       positions = numbers.map(number => number.zero_pad(width))
-      if positions.all(digits => digits.size == width) { most = max(most, @kept(ids, positions)) }
+      if positions.all(digits => digits.size == width) { found.push(positions) }
     }
   }
 
-  most
+  found
+}
+
+fn Trial.most_kept(self, ids: [Int]) -> (Int, Int) {
+  @spellings(ids).map(positions => @kept(ids, positions)).max() else panic("some width fits")
 }
 
 test "each folder keeps as many names and numbers as any numbering could" (trial: Trial) {
@@ -260,6 +265,56 @@ test "each folder keeps as many names and numbers as any numbering could" (trial
     expect positions.all(digits => digits.size == positions[0].size)
     expect trial.kept(siblings, positions) == trial.most_kept(siblings)
   }
+}
+
+// How many lessons below this one could keep their paths, if each folder keeps the most that it
+// can.
+fn Trial.most_paths(self, parent: Int?) -> Int {
+  ids = @new_children(parent)
+  most_kept = @most_kept(ids)
+  at_stake = ids.map(id => {
+    lesson = @lessons[id]
+    can_stay = lesson.fate is not :added and parent == @old_parent(id) and not lesson.is_retitled
+    if can_stay { 1 + @most_paths(id) } else { 0 }
+  })
+
+  var most = 0
+  for positions in @spellings(ids).filter(each => @kept(ids, each) == most_kept) {
+    var paths = 0
+    for at, id in ids {
+      if positions[at] == @old_digits(id) { paths += at_stake[at] }
+    }
+
+    most = max(most, paths)
+  }
+
+  most
+}
+
+// The same lessons in three chapters, which often have to give way to each other.
+fn Trial.crowded(self) -> Trial {
+  var lessons = copy @lessons
+  for id, edit lesson in lessons {
+    lesson.is_retitled = false
+    lesson.old_parent = if id < 3 { 9 } else { lesson.old_parent % 3 }
+    lesson.new_parent = if id < 3 { 9 } else { lesson.new_parent % 3 }
+    if id < 3 {
+      lesson.number = id + 4
+      lesson.fate = :stays
+    }
+  }
+
+  Trial { ..self, lessons }
+}
+
+test "of the numberings that keep the most, none leaves more of the course's paths" (drawn: Trial) {
+  trial = if each(true, false) { drawn.crowded() } else { drawn }
+  folder = trial.make_course()
+  _ = trial.apply(folder)
+
+  found = trial.find_lessons(folder)
+  unchanged = trial.old_ids().count(id => found.get(id) == trial.old_folder(id))
+  expect unchanged == trial.most_paths(none)
 }
 
 // Nothing is settled beforehand here, so a lesson that the outline drops may stay, in doubt.
