@@ -74,16 +74,6 @@ pub fn Course.folder_at(self, path: Str) -> NodeId? {
   if path.is_empty() { none } else { @folders.get(path) }
 }
 
-// For each node, how many paths there are at or below it.
-pub fn Course.tree_sizes(self) -> List<Int> {
-  claim every size in result { size >= 1 }
-
-  var sizes = List.filled(@nodes.size, 1)
-  for id in reverse 1..@nodes.size { sizes[@nodes[id].parent] += sizes[id] }
-
-  sizes
-}
-
 // A folder's name as a position and a title, if it can be read that way.
 pub fn Course.numbered(self, id: NodeId) -> Numbered? {
   if @nodes[id].is_folder { names.split(@nodes[id].name, @separator) } else { none }

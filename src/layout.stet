@@ -1,5 +1,6 @@
 // Gives each item of an outline its new number and path.
 import ./course { Course, NodeId, NumberedFolder, join_path, path_inside }
+import ./keeping { Natural }
 import ./matching { Matching }
 import ./names { Prefix, Width }
 import ./numbering { Entry, Numbering, Priority, fits, unchanged }
@@ -34,18 +35,15 @@ pub fn Layout.new(
 
   old_positions = find_positions(course, outline, matching)
   source = Source { course, outline, matching, old_positions }
-  sizes = course.tree_sizes()
+  numberings = source.number_chapters(priority)
   var places = List.filled(outline.items.size, Place { path: "", positions: [] })
-  var numberings = List<Numbering>()
   for parent in 0..outline.items.size {
     // A chapter comes before its lessons, so placing later ones leaves its own as they are.
     invariant every done in 0..parent {
       is_placed(outline, course.separator, done, numberings[done], places)
     }
 
-    chosen = source.number_lessons(sizes, parent, priority)
-    place_lessons(edit places, outline, course.separator, parent, chosen)
-    numberings.push(chosen)
+    place_lessons(edit places, outline, course.separator, parent, numberings[parent])
   }
 
   Layout { old_positions, numberings, places }
@@ -110,6 +108,63 @@ spec fn Source.keeps(
       and node.name == zero_padded(number, width) + @course.separator.bytes + title.bytes
     :numbers => @position_of(folder, title)?.number == number
   }
+}
+
+// Lessons are numbered before their chapters, since a chapter's name is only worth the paths inside
+// it that would stay.
+fn Source.number_chapters(self, priority: Priority) -> List<Numbering> {
+  claim result.size == @outline.items.size
+  claim every parent in 0..result.size { @is_numbered(parent, priority, result[parent]) }
+
+  var sizes = @count_materials()
+  var numberings = List.filled(@outline.items.size, Numbering { width: 1, numbers: [] })
+  for parent in reverse 0..@outline.items.size {
+    invariant every done in parent + 1..numberings.size {
+      @is_numbered(done, priority, numberings[done])
+    }
+
+    chosen = @number_lessons(sizes, parent, priority)
+    if @matching.folder_of[parent] is some(chapter) {
+      sizes[chapter] += @paths_kept(sizes, parent, chosen)
+    }
+
+    numberings[parent] = chosen
+  }
+
+  numberings
+}
+
+spec fn Source.is_numbered(self, parent: ItemId, priority: Priority, chosen: Numbering) -> Bool {
+  count = @outline.items.get(parent)?.children.size else return false
+  fits(chosen.numbers, count, chosen.width) and @keeps_most(parent, priority, chosen)
+}
+
+// For each node, how many paths there are at or below it, apart from those of the lessons inside
+// it.
+fn Source.count_materials(self) -> List<Int> {
+  claim every size in result { size >= 1 }
+
+  var sizes = List.filled(@course.nodes.size, 1)
+  for id in reverse 1..@course.nodes.size {
+    parent = @course.nodes[id].parent
+    is_removed = @matching.item_of[parent] is not none and @old_positions[id] is not none
+    if @matching.item_of[id] is none and not is_removed { sizes[parent] += sizes[id] }
+  }
+
+  sizes
+}
+
+// How many paths in this chapter's lessons stay as they are, if its own does.
+fn Source.paths_kept(self, sizes: [Int], parent: ItemId, chosen: Numbering) -> Natural {
+  proved require parent < @outline.items.size, every size in sizes { size >= 1 }
+
+  var paths = 0
+  for at, item in @outline.items[parent].children {
+    entry = @entry(sizes, parent, item)
+    if entry.had == chosen.prefix(at) { paths += entry.paths }
+  }
+
+  paths
 }
 
 fn Source.number_lessons(self, sizes: [Int], parent: ItemId, priority: Priority) -> Numbering {

@@ -6,8 +6,8 @@ const new_folder_width = 2
 
 pub data Entry {
   had: Prefix?,
-  // How many paths rely on the entry's name: its own, and all those inside it. This is 0 for an
-  // entry whose path changes whatever its number, as when it comes from another folder.
+  // How many paths rely on the entry's name: its own, and those inside it that would stay. This is
+  // 0 for an entry whose path changes whatever its number, as when it comes from another folder.
   paths: Natural,
 }
 
@@ -144,15 +144,16 @@ fn usual_step(entries: [Entry]) -> Natural {
   if numbers.size >= 2 and numbers.all(number => number % 10 == 0) { 10 } else { 1 }
 }
 
-// Weights have three tiers, and one unit of each outweighs everything below it: what the priority
-// asks for, then keeping a number at all, and then the paths inside an entry.
-data Scale { priority: Priority, priority_unit: Natural, number_unit: Natural }
+// Weights have four tiers, and one unit of each outweighs everything below it: what the priority
+// asks for, then keeping a number at all, then the paths inside an entry, and then its padding.
+data Scale { priority: Priority, priority_unit: Natural, number_unit: Natural, path_unit: Natural }
 
 fn Scale.new(entries: [Entry], priority: Priority) -> Scale {
   claim result.priority == priority and result.suits(entries)
 
-  number_unit = 1 + entries.sum(entry => 1 + entry.paths)
-  Scale { priority, priority_unit: 2 * number_unit * entries.size + 1, number_unit }
+  path_unit = 1 + entries.size
+  number_unit = 1 + entries.sum(entry => 1 + path_unit * entry.paths)
+  Scale { priority, priority_unit: 2 * number_unit * entries.size + 1, number_unit, path_unit }
 }
 
 fn Scale.wishes(self, entries: [Entry], width: Width) -> List<Wish> {
@@ -165,7 +166,7 @@ fn Scale.wishes(self, entries: [Entry], width: Width) -> List<Wish> {
 fn Scale.wish(self, entry: Entry, width: Width) -> Wish {
   had = entry.had else return Wish { number: 0, weight: 0 }
   var weight = @number_unit
-  if had.width == width { weight += 1 + entry.paths }
+  if had.width == width { weight += 1 + @path_unit * entry.paths }
   if @priority is :numbers or (had.width == width and entry.paths > 0) { weight += @priority_unit }
   Wish { number: had.number, weight }
 }
@@ -251,7 +252,7 @@ fn new_numbers_up_to(wishes: [Wish], numbers: [Int], last: Size) -> Size {
 
 spec fn Scale.suits(self, entries: [Entry]) -> Bool {
   @priority_unit > 2 * @number_unit * entries.size
-    and every entry in entries { entry.paths < @number_unit }
+    and every entry in entries { @path_unit * entry.paths < @number_unit }
 }
 
 spec fn is_weighed(entry: Entry, scale: Scale, width: Int, wish: Wish) -> Bool {
