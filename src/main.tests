@@ -264,6 +264,19 @@ test "a title's number doesn't become a position when the padded lessons go" wit
   })
 }
 
+test "a file's number doesn't become a position when its lesson passes through it" with scenarios {
+  with_course(() => {
+    write_file("d/1-Testing/2-minute-timer.mp3", "")
+    _ = outline_after("0-A", "A\nB\nTesting")
+    expect read_file("d/2-Testing/2-minute-timer.mp3") == ""
+
+    write_file("o", "A\nB\nC\nTesting")
+    applied = run_command("apply d o")
+    expect read_file("d/3-Testing/2-minute-timer.mp3") == ""
+    expect applied.stderr.contains("2-minute-timer.mp3\" keeps its name")
+  })
+}
+
 test "a damaged record is reported, and the folders are guessed at without one" with scenarios {
   with_course(() => {
     write_file("d/01-A/.keep", "")
