@@ -70,3 +70,49 @@ test "a name that's taken or too long is refused" {
   expect plan_for("", "x".repeat(252)) succeeds
   expect plan_for("", "x".repeat(253)) fails BadName.too_long(_)
 }
+
+// ## Several changes in a row
+
+type Number = Int where 0 <= it <= 5
+
+// A file in the lesson X. Its title starts with a number, and the lesson's may come before that.
+data Handout { repeats_lesson: Bool, number: Number }
+
+// Lines that are put before the chapter A, and before its lesson X.
+data Insertion { chapters: Number, lessons: Number }
+
+type Insertions = List<Insertion> where it.size <= 5
+
+// Returns the listing that a plan leaves.
+fn listing_after(listing: [Text], plan: Plan) -> List<Text> {
+  new_paths = Map.of(plan.changed_paths, change => (change.old_path, change.new_path))
+  kept = listing.filter_map(listed => {
+    path = listed.trim_suffix("/")
+    (new_paths.get(path) else some("{path}")).map(new_path => new_path + listed[path.size..])
+  })
+
+  added = plan.moves.filter(move => move.old_path is none).filter_map(move => move.new_path)
+  (kept + added.map(path => "{path}/")).sorted()
+}
+
+test "a file's title never changes, whatever numbers its lesson is given" (
+  handout: Handout,
+  insertions: Insertions,
+) {
+  // The title's number starts out as neither the lesson's nor the chapter's.
+  title = "{handout.number + 2}-minute-timer"
+  start = if handout.repeats_lesson { "1-" } else { "" }
+  var listing: List<Text> = ["0-A/", "0-A/1-X/", "0-A/1-X/{start}{title}"], settled = Settled {}
+  for insertion in insertions {
+    chapters = "+ Chapter\n".repeat(insertion.chapters)
+    lessons = " + Lesson\n".repeat(insertion.lessons)
+    wanted = outline.parse("{chapters}A\n{lessons} X")
+    plan = Plan.new(Course.new(listing, "-", settled), wanted, :paths)
+    listing = listing_after(listing, plan)
+    settled = plan.settled
+
+    lesson = listing.first_where(path => path.ends_with("-X/")) else panic("X is kept")
+    position = name_of(lesson.trim_suffix("/")).trim_suffix("X")
+    expect listing.has(lesson + if handout.repeats_lesson { position + title } else { title })
+  }
+}
