@@ -4,7 +4,7 @@
 - **Keep the paths or the numbers, when both can't be kept?** To add a lesson after `10 20 99`, either 99 changes, which breaks one path, or the padding widens to `010 020 099 100`, which changes no number's value and breaks every path. The spec asks for both. Bookmarks are its reason, so a number counts as changed when it's written differently, and 99 moves. `--keep-numbers` gives the other reading.
 - **Is 0 a spare number?** It's taken to be one, but only where using it saves a path or a number.
 - **May the program rely on its own records?** The names alone can't show that a lone `2-Data/10-Lists` is a lesson while a lone `01-Basics/404-page` isn't, and renumbering it would break rule 2. So each change records which folders are lessons. A copy of the course without `.makeroom` has `10-Lists` in doubt again, until an outline names it.
-- **What if a name can be read both ways?** Nothing in a hand-made `12-Factor App`, beside `01-Intro`, shows that 12 isn't its position. The outline decides, but the `outline` command suggests `Factor App`, and the teacher has to correct that once. Likewise, `10-minute-timer.mp3` in `10-Testing` is taken to repeat the lesson's number.
+- **What if a name can be read both ways?** Nothing in a hand-made `12-Factor App`, beside `01-Intro`, shows that 12 isn't its position. The outline decides, but the `outline` command suggests `Factor App`, and the teacher has to correct that once. Likewise, `10-minute-timer.mp3` in `10-Testing` is taken to repeat the lesson's number, unless it was a change that gave the lesson its 10.
 - **Must the table be exact, or safe to open in a spreadsheet?** It's kept safe. Where a path could run as a formula, as `a;=b` could, the table has a `'` before the sign (`a;'=b`). So rule 5 holds for such a path only once that mark is taken out.
 
 ## Rules that must always hold
@@ -39,4 +39,5 @@
 - At a new depth, a name that had two or more numbers, one for every level, gets every level's. Any other keeps as many as it had, if there are that many.
 - A number that starts one of those lessons' titles is left alone, going by the title's first two words.
 - Unless the title follows the numbers, a file keeps its name, with a warning, if they may be a date (`02-03-2024`). So does one with a single number that's in a series with its neighbors (`01-video`, `02-quiz`), is in a subfolder (`images/01.png`), or may be an amount (`10 Tips`, `1.5 Volts`).
+- A file's number that only came to match its parents' through a change isn't a position. The file keeps that number, with a warning, for as long as it's at the path where the latest change left it. This is kept in `settled.json` too.
 - A change that would give two things one path, or a name over 255 bytes, is refused before anything moves.

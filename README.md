@@ -32,7 +32,7 @@ Build it with `stet build`, and copy tmp/main onto your PATH as `makeroom`.
 
 Folders are named like `01-Title`. For another style, give `--separator`, as in `-s _` or `-s '. '`. With `--keep-numbers`, the padding widens whenever that saves a number, though that renames everything in the folder. The exit code is 1 for a refusal or a failure, and 2 for a wrong command line.
 
-Each change leaves its table, its outline and any lessons that it removed in `COURSE/.makeroom/N/`. It also records which folders are lessons, for when their names alone would leave that in doubt. So keep `.makeroom` with your own copy, and leave it out of what you publish.
+Each change leaves its table, its outline and any lessons that it removed in `COURSE/.makeroom/N/`. It also records which folders are lessons and which files' numbers aren't positions, for when their names alone would leave that in doubt. So keep `.makeroom` with your own copy, and leave it out of what you publish.
 
 ## The outline
 

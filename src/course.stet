@@ -15,9 +15,13 @@ pub data Node {
   children: List<NodeId> = [],
 }
 
-// What the latest change took each numbered folder for, by the path that it left it at. A guess
-// from a folder's neighbors could come out differently, now that they've changed.
-pub data Settled { is_lesson: Map<Text, Bool> = Map() }
+// What the latest change took names for, by the paths that it left them at. A guess from their
+// neighbors or their parents could come out differently, now that those have changed.
+pub data Settled {
+  is_lesson: Map<Text, Bool> = Map(),  // for each numbered folder
+  // How many of a file's leading numbers are positions, if more of them than that match by chance.
+  positions: Map<Text, Size> = Map(),
+}
 
 pub Settled is Json { is_saved = true }
 
@@ -72,6 +76,10 @@ pub spec fn path_inside(folder: [u8], name: [u8]) -> [u8] {
 
 pub fn Course.folder_at(self, path: Str) -> NodeId? {
   if path.is_empty() { none } else { @folders.get(path) }
+}
+
+pub fn Course.settled_positions(self, file: NodeId) -> Size? {
+  @settled.positions.get(@nodes[file].path)
 }
 
 // A folder's name as a position and a title, if it can be read that way.

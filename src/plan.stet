@@ -53,11 +53,12 @@ pub fn Plan.new(course: Course, outline: Outline, priority: Priority) -> Plan {
       new_paths.push(none)
       plan.add(node.path, none, is_taken_along: false)
     } else if new_paths[node.parent] is some(folder) {
-      name = if verdicts[id] is :renamed(new_name) { new_name } else { node.name }
+      name = verdicts[id].new_name else node.name
       path = join_path(folder, name)
       is_doubtful_folder = is_in_listed_folder and course.numbered(id) is not none
       if is_doubtful_folder { plan.settled.is_lesson[path] = false }
-      if is_doubtful_folder or verdicts[id] is :doubtful { plan.left_alone.push(path) }
+      if verdicts[id].positions is some(count) { plan.settled.positions[path] = count }
+      if is_doubtful_folder or verdicts[id].is_doubtful { plan.left_alone.push(path) }
       new_paths.push(path)
       plan.add(node.path, path, is_taken_along: name == node.name)
     } else {
@@ -92,14 +93,16 @@ fn Plan.add(edit self, take old_path: Text?, take new_path: Text?, is_taken_alon
 
 // Says, for each node, whether it's a file that has to follow its parents' numbers.
 fn judge_files(course: Course, matching: Matching, layout: Layout) -> List<Verdict> {
-  var verdicts = List.filled(course.nodes.size, Verdict.unchanged)
+  var verdicts = List.filled(course.nodes.size, Verdict {})
   for folder, node in course.nodes {
     files = node.children.filter(id => not course.nodes[id].is_folder)
     if files.is_empty() { continue }
     parents = parents_of_files(course, matching, layout, folder)
     neighbors = Neighbors.new(files.map(id => course.nodes[id].name), parents)
     for id in files {
-      verdicts[id] = repeats.judge(course.nodes[id].name, parents, neighbors, course.separator)
+      settled = course.settled_positions(id)
+      verdicts[id] =
+        repeats.judge(course.nodes[id].name, settled, parents, neighbors, course.separator)
     }
   }
 

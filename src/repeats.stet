@@ -10,7 +10,11 @@ pub data Parents {
   is_direct: Bool,  // False if another folder, such as images/, comes between them and the file.
 }
 
-pub type Verdict = unchanged | doubtful | renamed(Text)
+pub data Verdict {
+  new_name: Text? = none,
+  is_doubtful: Bool = false,  // If so, it keeps a number that may be a position.
+  positions: Size? = none,    // what the next change has to be told, in `Settled`
+}
 
 // One of the numbers that a name starts with, and the text on each side of it.
 data Lead { before: Str, prefix: Prefix, after: Str }
@@ -30,10 +34,10 @@ fn leads_of(name: Str) -> List<Lead> {
 }
 
 // Each count of leading numbers that are those of the nearest parents, exactly as they write them.
-fn Parents.repeated_counts(self, leads: [Lead]) -> List<Int> {
+fn repeated_counts(leads: [Lead], positions: [Prefix]) -> List<Int> {
   prefixes = leads.map(lead => lead.prefix)
   counts = List.filled_by(leads.size, at => at + 1)
-  counts.filter(count => prefixes[..count] == @old_positions.last_items(count))
+  counts.filter(count => prefixes[..count] == positions.last_items(count))
 }
 
 // The leading numbers of the files in one folder, by the text that comes before them.
@@ -45,7 +49,7 @@ pub fn Neighbors.new(file_names: [Text], parents: Parents) -> Neighbors {
     leads = leads_of(name)
 
     // The chapter's number in 01-02-slides doesn't make a series with the lesson's in 02-notes.
-    if parents.repeated_counts(leads).any(count => count >= 2) { continue }
+    if repeated_counts(leads, parents.old_positions).any(count => count >= 2) { continue }
     for lead in leads { numbers.get_or_insert(lead.before, Set()).add(lead.prefix) }
   }
 
@@ -59,14 +63,42 @@ fn Neighbors.is_in_series(self, lead: Lead) -> Bool {
   alike.size >= 2 or alike.any(other => (other.number - lead.prefix.number).abs() == 1)
 }
 
-pub fn judge(name: Str, parents: Parents, neighbors: Neighbors, separator: Str) -> Verdict {
+// `settled` is how many of the name's leading numbers the latest change took for positions.
+pub fn judge(
+  name: Str,
+  settled: Size?,
+  parents: Parents,
+  neighbors: Neighbors,
+  separator: Str,
+) -> Verdict {
   leads = leads_of(name)
-  count = count_repeated(name, leads, parents, neighbors) else return :unchanged
-  new_name = renumber(leads[..count], parents)
-  if new_name == name { return :unchanged }
+  guess = count_repeated(name, leads, parents, neighbors)
+  count = count_repeated(name, leads.first_items(settled else leads.size), parents, neighbors)
+  follows = count > 0
+    and (renumber(leads[..count], parents) == name
+      or are_positions(leads, count, parents, neighbors, separator))
+  new_name: Text = if follows { renumber(leads[..count], parents) } else { name }
+  positions = if follows { parents.new_repeated(count).size } else { 0 }
 
+  has_chance_match =
+    repeated_counts(leads_of(new_name), parents.new_positions).any(each => each > positions)
+  Verdict {
+    new_name: if new_name == name { none } else { new_name },
+    is_doubtful: new_name == name and guess > 0 and renumber(leads[..guess], parents) != name,
+    positions: if has_chance_match { positions } else { none },
+  }
+}
+
+// Whether these numbers, which match the parents', are unlikely to do so by chance.
+fn are_positions(
+  leads: [Lead],
+  count: Int,
+  parents: Parents,
+  neighbors: Neighbors,
+  separator: Str,
+) -> Bool {
   last = leads[count - 1]
-  is_sure = if parents.titles.any(title => starts_like(last.after, title)) {
+  if parents.titles.any(title => starts_like(last.after, title)) {
     true
   } else if count < 3 and leads.get(2) is some(third) and third.prefix.is_year() {
     false  // It may be a date, as in 02-03-2024.
@@ -76,8 +108,6 @@ pub fn judge(name: Str, parents: Parents, neighbors: Neighbors, separator: Str) 
         and not neighbors.is_in_series(last)
         and not last.may_be_amount(separator))
   }
-
-  if is_sure { :renamed(new_name) } else { :doubtful }
 }
 
 // As in "10 Tips" or "1.5 Volts".
@@ -88,15 +118,15 @@ fn Lead.may_be_amount(self, separator: Str) -> Bool {
 }
 
 // How many of the leading numbers are taken to be positions.
-fn count_repeated(name: Str, leads: [Lead], parents: Parents, neighbors: Neighbors) -> Int? {
+fn count_repeated(name: Str, leads: [Lead], parents: Parents, neighbors: Neighbors) -> Int {
   before_title = leads.find_last_where(lead => {
     parents.titles.any(title => starts_like(name[lead.before.size..], title))
   }) else leads.size
 
-  counts = parents.repeated_counts(leads[..before_title])
+  counts = repeated_counts(leads[..before_title], parents.old_positions)
 
   // In lesson 01 of chapter 01, the file 01-01 is the lesson's first part if 01-02 is beside it.
-  counts.last_where(count => not neighbors.is_in_series(leads[count - 1])) else counts.last()
+  counts.last_where(count => not neighbors.is_in_series(leads[count - 1])) else counts.last() else 0
 }
 
 // Compares the first two words, so that 10_minute_answers starts like 10-Minute Drills.
@@ -112,12 +142,16 @@ fn words_of(text: Str) -> List<Text> {
   text.split_in(word_breaks).filter(word => not word.is_empty()).map(word => unicode.lower(word))
 }
 
-// A name that had every level's number gets every level's again, even at another depth.
+// What takes the place of `count` repeated numbers. A name that had every level's number gets every
+// level's again, even at another depth.
+fn Parents.new_repeated(self, count: Int) -> [Prefix] {
+  has_every_level = count >= 2 and count == @old_positions.size
+  if has_every_level { @new_positions } else { @new_positions.last_items(count) }
+}
+
 fn renumber(leads: [Lead], parents: Parents) -> Text {
-  has_every_level = leads.size >= 2 and leads.size == parents.old_positions.size
-  count = if has_every_level { parents.new_positions.size } else { leads.size }
   var name = ""
-  for at, position in parents.new_positions.last_items(count) {
+  for at, position in parents.new_repeated(leads.size) {
     if at > 0 { name.add(leads[min(at - 1, leads.size - 2)].joiner()) }
     name.add(position.digits())
   }

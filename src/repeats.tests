@@ -9,16 +9,9 @@ fn after(path: Str, numbers: Str, beside: Str = "") -> Text {
     is_direct: numbered.size == folders.split('/').count(),
   }
 
-  match judge(
-    name,
-    parents,
-    Neighbors.new("{name},{beside}".split(',').map(each => "{each}"), parents),
-    "-",
-  ) {
-    :unchanged => "unchanged"
-    :doubtful => "doubtful"
-    :renamed(new_name) => new_name
-  }
+  neighbors = Neighbors.new("{name},{beside}".split(',').map(each => "{each}"), parents)
+  verdict = judge(name, none, parents, neighbors, "-")
+  verdict.new_name else if verdict.is_doubtful { "doubtful" } else { "unchanged" }
 }
 
 test "a file follows the numbers that it repeats" {
