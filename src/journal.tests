@@ -53,6 +53,15 @@ test "a tangled plan is carried out, and what's removed is kept" {
   expect latest_record(folder) == ".makeroom/2"
 }
 
+test "only a name that a change would give counts as a record" {
+  folder = io.Folder.open_to_edit("course")
+  carry_out(folder, Plan {}, "")
+  folder.make_folders("{records}/{each("9223372036854775807", "007", "1.old")}")
+  expect latest_record(folder) == ".makeroom/1"
+  carry_out(folder, Plan {}, "")
+  expect latest_record(folder) == ".makeroom/2"
+}
+
 test "a name that was taken after planning isn't replaced" {
   folder = io.Folder.open_to_edit("course")
   folder.make_folders("new")
