@@ -10,6 +10,7 @@
 import io
 import json { Json }
 import ./course { Settled, name_of, parent_of }
+import ./names { Prefix }
 import ./plan { Move, Plan }
 
 const records = ".makeroom"
@@ -86,7 +87,8 @@ pub fn last_settled(folder: io.Folder) -> Settled {
 
 pub fn latest_number(folder: io.Folder) -> Int? {
   if not folder.exists(records) { return none }
-  folder.list_names(records).filter_map(name => name.parse_digits(10)).max()
+  numbers = folder.list_names(records).filter_map(name => Prefix.parse(name))
+  numbers.filter(each => not each.is_padded()).map(each => each.number).max()
 }
 
 fn prepare(folder: io.Folder, journal: Journal, plan: Plan, outline_text: Str) {
