@@ -73,7 +73,8 @@ pub fn judge(
 ) -> Verdict {
   leads = leads_of(name)
   guess = count_repeated(name, leads, parents, neighbors)
-  count = count_repeated(name, leads.first_items(settled else leads.size), parents, neighbors)
+  count = settled.map(most => count_repeated(name, leads.first_items(most), parents, neighbors))
+    else guess
   follows = count > 0
     and (renumber(leads[..count], parents) == name
       or are_positions(leads, count, parents, neighbors, separator))
