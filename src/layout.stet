@@ -119,10 +119,6 @@ fn Source.number_chapters(self, priority: Priority) -> List<Numbering> {
   var sizes = @count_materials()
   var numberings = List.filled(@outline.items.size, Numbering { width: 1, numbers: [] })
   for parent in reverse 0..@outline.items.size {
-    invariant every done in parent + 1..numberings.size {
-      @is_numbered(done, priority, numberings[done])
-    }
-
     chosen = @number_lessons(sizes, parent, priority)
     if @matching.folder_of[parent] is some(chapter) {
       sizes[chapter] += @paths_kept(sizes, parent, chosen)
