@@ -6,6 +6,10 @@
 - **May the program rely on its own records?** The names alone can't show that a lone `2-Data/10-Lists` is a lesson while a lone `01-Basics/404-page` isn't, and renumbering it would break rule 2. So each change records which folders are lessons. A copy of the course without `.makeroom` has `10-Lists` in doubt again, until an outline names it.
 - **What if a name can be read both ways?** Nothing in a hand-made `12-Factor App`, beside `01-Intro`, shows that 12 isn't its position. The outline decides, but the `outline` command suggests `Factor App`, and the teacher has to correct that once. Likewise, `10-minute-timer.mp3` in `10-Testing` is taken to repeat the lesson's number, unless it was a change that gave the lesson its 10.
 - **Must the table be exact, or safe to open in a spreadsheet?** It's kept safe. Where a path could run as a formula, as `a;=b` could, the table has a `'` before the sign (`a;'=b`). So rule 5 holds for such a path only once that mark is taken out.
+- **Should a line take a folder in doubt by the rest of its name?** Within one chapter it does, since that's how a lone `10-Lists` is named. So adding `Recap` beside `01-Intro` and `2024-Recap` takes 2024 for a position, and the plan may drop it or widen `01` to `0001`. `+ Recap` avoids that. The alternative is to refuse, and ask for `<-` or `+`.
+- **Should links be updated?** They aren't, and there's no warning. A link to a lesson that moves is left broken, or leads to whatever takes that path, so rule 5 holds for the link and not for what it leads to. The alternatives are to warn, or to rewrite links that stay inside the course.
+- **Should hidden files be in the table?** They aren't, though rule 5 says every path. A lesson's `.env.example` moves with it, and only the lesson's row shows where to. Listing them would also list all of a `.git`.
+- **May folders repeat their parents' numbers too?** The spec only says that files do. So in `02-Data/02-01-Lists` and `02-Data/02-02-Maps`, both positions are 02, the titles are `01-Lists` and `02-Maps`, and the plan renames the second to `03-02-Maps`.
 
 ## Rules that must always hold
 1. Sorting the lessons' names as plain text gives exactly my outline's order.
@@ -20,7 +24,7 @@
 
 ### Numbers
 - A folder's lessons all get one width, of at most 18 digits. A new folder counts from 01.
-- Of the ways that keep the most names, it takes one that keeps the most numbers, counting lessons that arrive or are retitled, and then the most paths inside the lessons.
+- Of the ways that keep the most names, it takes one that keeps the most numbers, counting lessons that arrive or are retitled, and then the most paths inside the lessons, not counting those that change anyway.
 - New numbers are spread evenly across their gap. At the end they go up by 1, or by 10 in a folder that counts in tens.
 
 ### Folders
@@ -33,6 +37,9 @@
 - Lessons with the same title in one chapter are matched in order, if there are as many lines as folders.
 - Names that start with a dot, and lost+found, aren't looked into, renamed or listed in the table. Any other folder that can't be read stops the command.
 - Applying the latest outline again changes nothing while the course has its titles in its order, even if it has `<-` or `+`. It has to be the very same text. `outline` starts with a comment that numbers the latest change, so an outline that's printed afresh is always followed.
+
+### Recovering
+- If something is left in `.makeroom/pending` that has no old path, such as a file that was saved into a new lesson after the interruption, `recover` stops and names its folder. So it does if the journal is gone. It keeps the table there, and finishes once that has been moved out by hand.
 
 ### Files
 - A file repeats its parents' numbers if its name starts with those of its nearest one or more lessons, written exactly as theirs are, with dashes, underscores, dots or spaces between and after them. Its contents never change.

@@ -30,7 +30,7 @@ Build it with `stet build`, and copy tmp/main onto your PATH as `makeroom`.
 | `apply COURSE OUTLINE` | Makes the change, and prints the same table. If the outline leaves lessons out, it needs `--remove`. |
 | `recover COURSE` | Rolls back a change that a kill or a power cut interrupted. `apply` starts by doing this too. |
 
-Folders are named like `01-Title`. For another style, give `--separator`, as in `-s _` or `-s '. '`. With `--keep-numbers`, the padding widens whenever that saves a number, though that renames everything in the folder. The exit code is 1 for a refusal or a failure, and 2 for a wrong command line.
+COURSE is always the course's top folder, even to change one chapter. Folders are named like `01-Title`. For another style, give `--separator`, as in `-s _` or `-s '. '`. With `--keep-numbers`, the padding widens whenever that saves a number, though that renames everything in the folder. The exit code is 1 for a refusal or a failure, and 2 for a wrong command line.
 
 Each change leaves its table, its outline and any lessons that it removed in `COURSE/.makeroom/N/`. It also records which folders are lessons and which files' numbers aren't positions, for when their names alone would leave that in doubt. So keep `.makeroom` with your own copy, and leave it out of what you publish.
 
@@ -54,23 +54,26 @@ Write a title on each line, without its position, and indent it below its chapte
 - A name made from a position and a title splits back into the same two, whatever digits the title has.
 - `outline` and `plan` only read files and take a lock.
 - `apply` carries out no plan that removes a lesson unless it's given `--remove`.
+- The program asks for each rename, save and removal to be on the disk before the next, and starts by syncing after any run that was killed. Which folders that takes is only tested.
 - The program only renames and saves with calls that refuse to replace anything.
 - None of your files is deleted, even while it waits in `.makeroom/pending` or after its lesson is removed. The program only deletes three things:
   - files directly inside `.makeroom/pending`, where it keeps its journal and never moves anything of yours
   - a name below there that an interrupted rename left behind, once it has seen the same file in the course, with nothing moved since
   - that folder and those below it, when they're empty.
 
-The first two start once the outline has been read and its lines matched to folders, and end at the planned paths. With `--keep-numbers`, the second also takes as given which old numbers were positions. The last two are about the program's own calls. They don't cover another program that changes the course at the same moment, or what a disk loses in a power cut.
+The first two start once the outline has been read and its lines matched to folders, and end at the planned paths. With `--keep-numbers`, the second also takes as given which old numbers were positions. The last three are about the program's own calls. They don't cover another program that changes the course at the same moment, or what a disk loses in a power cut.
 
 ## What's only tested
 
-- Reading outlines, and matching lines to folders.
-- Telling a position from a title in a name that someone else made, and finding the files that repeat their parents' numbers. These are rules of thumb, which NOTES.md lists, so read the plan first.
+- Reading outlines, and matching lines to folders. In generated courses whose names can be confused, a lesson's line stays with its folder wherever it's moved.
+- That an outline which is printed afresh is followed, and that applying it twice changes nothing more.
+- Telling a position from a title in a name that someone else made, and finding the files that repeat their parents' numbers. These are rules of thumb, which NOTES.md lists, so read the plan first. A file's own number is kept through generated runs of changes.
 - On generated courses, with several widths and separators, retitled lessons and `--keep-numbers`:
   - The course ends up as planned, and the table has every changed path.
-  - The names on the disk keep as much as the best of all numberings. Among those that keep the most names, the one that's chosen keeps the most numbers.
+  - The names on the disk keep as much as the best of all numberings. Among those that keep the most names, the one that's chosen keeps the most numbers, and then the most paths in the whole course.
   - `outline` reads back the lessons that were placed, and no others.
 - That a change is made whole or rolled back after a kill, a power cut or a failing disk, even if the rollback is cut short too, and on a disk that renames as NFS does. This is tried at every step of one tangled plan, and at random steps of generated ones.
+- That a change is rolled back if the disk refuses a new name, or another file in the course can't be read.
 - That an empty lesson is put back before the empty folders in `.makeroom/pending` are deleted. It wouldn't be if you deleted the journal by hand.
 - That two runs take turns.
 
