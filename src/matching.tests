@@ -70,6 +70,12 @@ test "a line that may be new doesn't fetch a folder in doubt, and drop its numbe
   expect folders("01-A 2024-Recap", "A\n 2024-Recap") == "01-A 2024-Recap"
 }
 
+test "a folder in doubt that a line names has first claim on the lines below it" {
+  listing = "02-Quiz 02-Quiz/01-Tips 02-Quiz/05-4-Quiz 4-Quiz 4-Quiz/01-Tips"
+  expect folders(listing, "4-Quiz\n Tips\nQuiz\n 4-Quiz")
+    == "4-Quiz 4-Quiz/01-Tips 02-Quiz 02-Quiz/05-4-Quiz"
+}
+
 // ## Generated courses
 
 // Each of these can be taken for some of the others.
@@ -149,9 +155,20 @@ test "an added line takes no lesson, and no folder from afar without its whole n
 
   lessons = lessons_in(course, top).reversed()
   taken = found[lessons.size + 1]
+
+  // Nothing shows which of two lines with the same title was added. If the other one is taken for
+  // the newcomer, it may bring a folder of its own for the lines below it.
+  var displaced = Set<ItemId>()
   for at, lesson in lessons {
-    // Nothing shows which of two lines with the same title was added.
-    expect found[at + 1] == lesson.id or (lesson.title == added.text and taken == lesson.id)
+    line = at + 1
+    if lesson.title == added.text and taken == lesson.id {
+      displaced.add(line)
+    } else if displaced.has(wanted.items[line].parent) {
+      displaced.add(line)
+      expect found[line] is some(folder) and course.numbered(folder)?.title == lesson.title
+    } else {
+      expect found[line] == lesson.id
+    }
   }
 
   if taken is some(folder) and not lessons.any(lesson => lesson.id == folder) {
