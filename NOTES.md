@@ -1,37 +1,34 @@
 # Notes
 
 ## Open questions
-- **Keep the paths or the numbers, when both can't be kept?** To add a lesson after `10 20 99`, either 99 changes, which breaks one path, or the padding widens to `010 020 099 100`, which changes no number's value and breaks every path. The spec asks for both. Bookmarks are its reason, so a number counts as changed when it's written differently, and 99 moves. `--keep-numbers` gives the other reading.
-- **Is 0 a spare number?** It's taken to be one, but only where using it saves a path or a number.
-- **May the program rely on its own records?** The names alone can't show that a lone `2-Data/10-Lists` is a lesson while a lone `01-Basics/404-page` isn't, and renumbering it would break rule 2. So each change records which folders are lessons. A copy of the course without `.makeroom` has `10-Lists` in doubt again, until an outline names it.
-- **What if a name can be read both ways?** Nothing in a hand-made `12-Factor App`, beside `01-Intro`, shows that 12 isn't its position. The outline decides, but the `outline` command suggests `Factor App`, and the teacher has to correct that once. Likewise, `10-minute-timer.mp3` in `10-Testing` is taken to repeat the lesson's number, unless it was a change that gave the lesson its 10.
-- **Must the table be exact, or safe to open in a spreadsheet?** It's kept safe. Where a path could run as a formula, as `a;=b` could, the table has a `'` before the sign (`a;'=b`). So rule 5 holds for such a path only once that mark is taken out.
 - **Should a line take a folder in doubt by the rest of its name?** Within one chapter it does, since that's how a lone `10-Lists` is named. So adding `Recap` beside `01-Intro` and `2024-Recap` takes 2024 for a position, and the plan may drop it or widen `01` to `0001`. `+ Recap` avoids that. The alternative is to refuse, and ask for `<-` or `+`.
 - **Should links be updated?** They aren't, and there's no warning. A link to a lesson that moves is left broken, or leads to whatever takes that path, so rule 5 holds for the link and not for what it leads to. The alternatives are to warn, or to rewrite links that stay inside the course.
-- **Should hidden files be in the table?** They aren't, though rule 5 says every path. A lesson's `.env.example` moves with it, and only the lesson's row shows where to. Listing them would also list all of a `.git`.
-- **May folders repeat their parents' numbers too?** The spec only says that files do. So in `02-Data/02-01-Lists` and `02-Data/02-02-Maps`, both positions are 02, the titles are `01-Lists` and `02-Maps`, and the plan renames the second to `03-02-Maps`.
 
 ## Rules that must always hold
 1. Sorting the lessons' names as plain text gives exactly my outline's order.
 2. Within each folder, as few entries as possible change their numbers.
 3. A number that is part of a title is never mistaken for a position.
 4. None of my files is ever deleted or overwritten, even if the power fails halfway.
-5. Every path that changes is in the students' table, and leads to the same file as before.
+5. Every path that changes is in the students' table, and leads to the same file as before. But the table leaves out hidden files, and stays safe to open in a spreadsheet: where a path could run as a formula, as `a;=b` could, it has a `'` before the sign (`a;'=b`).
 6. Looking at a plan changes nothing.
 7. After a change, `outline` lists exactly the lessons that it placed.
 
 ## Other rules
 
 ### Numbers
+- Paths come before numbers, so a number counts as changed when it's written differently. To add a lesson after `10 20 99`, 99 moves, and the padding only widens to `010 020 099 100` with `--keep-numbers`.
+- 0 is a spare number, but only where using it saves a path or a number.
 - A folder's lessons all get one width, of at most 18 digits. A new folder counts from 01.
 - Of the ways that keep the most names, it takes one that keeps the most numbers, counting lessons that arrive or are retitled, and then the most paths inside the lessons, not counting those that change anyway.
 - New numbers are spread evenly across their gap. At the end they go up by 1, or by 10 in a folder that counts in tens.
 
 ### Folders
 - Only folders are lessons, and only a name's first number can be its position. A link counts as a file, and its target is neither followed nor updated.
+- Only files repeat their parents' numbers. So `02-Data/02-01-Lists` has the position 02 and the title `01-Lists`.
+- The outline decides a name that reads both ways. For a hand-made `12-Factor App` beside `01-Intro`, `outline` suggests `Factor App`, and the teacher has to correct that once.
 - A folder with no number stays with its parent, unless the outline names it.
 - So does one whose number is in doubt, with a warning: one that's wider or narrower than its neighbors' (or, if it's alone and has no leading zero, its parent's), or that looks like a year where no other number has four digits. A plain count such as 1 to 12 isn't in doubt.
-- That guess is only made for a folder that the latest change didn't settle. While it stays at the path where that change left it, a lesson stays a lesson, and a folder in doubt stays in doubt until an outline names it. This is kept in `.makeroom/N/settled.json`. If that's missing, every folder is guessed at again, and if it's damaged, the command stops.
+- That guess is only made for a folder that the latest change didn't settle. While it stays at the path where that change left it, a lesson stays a lesson, and a folder in doubt stays in doubt until an outline names it. This is kept in `.makeroom/N/settled.json`. If that's missing, as in a copy without `.makeroom`, every folder is guessed at again, and if it's damaged, the command stops.
 - An outline that moves nothing, but names a folder in doubt, counts as a change. Its record has an empty table.
 - A folder in doubt is only moved to another chapter by its whole name or its path. A line with just the rest of its name is refused there, and so is one with the whole name of a lesson that also has its own line (`10-Tips` beside `Tips`).
 - Lessons with the same title in one chapter are matched in order, if there are as many lines as folders.
@@ -42,7 +39,7 @@
 - If something is left in `.makeroom/pending` that has no old path, such as a file that was saved into a new lesson after the interruption, `recover` stops and names its folder. So it does if the journal is gone. It keeps the table there, and finishes once that has been moved out by hand.
 
 ### Files
-- A file repeats its parents' numbers if its name starts with those of its nearest one or more lessons, written exactly as theirs are, with dashes, underscores, dots or spaces between and after them. Its contents never change.
+- A file repeats its parents' numbers if its name starts with those of its nearest one or more lessons, written exactly as theirs are, with dashes, underscores, dots or spaces between and after them. So `10-minute-timer.mp3` in a hand-made `10-Testing` does. Its contents never change.
 - At a new depth, a name that had two or more numbers, one for every level, gets every level's. Any other keeps as many as it had, if there are that many.
 - A number that starts one of those lessons' titles is left alone, going by the title's first two words.
 - Unless the title follows the numbers, a file keeps its name, with a warning, if they may be a date (`02-03-2024`). So does one with a single number that's in a series with its neighbors (`01-video`, `02-quiz`), is in a subfolder (`images/01.png`), or may be an amount (`10 Tips`, `1.5 Volts`).
