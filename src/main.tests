@@ -290,3 +290,33 @@ test "a damaged record is reported, and the folders are guessed at without one" 
     expect run_command("outline d") == CommandResult { stdout: "# The course after change 2.\nA\n" }
   })
 }
+
+// Makes these files, whose paths have spaces between them, and the outline o.
+fn write_course(paths: Str, wanted: Str) {
+  for path in paths.words() { write_file(path, "x") }
+  write_file("o", wanted)
+}
+
+test "a line with just the rest of a name in doubt is refused" with scenarios {
+  command = each("plan d o", "apply d o")
+  with_course(() => {
+    write_course("d/01-Intro/a.md d/02-Loops/a.md d/2024-Recap/b.md", "Intro\nLoops\nRecap\n")
+    expect run_command(command) == CommandResult {
+      exit_code: 1,
+      stderr: "makeroom: line 3: can't tell which lines with this title are about [\"2024-Recap\"]. "
+        + "End each with <- PATH, or start it with + for a new folder\n",
+    }
+
+    write_file("o", "Intro\nLoops\n+ Recap\n")
+    expect run_command(command).stdout == "{header}added,,03-Recap\n"
+  })
+}
+
+test "a lone lesson that's in doubt is named by its path" with scenarios {
+  with_course(() => {
+    write_course("d/1-Intro/a.md d/2-Data/10-Lists/b.md", "Intro\nData\n  Lists\n")
+    expect run_command("plan d o").exit_code == 1
+    write_file("o", "Intro\nData\n  Lists <- 2-Data/10-Lists\n")
+    expect run_command("plan d o") == CommandResult { stdout: header }
+  })
+}

@@ -70,6 +70,14 @@ test "a line that may be new doesn't fetch a folder in doubt, and drop its numbe
   expect folders("01-A 2024-Recap", "A\n 2024-Recap") == "01-A 2024-Recap"
 }
 
+test "nor does it take one in its own chapter" {
+  expect folders("01-A 2024-Recap", "A\nRecap") fails :ambiguous(2, ["2024-Recap"])
+  expect folders("01-A 2024-Recap Recap", "A\nRecap") fails :ambiguous(2, ["2024-Recap"])
+  expect folders("2023-Recap 2024-Recap", "Recap\nRecap") fails :ambiguous(1, ["2023-Recap"])
+  expect folders("01-A 2024-Recap", "A\n2024-Recap\nRecap") == "01-A 2024-Recap new"
+  expect folders("01-Recap 2024-Recap", "Recap") == "01-Recap"
+}
+
 test "a folder in doubt that a line names has first claim on the lines below it" {
   listing = "02-Quiz 02-Quiz/01-Tips 02-Quiz/05-4-Quiz 4-Quiz 4-Quiz/01-Tips"
   expect folders(listing, "4-Quiz\n Tips\nQuiz\n 4-Quiz")

@@ -95,6 +95,13 @@ fn listing_after(listing: [Text], plan: Plan) -> List<Text> {
   (kept + added.map(path => "{path}/")).sorted()
 }
 
+test "a folder in doubt among a lesson's materials stays so when its neighbors leave" {
+  listing: List<Text> = ["code/", "code/10-A/", "code/20-B/", "code/404-page/"]
+  plan = Plan.new(Course.new(listing, "-"), outline.parse("A <- code/10-A\nB <- code/20-B"), :paths)
+  course = Course.new(listing_after(listing, plan), "-", plan.settled)
+  expect Plan.new(course, outline.parse("A\nB\ncode\n page"), :paths) fails :ambiguous(4, _)
+}
+
 test "a file's title never changes, whatever numbers its lesson is given" (
   handout: Handout,
   insertions: Insertions,
