@@ -123,3 +123,72 @@ test "a file's title never changes, whatever numbers its lesson is given" (
     expect listing.has(lesson + if handout.repeats_lesson { position + title } else { title })
   }
 }
+
+// Which of these are in doubt depends on their neighbors.
+table Start | text: Str {
+  plain     | ""
+  one       | "1-"
+  padded    | "01-"
+  ten       | "10-"
+  twenty    | "20-"
+  wide      | "404-"
+  year      | "2024-"
+}
+
+data Draft { start: Start, parent: Number }
+
+type Naming = rest_of_name | whole_name | path
+
+data Line { folder: Number, naming: Naming, is_indented: Bool }
+
+type Drafts = List<Draft> where 1 <= it.size <= 6
+type Lines = List<Line> where it.size <= 4
+type Outlines = List<Lines> where it.size <= 3
+
+fn in_doubt(course: Course) -> List<NodeId> {
+  List
+    .filled_by(course.nodes.size, id => id)
+    .flat_map(id => course.numbered_in(id))
+    .filter(folder => folder.is_doubtful)
+    .map(folder => folder.id)
+}
+
+test "a folder stays in doubt until an outline gives its path or its whole name" (
+  drafts: Drafts,
+  outlines: Outlines,
+) {
+  var paths: List<Text> = [""]
+  for at, draft in drafts {
+    paths.push("{paths[draft.parent % paths.size]}{draft.start.text}T{at}/")
+  }
+
+  var listing = paths[1..].sorted(), settled = Settled {}
+  for lines in outlines.filter(lines => not lines.is_empty()) {
+    course = Course.new(listing, "-", settled)
+    var text = "", named = Set<NodeId>()
+    for line in lines {
+      id = 1 + line.folder % listing.size
+      node = course.nodes[id]
+      rest = course.numbered(id)?.title else node.name
+      if line.naming is not :rest_of_name { named.add(id) }
+      if line.is_indented and not text.is_empty() { text.add(" ") }
+      text.add(match line.naming {
+        :rest_of_name => "{rest}\n"
+        :whole_name => "{node.name}\n"
+        :path => "{rest} <- {node.path}\n"
+      })
+    }
+
+    plan = Plan.new(course, outline.parse(text), :paths) catch matching.Mismatch(_) { continue }
+    listing = listing_after(listing, plan)
+    settled = plan.settled
+
+    after = Course.new(listing, "-", settled)
+    for id in in_doubt(course).filter(id => not named.has(id)) {
+      path = course.nodes[id].path
+      change = plan.changed_paths.first_where(change => change.old_path == path)
+      new_path = (change.map(each => each.new_path) else some(path)) else continue
+      expect in_doubt(after).any(other => after.nodes[other].path == new_path)
+    }
+  }
+}
