@@ -1,7 +1,6 @@
 # Notes
 
 ## Open questions
-- **Should a line take a folder in doubt by the rest of its name?** Within one chapter it does, since that's how a lone `10-Lists` is named. So adding `Recap` beside `01-Intro` and `2024-Recap` takes 2024 for a position, and the plan may drop it or widen `01` to `0001`. `+ Recap` avoids that. The alternative is to refuse, and ask for `<-` or `+`.
 - **Should links be updated?** They aren't, and there's no warning. A link to a lesson that moves is left broken, or leads to whatever takes that path, so rule 5 holds for the link and not for what it leads to. The alternatives are to warn, or to rewrite links that stay inside the course.
 
 ## Rules that must always hold
@@ -12,6 +11,7 @@
 5. Every path that changes is in the students' table, and leads to the same file as before. But the table leaves out hidden files, and stays safe to open in a spreadsheet: where a path could run as a formula, as `a;=b` could, it has a `'` before the sign (`a;'=b`).
 6. Looking at a plan changes nothing.
 7. After a change, `outline` lists exactly the lessons that it placed.
+8. A folder in doubt only becomes a lesson when my outline gives its path or its whole name.
 
 ## Other rules
 
@@ -28,9 +28,9 @@
 - The outline decides a name that reads both ways. For a hand-made `12-Factor App` beside `01-Intro`, `outline` suggests `Factor App`, and the teacher has to correct that once.
 - A folder with no number stays with its parent, unless the outline names it.
 - So does one whose number is in doubt, with a warning: one that's wider or narrower than its neighbors' (or, if it's alone and has no leading zero, its parent's), or that looks like a year where no other number has four digits. A plain count such as 1 to 12 isn't in doubt.
-- That guess is only made for a folder that the latest change didn't settle. While it stays at the path where that change left it, a lesson stays a lesson, and a folder in doubt stays in doubt until an outline names it. This is kept in `.makeroom/N/settled.json`. If that's missing, as in a copy without `.makeroom`, every folder is guessed at again, and if it's damaged, the command stops.
+- That guess is only made for a folder that the latest change didn't settle. While it stays at the path where that change left it, a lesson stays a lesson, and a folder in doubt stays in doubt until an outline names it, even among a lesson's materials. This is kept in `.makeroom/N/settled.json`. If that's missing, as in a copy without `.makeroom`, every folder is guessed at again, and if it's damaged, the command stops.
 - An outline that moves nothing, but names a folder in doubt, counts as a change. Its record has an empty table.
-- A folder in doubt is only moved to another chapter by its whole name or its path. A line with just the rest of its name is refused there, and so is one with the whole name of a lesson that also has its own line (`10-Tips` beside `Tips`).
+- A line with just the rest of a name in doubt (`Recap` for `2024-Recap`) is refused in any chapter, unless a lesson has that title. So is one with the whole name of a lesson that also has its own line (`10-Tips` beside `Tips`).
 - Lessons with the same title in one chapter are matched in order, if there are as many lines as folders.
 - Names that start with a dot, and lost+found, aren't looked into, renamed or listed in the table. Any other folder that can't be read stops the command.
 - Applying the latest outline again changes nothing while the course has its titles in its order, even if it has `<-` or `+`. It has to be the very same text. `outline` starts with a comment that numbers the latest change, so an outline that's printed afresh is always followed.

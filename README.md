@@ -40,7 +40,7 @@ Write a title on each line, without its position, and indent it below its chapte
 
 | Line | Meaning |
 |-|-|
-| `Loops` | The lesson with this title in this chapter, or else the only one left elsewhere, or else another folder in this chapter that has the title, or else a new one. If several could be meant, it's refused. |
+| `Loops` | The lesson with this title in this chapter, or else the only one left elsewhere, or else an unnumbered folder in this chapter with this name, or else a new one. If several could be meant, it's refused. So it is if the title is the rest of a name in doubt, as `Recap` is of `2024-Recap`: use `<-` or `+` there. |
 | `12-Factor App` | The same. If no lesson has this title, but a folder's whole name is this, the 12 is part of its title, and it gets a position in front. |
 | `For Loops <- 01-Basics/03-Loops` | The folder that's at this path now, with this title. |
 | `+ Quiz` | A new folder, even if another has this title. |
@@ -65,7 +65,7 @@ The first two start once the outline has been read and its lines matched to fold
 
 ## What's only tested
 
-- Reading outlines, and matching lines to folders. In generated courses whose names can be confused, a lesson's line stays with its folder wherever it's moved.
+- Reading outlines, and matching lines to folders. In generated courses whose names can be confused, a lesson's line stays with its folder wherever it's moved, and a folder stays in doubt until a line gives its path or its whole name.
 - That an outline which is printed afresh is followed, and that applying it twice changes nothing more.
 - Telling a position from a title in a name that someone else made, and finding the files that repeat their parents' numbers. These are rules of thumb, which NOTES.md lists, so read the plan first. A file's own number is kept through generated runs of changes.
 - On generated courses, with several widths and separators, retitled lessons and `--keep-numbers`:

@@ -240,7 +240,7 @@ test "a lesson whose number looks like a year is still a lesson" with scenarios 
 
 test "an outline that names a folder in doubt settles it, though nothing moves" with scenarios {
   with_course(() => {
-    expect outline_after("1-A/10-X", "A\n  X") == "A\n  X\n"
+    expect outline_after("1-A/10-X", "A\n  X <- 1-A/10-X") == "A\n  X\n"
     expect read_file("d/.makeroom/1/paths.csv") == header
 
     // Now there's nothing to record.

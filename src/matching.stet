@@ -36,6 +36,7 @@ pub fn Matching.new(course: Course, outline: Outline) -> Matching {
   matching.pair_by_path(course, outline)
   while matching.pair_in_chapters(course, outline) or matching.pair_moved(course, outline) {}
 
+  matching.check_doubtful_are_named(course, outline)
   matching.check_rest_are_new(course, outline)
   matching
 }
@@ -119,6 +120,18 @@ fn Matching.pair_moved(edit self, course: Course, outline: Outline) -> Bool {
   has_paired
 }
 
+// Only its path or its whole name makes a lesson of a folder in doubt. Recap may be about
+// 2024-Recap, but may as well be new.
+fn Matching.check_doubtful_are_named(self, course: Course, outline: Outline) {
+  for (id, folder) in @doubtful_pairs(course) {
+    item = outline.items[id]
+    node = course.nodes[folder]
+    if item.origin is :by_title and item.title != node.name {
+      fail Mismatch.ambiguous(item.line_number, [node.path])
+    }
+  }
+}
+
 fn Matching.check_rest_are_new(self, course: Course, outline: Outline) {
   wanted = @unpaired_by_title(outline, outline.ids())
   found = by_title(course, @unlisted(course), wanted, @titles_left(course, outline))
@@ -163,11 +176,12 @@ fn Matching.unpaired_by_title(self, outline: Outline, among: [ItemId]) -> Map<Te
   unpaired.group_by(id => outline.items[id].title)
 }
 
-// Whether any line is about a folder whose number is in doubt.
-pub fn Matching.has_doubtful(self, course: Course) -> Bool {
-  @folder_of.filter_map(folder => folder).any(parent => {
-    course.numbered_in(parent).any(folder => folder.is_doubtful and @item_of[folder.id] is not none)
-  })
+// The lines that are about folders in doubt, directly inside the course or one of its lessons.
+pub fn Matching.doubtful_pairs(self, course: Course) -> List<(ItemId, NodeId)> {
+  @folder_of
+    .filter_map(folder => folder)
+    .flat_map(parent => course.numbered_in(parent).filter(folder => folder.is_doubtful))
+    .filter_map(folder => @item_of[folder.id].map(item => (item, folder.id)))
 }
 
 // The numbered folders directly inside this one that no line is about.

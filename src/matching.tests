@@ -143,7 +143,7 @@ test "a lesson's line stays with its folder, wherever it's moved to" (drafts: Dr
   expect found[1..] == lessons_in(course, top).reversed().map(lesson => some(lesson.id))
 }
 
-test "an added line takes no lesson, and no folder from afar without its whole name" (
+test "an added line takes no lesson, and no other folder without its whole name" (
   drafts: Drafts,
   added: Name,
   is_indented: Bool,
@@ -180,7 +180,6 @@ test "an added line takes no lesson, and no folder from afar without its whole n
   }
 
   if taken is some(folder) and not lessons.any(lesson => lesson.id == folder) {
-    chapter = found[wanted.items[lessons.size + 1].parent]
-    expect course.nodes[folder].parent == chapter or course.nodes[folder].name == added.text
+    expect course.nodes[folder].name == added.text
   }
 }

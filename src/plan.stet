@@ -55,10 +55,13 @@ pub fn Plan.new(course: Course, outline: Outline, priority: Priority) -> Plan {
     } else if new_paths[node.parent] is some(folder) {
       name = verdicts[id].new_name else node.name
       path = join_path(folder, name)
-      is_doubtful_folder = is_in_listed_folder and course.numbered(id) is not none
+      is_doubtful_folder = course.numbered(id) is not none and layout.old_positions[id] is none
       if is_doubtful_folder { plan.settled.is_lesson[path] = false }
       if verdicts[id].positions is some(count) { plan.settled.positions[path] = count }
-      if is_doubtful_folder or verdicts[id].is_doubtful { plan.left_alone.push(path) }
+      if (is_doubtful_folder and is_in_listed_folder) or verdicts[id].is_doubtful {
+        plan.left_alone.push(path)
+      }
+
       new_paths.push(path)
       plan.add(node.path, path, is_taken_along: name == node.name)
     } else {
@@ -75,7 +78,7 @@ pub fn Plan.new(course: Course, outline: Outline, priority: Priority) -> Plan {
 
   for place in layout.places[1..] { plan.settled.is_lesson[place.path] = true }
 
-  plan.is_needed = not plan.moves.is_empty() or matching.has_doubtful(course)
+  plan.is_needed = not plan.moves.is_empty() or not matching.doubtful_pairs(course).is_empty()
   check_names(new_paths.filter_map(path => path))
   plan
 }
