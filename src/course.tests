@@ -20,6 +20,15 @@ test doubtful {
   "404-page"                                 => "404-page"
 }
 
+test "three numbers in a row are all positions if one is, where none is padded" {
+  expect doubtful("1-a 2-b 3-c 4-d 5-e 7-f 8-g 9-h 10-i 11-j 12-k") == ""
+  expect doubtful("8-a 9-b 10-c 11-d 404-page") == "404-page"
+  expect doubtful("9-Lives 10-a 20-b 30-c") == "9-Lives"
+  expect doubtful("8-a 9-b 9-c 11-d 12-e") == "11-d 12-e"
+  expect doubtful("1-a 2022-b 2023-c 2024-d") == "2022-b 2023-c 2024-d"
+  expect doubtful("01-a 99-b 100-c 101-d") == "100-c 101-d"
+}
+
 test "only folders are numbered, and they come in the order of their numbers" {
   course = Course.new(["10-Last/", "3-notes.txt", "9-First/", "images/"], "-")
   expect course.numbered_in(top).map(folder => folder.title) == ["First", "Last"]

@@ -320,3 +320,23 @@ test "a lone lesson that's in doubt is named by its path" with scenarios {
     expect run_command("plan d o") == CommandResult { stdout: header }
   })
 }
+
+test "a plain count with a gap keeps all of its lessons" with scenarios {
+  with_course(() => {
+    for name in "1-A 2-B 3-C 4-D 5-E 7-F 8-G 9-H 10-I 11-J 12-K".words() {
+      write_file("d/{name}/a.md", "x")
+    }
+
+    expect run_command("outline d") == CommandResult { stdout: "A\nB\nC\nD\nE\nF\nG\nH\nI\nJ\nK\n" }
+  })
+}
+
+test "a count may widen, but two numbers in a row aren't a count" with scenarios {
+  with_course(() => {
+    for name in "8-A 9-B 10-C 11-D 404-page".words() { write_file("d/1-One/{name}/a.md", "x") }
+    for name in "9-Lives 10-E 20-F 30-G".words() { write_file("d/2-Two/{name}/a.md", "x") }
+    expect run_command("outline d") == CommandResult {
+      stdout: "One\n  A\n  B\n  C\n  D\n  {left_out("404-page")}Two\n  E\n  F\n  G\n  {left_out("9-Lives")}",
+    }
+  })
+}
