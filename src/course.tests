@@ -39,3 +39,57 @@ test "a listing becomes a tree" {
   expect course.nodes[top].children == [1, 2]
   expect course.nodes[4] == Node { name: "c.txt", path: "a/b/c.txt", is_folder: false, parent: 3 }
 }
+
+// ## Generated counts
+
+// Counts from these cross into another width, or into the years.
+table Base | number: Int {
+  ones     | 7
+  tens     | 97
+  years    | 1897
+}
+
+type Step = Int where 0 <= it <= 5
+type Record = nothing | lesson | in_doubt
+
+data Draft { base: Base, step: Step, record: Record }
+
+type Drafts = List<Draft> where it.size <= 12
+
+fn Draft.number(self) -> Int { @base.number + @step }
+
+test "a count adds just the unsettled numbers that are in a row of three with a position" (
+  drafts: Drafts,
+  is_one_count: Bool,
+  has_padded: Bool,
+) {
+  folders = drafts.map(draft => if is_one_count { Draft { ..draft, base: :ones } } else { draft })
+  var paths = List<Text>(), settled = Settled {}
+  for at, folder in folders {
+    paths.push("{folder.number()}-T{at}")
+    if folder.record is not :nothing { settled.is_lesson[paths[at]] = folder.record is :lesson }
+  }
+
+  if has_padded { paths.push("01-Padded") }
+  course = Course.new(paths.map(path => "{path}/"), "-", settled)
+  found = course.numbered_in(top)
+
+  // What each would be taken for by its record, or else by its width.
+  style = Style.new(found.map(folder => folder.prefix), none)
+  positions = found.filter(folder => {
+    settled.is_lesson.get(paths[folder.id - 1]) else style.allows(folder.prefix)
+  })
+
+  numbers = Set.of(found.map(folder => folder.prefix.number))
+  for folder in found {
+    var low = folder.prefix.number, high = folder.prefix.number
+    while numbers.has(low - 1) { low -= 1 }
+    while numbers.has(high + 1) { high += 1 }
+
+    is_counted = not has_padded
+      and not settled.is_lesson.has(paths[folder.id - 1])
+      and high - low >= 2
+      and positions.any(other => low <= other.prefix.number <= high)
+    expect (not folder.is_doubtful) == (is_counted or positions.any(other => other.id == folder.id))
+  }
+}
