@@ -47,6 +47,10 @@ Write a title on each line, without its position, and indent it below its chapte
 | `"#1 Tip"` | A JSON string, for a title that would otherwise be read as something else. |
 | `# A comment` | Nothing. |
 
+## Where names can mislead it
+
+**Counts.** `outline` leaves out a folder whose number may be part of its title, and says so in a comment. But where no number in a folder has a leading zero, three or more consecutive numbers are all positions if one of them is, as in `8-A`, `9-B`, `10-C`. What the latest change settled still comes first. The limit is that names can't always tell. `10-Tips` after `8-A` and `9-B` is taken for a lesson even if 10 is part of its title, so write `10-Tips` in the outline. And a real lesson outside such a row, as `9-A` is beside `10-B` and `20-C`, is left out until you write `A <- 9-A`.
+
 ## What's proved
 
 - Each line of an outline is planned a path inside its chapter's, made of a number and that line's title. Each chapter's paths sort as plain text in the outline's order, whatever the titles are.
@@ -67,7 +71,7 @@ The first two start once the outline has been read and its lines matched to fold
 
 - Reading outlines, and matching lines to folders. In generated courses whose names can be confused, a lesson's line stays with its folder wherever it's moved, and a folder stays in doubt until a line gives its path or its whole name.
 - That an outline which is printed afresh is followed, and that applying it twice changes nothing more.
-- Telling a position from a title in a name that someone else made, and finding the files that repeat their parents' numbers. These are rules of thumb, which NOTES.md lists, so read the plan first. A file's own number is kept through generated runs of changes.
+- Telling a position from a title in a name that someone else made, and finding the files that repeat their parents' numbers. These are rules of thumb, which NOTES.md lists, so read the plan first. A file's own number is kept through generated runs of changes, and the rule for counts is tried on generated folders.
 - On generated courses, with several widths and separators, retitled lessons and `--keep-numbers`:
   - The course ends up as planned, and the table has every changed path.
   - The names on the disk keep as much as the best of all numberings. Among those that keep the most names, the one that's chosen keeps the most numbers, and then the most paths in the whole course.

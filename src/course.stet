@@ -103,7 +103,25 @@ pub fn Course.numbered_in(self, folder: NodeId) -> List<NumberedFolder> {
   }
 
   found.sort_by(each => each.prefix.number)
+  if not style.is_padded { @accept_counts(edit found) }
   found
+}
+
+// Three or more numbers in a row are all positions if one of them is, unless they were settled.
+fn Course.accept_counts(self, edit sorted: [NumberedFolder]) {
+  var start: Size = 0
+  for end in 1..=sorted.size {
+    last = sorted[end - 1].prefix.number
+    if sorted.get(end) is some(next) and next.prefix.number - last <= 1 { continue }
+    is_count = last - sorted[start].prefix.number >= 2
+    if is_count and sorted[start..end].any(each => not each.is_doubtful) {
+      for edit each in sorted[start..end] {
+        if not @settled.is_lesson.has(@nodes[each.id].path) { each.is_doubtful = false }
+      }
+    }
+
+    start = end
+  }
 }
 
 // How the positions in one folder are written.
