@@ -340,3 +340,53 @@ test "a count may widen, but two numbers in a row aren't a count" with scenarios
     }
   })
 }
+
+fn needs_top_folder(file: Str) -> CommandResult {
+  CommandResult {
+    exit_code: 1,
+    stderr: "makeroom: \"{file}\" repeats the number of the folder that was given, so that seems "
+      + "to be a chapter. Give the course's top folder\n",
+  }
+}
+
+test "one chapter is refused if a file that moves repeats its number" with scenarios {
+  command = each("plan", "apply")
+  given = each("d/01-Basics", "d/01-Basics/", "d/01-Basics/.", "d/01-Basics/01-Hello/..")
+  with_course(() => {
+    for name in ["01-Hello/01-01", "02-Loops/01-02", "03-Functions/01-03"] {
+      write_file("d/01-Basics/{name}-slides.pdf", "x")
+    }
+
+    write_file("o", "Loops\nFunctions\nHello\n")
+    expect run_command("{command} {given} o") == needs_top_folder("01-Hello/01-01-slides.pdf")
+    expect run_command("outline {given}") == CommandResult { stdout: "Hello\nLoops\nFunctions\n" }
+  })
+}
+
+test "so it is if that file would keep a name that's out of date" with scenarios {
+  with_course(() => {
+    write_course(
+      "d/02-Data/01-Lists/02-01-slides.pdf d/02-Data/02-Maps/a.md d/02-Data/03-Sets/a.md",
+      "Maps\nSets\nLists\n",
+    )
+
+    expect run_command("plan d/02-Data/ o") == needs_top_folder("01-Lists/02-01-slides.pdf")
+    write_file("o", "Lists\nSets\nMaps\n")
+    expect run_command("plan d/02-Data/ o").exit_code == 0
+  })
+}
+
+test "a course's top folder may have a number" with scenarios {
+  with_course(() => {
+    for path in ["01-Hello/01-01-slides.pdf", "02-Loops/a.md", "03-Functions/a.md"] {
+      write_file("101-Python/01-Basics/{path}", "x")
+    }
+
+    write_file("o", "Basics\n  Loops\n  Functions\n  Hello\n")
+    expect run_command("plan 101-Python o") == CommandResult {
+      stdout: header
+        + "moved,01-Basics/01-Hello,01-Basics/04-Hello\n"
+        + "moved,01-Basics/01-Hello/01-01-slides.pdf,01-Basics/04-Hello/01-04-slides.pdf\n",
+    }
+  })
+}

@@ -44,6 +44,15 @@ test -d "course/02-Data/01-$latin1"
 "$PROGRAM" outline course | grep -v Names | "$PROGRAM" apply course /dev/stdin --remove > out
 expect_text out removed,01-Basics/02-Names,
 
+# A chapter is known by its own name, however it's given.
+ln -s course/01-Basics current
+printf 'Hello\nTypes\nLists\nArrays\nLoops\n' > chapter
+(cd course/01-Basics && "$PROGRAM" apply . ../../chapter) > out 2> err && exit 1
+expect_text err 04-Loops/01-04-slides.pdf
+expect_exit 1 "$PROGRAM" apply current chapter
+expect_text err "top folder"
+test ! -e course/01-Basics/.makeroom
+
 expect_exit 1 "$PROGRAM" apply missing outline
 expect_text err 'no such file or folder'
 expect_exit 2 "$PROGRAM" apply course
