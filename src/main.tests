@@ -390,3 +390,77 @@ test "a course's top folder may have a number" with scenarios {
     }
   })
 }
+
+// ## Generated chapters
+
+table Number | text: Str {
+  one        | "01"
+  two        | "02"
+  narrow     | "1"
+}
+
+type Numbers = List<Number> where it.size <= 2
+type Digit = Int where 0 <= it <= 3
+
+// A lesson, and its one file. The file's name starts with `extra`, and then `levels` of the numbers
+// of its lessons and its chapter.
+data Lesson {
+  parent: Digit,
+  rank: Digit,
+  is_removed: Bool,
+  extra: Numbers,
+  levels: Digit,
+  is_in_code: Bool,
+}
+
+type Lessons = List<Lesson> where it.size <= 4
+
+fn Lesson.parent_id(self, id: Int) -> Int? {
+  if @parent < id { @parent } else { none }
+}
+
+fn lines_below(lessons: Lessons, parent: Int?, indent: Str) -> Text {
+  List
+    .filled_by(lessons.size, id => id)
+    .filter(id => lessons[id].parent_id(id) == parent and not lessons[id].is_removed)
+    .sorted_by(id => lessons[id].rank)
+    .map(id => "{indent}T{id}\n{lines_below(lessons, id, "{indent} ")}")
+    .join("")
+}
+
+test "a chapter is refused just when a changed file repeats its number, or else planned as from the top" (
+  number: Number,
+  lessons: Lessons,
+) with scenarios {
+  chapter = "{number.text}-Part"
+  var folders = List<Text>(), numbers = List<List<Text>>()
+  var files = List<Text>(), repeating = List<Text>()
+  for id, lesson in lessons {
+    parent = lesson.parent_id(id)
+    folders.push("{parent.map(at => folders[at]) else ""}0{id + 1}-T{id}/")
+    above: List<Text> = parent.map(at => numbers[at]) else [number.text]
+    numbers.push(above + ["0{id + 1}"])
+    leading = lesson.extra.map(each => "{each.text}") + numbers[id].last_items(lesson.levels)
+    start = leading.map(digits => "{digits}-").join("")
+    files.push("{folders[id]}{if lesson.is_in_code { "code/" } else { "" }}{start}file")
+    if "-{start}".contains("-{numbers[id].join("-")}-") { repeating.push(files[id]) }
+  }
+
+  with_course(() => {
+    for path in files + [".keep"] {
+      for top in ["d/{chapter}", "unnumbered"] { write_file("{top}/{path}", "") }
+    }
+
+    write_file("o", lines_below(lessons, none, ""))
+    write_file("whole", "Part\n{lines_below(lessons, none, " ")}")
+    unchecked = run_command("plan unnumbered o")
+    given = run_command("plan d/{chapter} o")
+    changed = repeating.filter(path => unchecked.stdout.contains("d,{path},"))
+    if changed.is_empty() {
+      expect given == unchecked
+      expect given.stdout == run_command("plan d whole").stdout.replace(",{chapter}/", ",")
+    } else {
+      expect changed.any(path => given == needs_top_folder(path))
+    }
+  })
+}
