@@ -1,6 +1,7 @@
 # Notes
 
 ## Open questions
+- **Does removing a file change its path, when COURSE seems to be one chapter?** It's taken to, as in the table, so the removal is refused. Nothing would be renamed wrongly, but the table and the removed lesson would go to a `.makeroom` inside the chapter.
 - **Should links be updated?** They aren't, and there's no warning. A link to a lesson that moves is left broken, or leads to whatever takes that path, so rule 5 holds for the link and not for what it leads to. The alternatives are to warn, or to rewrite links that stay inside the course.
 
 ## Rules that must always hold
@@ -44,4 +45,5 @@
 - A number that starts one of those lessons' titles is left alone, going by the title's first two words.
 - Unless the title follows the numbers, a file keeps its name, with a warning, if they may be a date (`02-03-2024`). So does one with a single number that's in a series with its neighbors (`01-video`, `02-quiz`), is in a subfolder (`images/01.png`), or may be an amount (`10 Tips`, `1.5 Volts`).
 - A file's number that only came to match its parents' through a change isn't a position. The file keeps that number, with a warning, for as long as it's at the path where the latest change left it. This is kept in `settled.json` too.
+- COURSE's own name is that of the real folder, even if it's given through a link. If no lesson holds a file that moves, as when the outline names a plain folder, COURSE's number alone among its leading ones is enough for a refusal.
 - A change that would give two things one path, or a name over 255 bytes, is refused before anything moves.

@@ -51,6 +51,8 @@ Write a title on each line, without its position, and indent it below its chapte
 
 **Counts.** `outline` leaves out a folder whose number may be part of its title, and says so in a comment. But where no number in a folder has a leading zero, three or more consecutive numbers are all positions if one of them is, as in `8-A`, `9-B`, `10-C`. What the latest change settled still comes first. The limit is that names can't always tell. `10-Tips` after `8-A` and `9-B` is taken for a lesson even if 10 is part of its title, so write `10-Tips` in the outline. And a real lesson outside such a row, as `9-A` is beside `10-B` and `20-C`, is left out until you write `A <- 9-A`.
 
+**One chapter.** `plan` and `apply` refuse a COURSE that seems to be a chapter. That's when its own name is a number, the separator and a title, and the plan would move, rename or remove a file whose leading numbers include that number, directly followed by those of all the lessons that hold the file, as `01-Hello/02-01-slides.pdf` does in `02-Data`. The limit is that only such a file shows it. Without one, a chapter is changed as if it were a course, with a `.makeroom` of its own. And a real top folder, such as `101-Python`, is refused if a file has its number in that way, until you take the number off the folder's name.
+
 ## What's proved
 
 - Each line of an outline is planned a path inside its chapter's, made of a number and that line's title. Each chapter's paths sort as plain text in the outline's order, whatever the titles are.
@@ -76,6 +78,7 @@ The first two start once the outline has been read and its lines matched to fold
   - The course ends up as planned, and the table has every changed path.
   - The names on the disk keep as much as the best of all numberings. Among those that keep the most names, the one that's chosen keeps the most numbers, and then the most paths in the whole course.
   - `outline` reads back the lessons that were placed, and no others.
+- That a generated chapter is refused just when a file that changes repeats its number.
 - That a change is made whole or rolled back after a kill, a power cut or a failing disk, even if the rollback is cut short too, and on a disk that renames as NFS does. This is tried at every step of one tangled plan, and at random steps of generated ones.
 - That a change is rolled back if the disk refuses a new name, or another file in the course can't be read.
 - That an empty lesson is put back before the empty folders in `.makeroom/pending` are deleted. It wouldn't be if you deleted the journal by hand.

@@ -3,6 +3,7 @@ import cli
 import error
 import io
 import sockets
+import ./course { name_of }
 import ./journal
 import ./names { Separator }
 import ./numbering { Priority }
@@ -112,7 +113,7 @@ fn preview(path: Path, outline_path: Path, options: Options) -> Plan {
   outline_text = io.read_text(outline_path)
   folder = io.Folder.open_to_read(path)
   _lock = lock_to_read(folder)
-  make_plan(folder, outline_text, options)
+  make_plan(folder, io.real_path(path), outline_text, options)
 }
 
 // Waits for any change that's under way.
@@ -135,7 +136,7 @@ fn apply(path: Path, outline_path: Path, consent: Consent, options: Options) -> 
   _lock = folder.lock()
   roll_back(folder)
 
-  plan = make_plan(folder, outline_text, options)
+  plan = make_plan(folder, io.real_path(path), outline_text, options)
   removed = plan.moves.filter_map(move => move.removed_path())
   if not removed.is_empty() and not consent.remove {
     for lesson in removed { tell("{lesson} isn't in the outline") }
@@ -178,7 +179,8 @@ fn roll_back(folder: io.Folder) {
   if journal.roll_back(folder) { tell("an unfinished change was rolled back") }
 }
 
-fn make_plan(folder: io.Folder, outline_text: Str, options: Options) -> Plan {
+// `location` is the folder's absolute path, with no links in it.
+fn make_plan(folder: io.Folder, location: Str, outline_text: Str, options: Options) -> Plan {
   wanted = outline.parse(outline_text)
   course = survey.read_course(folder, options.separator)
 
@@ -188,7 +190,7 @@ fn make_plan(folder: io.Folder, outline_text: Str, options: Options) -> Plan {
   }
 
   priority: Priority = if options.keep_numbers { :numbers } else { :paths }
-  plan = Plan.new(course, wanted, priority)
+  plan = Plan.new(course, wanted, priority, top_name: name_of(location))
   for path in plan.left_alone {
     tell("{path} keeps its name, since its number may not be a position")
   }

@@ -4,6 +4,7 @@ import system
 import ./course { Course, NodeId, Settled, join_path, name_of }
 import ./layout { Layout }
 import ./matching { Matching }
+import ./names { Prefix }
 import ./numbering { Priority }
 import ./outline { Outline }
 import ./repeats { Neighbors, Parents, Verdict }
@@ -36,7 +37,16 @@ pub BadName is Shown {
   }
 }
 
-pub fn Plan.new(course: Course, outline: Outline, priority: Priority) -> Plan {
+pub data GivenChapter { file: Text }
+
+pub GivenChapter is Shown {
+  fn text(self) -> LogLine {
+    "{@file} repeats the number of the folder that was given, so that seems to be a chapter. Give the course's top folder"
+  }
+}
+
+// `top_name` is the name of the course's own folder.
+pub fn Plan.new(course: Course, outline: Outline, priority: Priority, top_name: Str = "") -> Plan {
   matching = Matching.new(course, outline)
   layout = Layout.new(course, outline, matching, priority)
   verdicts = judge_files(course, matching, layout)
@@ -68,6 +78,10 @@ pub fn Plan.new(course: Course, outline: Outline, priority: Priority) -> Plan {
       new_paths.push(none)
       plan.add(node.path, none, is_taken_along: true)
     }
+  }
+
+  if names.split(top_name, course.separator) is some(name) {
+    check_is_top(course, matching, layout, name.prefix, new_paths)
   }
 
   for item, place in layout.places {
@@ -128,6 +142,34 @@ fn parents_of_files(course: Course, matching: Matching, layout: Layout, folder: 
   }
 
   parents
+}
+
+// A file that repeats the number of the course's own folder shows that to be a chapter. It could
+// only be renamed rightly from the top.
+fn check_is_top(
+  course: Course,
+  matching: Matching,
+  layout: Layout,
+  number: Prefix,
+  new_paths: [Text?],
+) {
+  // For each node, that number and then those of the lessons down to it.
+  var numbers: List<List<Prefix>> = [[number]], is_lesson: List<Bool> = [true]
+  for id in 1..course.nodes.size {
+    node = course.nodes[id]
+    position = layout.old_positions[id]
+    is_lesson.push(
+      matching.item_of[id] is not none or (is_lesson[node.parent] and position is not none)
+    )
+
+    numbers.push(numbers[node.parent])
+    if is_lesson[id] and position is some(own) { numbers[id].push(own) }
+
+    is_changed_file = not node.is_folder and new_paths[id] != node.path
+    if is_changed_file and repeats.has_in_a_row(node.name, numbers[id]) {
+      fail GivenChapter { file: node.path }
+    }
+  }
 }
 
 fn check_names(paths: [Text]) {

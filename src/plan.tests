@@ -71,6 +71,23 @@ test "a name that's taken or too long is refused" {
   expect plan_for("", "x".repeat(253)) fails BadName.too_long(_)
 }
 
+fn plan_in_chapter(listing: Str, text: Str) -> Plan {
+  course = Course.new(listing.words().map(path => "{path}"), "-")
+  Plan.new(course, outline.parse(text), :paths, top_name: "02-Data")
+}
+
+test "a chapter's number has to be followed by just those of the lessons that hold the file" {
+  code = "01-A/ 01-A/code/ 01-A/code/05-x/ 01-A/code/05-x"
+  expect plan_in_chapter("{code}/02.01.py", "B <- 01-A") fails GivenChapter { .. }
+  expect plan_in_chapter("{code}/02.05.py", "B <- 01-A") succeeds
+  expect plan_in_chapter("01-A/ 01-A/02-01-x/ 01-A/02-1-x", "B <- 01-A\n 01-x") succeeds
+  expect plan_in_chapter("02-notes 01-A/", "B <- 01-A") succeeds
+
+  lone = "1-A/ 1-A/10-X/ 1-A/10-X/02-1-10-x"
+  expect plan_in_chapter(lone, "A\n Y <- 1-A/10-X\n") fails GivenChapter { .. }
+  expect plan_in_chapter(lone, "A\nX <- 1-A/10-X") fails GivenChapter { .. }
+}
+
 // ## Several changes in a row
 
 type Number = Int where 0 <= it <= 5

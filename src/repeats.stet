@@ -40,6 +40,16 @@ fn repeated_counts(leads: [Lead], positions: [Prefix]) -> List<Int> {
   counts.filter(count => prefixes[..count] == positions.last_items(count))
 }
 
+// Whether these numbers come in a row among the name's leading ones, exactly as they're written.
+pub fn has_in_a_row(name: Str, numbers: [Prefix]) -> Bool {
+  prefixes = leads_of(name).map(lead => lead.prefix)
+  for at in 0..prefixes.size {
+    if prefixes[at..].first_items(numbers.size) == numbers { return true }
+  }
+
+  false
+}
+
 // The leading numbers of the files in one folder, by the text that comes before them.
 pub type Neighbors { numbers: Map<Text, Set<Prefix>> }
 
