@@ -1,7 +1,10 @@
 // These tests run the real main on a simulated machine.
+import file_details
 import server/scenarios {
-  CommandResult, check_all_or_nothing, check_concurrent, read_file, run_command, write_file,
+  CommandResult, check_all_or_nothing, check_concurrent, main_host, read_file, run_command,
+  write_file,
 }
+import system
 
 // Runs a test's commands on a machine that has a small course in c/.
 fn with_course(scene: fn()) {
@@ -388,6 +391,36 @@ test "a course's top folder may have a number" with scenarios {
         + "moved,01-Basics/01-Hello,01-Basics/04-Hello\n"
         + "moved,01-Basics/01-Hello/01-01-slides.pdf,01-Basics/04-Hello/01-04-slides.pdf\n",
     }
+  })
+}
+
+fn make_link(path: Str, target: Str) {
+  main_host().edit_disk(disk => {
+    with Fs, Disk, FileInfo, FileControl = edit disk {
+      file_details.make_symlink(system.any_path(target), system.any_path(path))
+    }
+  })
+}
+
+fn link_warning(path: Str) -> Text {
+  "makeroom: the link \"{path}\" will no longer lead where it does now\n"
+}
+
+test "a link is warned of if its target moves without it" with scenarios {
+  with_course(() => {
+    write_course("d/01-A/.keep d/02-B/.keep d/03-C/data.csv", "C\nA\nB\n")
+    make_link("d/01-A/data", "../03-C/data.csv")
+    make_link("d/03-C/latest", "data.csv")
+    stdout = "{header}moved,03-C,00-C\nmoved,03-C/data.csv,00-C/data.csv\n"
+      + "moved,03-C/latest,00-C/latest\n"
+    expect run_command("plan d o") == CommandResult { stdout, stderr: link_warning("01-A/data") }
+    expect run_command("apply d o") == CommandResult {
+      stdout,
+      stderr: link_warning("01-A/data")
+        + "makeroom: the table of the latest change is in d/.makeroom/1/paths.csv\n",
+    }
+
+    expect read_file("d/00-C/latest") == "x"
   })
 }
 

@@ -53,6 +53,20 @@ expect_exit 1 "$PROGRAM" apply current chapter
 expect_text err "top folder"
 test ! -e course/01-Basics/.makeroom
 
+# Links keep their text. One may leave the course and come back, or lead to a name that isn't UTF-8.
+mkdir -p linked/01-A linked/02-B linked/03-C
+touch linked/03-C/data.csv "linked/03-C/$latin1"
+ln -s ../03-C/data.csv linked/01-A/data
+ln -s "../../linked/03-C/$latin1" linked/02-B/back
+ln -s "$PWD/linked/03-C/data.csv" linked/02-B/absolute
+ln -s ../03-C/data.csv linked/02-B/.hidden
+ln -s data.csv linked/03-C/latest
+ln -s ../../outside linked/03-C/outside
+printf 'C\nA\nB\n' > outline
+expect_exit 0 "$PROGRAM" apply linked outline
+test "$(grep 'the link' err | cut -d '"' -f 2 | tr '\n' ' ')" = '01-A/data 02-B/back '
+test "$(readlink linked/01-A/data) $(readlink linked/00-C/latest)" = '../03-C/data.csv data.csv'
+
 expect_exit 1 "$PROGRAM" apply missing outline
 expect_text err 'no such file or folder'
 expect_exit 2 "$PROGRAM" apply course
