@@ -1,5 +1,6 @@
 // These tests run the real main on a simulated machine.
 import file_details
+import io
 import server/scenarios {
   CommandResult, check_all_or_nothing, check_concurrent, main_host, read_file, run_command,
   write_file,
@@ -494,6 +495,152 @@ test "a chapter is refused just when a changed file repeats its number, or else 
       expect given.stdout == run_command("plan d whole").stdout.replace(",{chapter}/", ",")
     } else {
       expect changed.any(path => given == needs_top_folder(path))
+    }
+  })
+}
+
+// ## Generated links
+
+// Every lesson has the same title and the same files, so one often takes another's path.
+data Namesake { parent: Digit, new_parent: Digit, rank: Digit, fate: Fate }
+type Fate = stays | moves | removed | replaced
+
+// What a target has after the path of a lesson.
+table Ending | text: Str {
+  lesson     | "."
+  chapter    | ".."
+  file       | "data"
+  slashed    | "data/"
+  renamed    | "01-slides"
+  hidden     | ".cache/data"
+  not_hidden | ".missing"
+  missing    | "missing/../data"
+  material   | "code//../code/data"
+  first      | "01-T/data"
+  neighbor   | "../02-T/data"
+}
+
+// How a target gets from the link's lesson to the other.
+type Route = direct | by_top | by_outside | by_lesson(Digit)
+
+data Link { from: Digit, is_in_code: Bool, route: Route, to: Digit, ending: Ending }
+
+type Namesakes = List<Namesake> where 1 <= it.size <= 4
+type Links = List<Link> where it.size <= 8
+
+// The names in each lesson's path.
+fn namesake_paths(lessons: Namesakes) -> List<List<Text>> {
+  var paths = List<List<Text>>(), counts = Map<List<Text>, Int>()
+  for lesson in lessons {
+    above: List<Text> = paths.get(lesson.parent) else []
+    counts.increment(above)
+    paths.push(above + ["0{counts[above]}-T"])
+  }
+
+  paths
+}
+
+fn namesake_lines(lessons: Namesakes, parent: Int?, indent: Str) -> Text {
+  var text = ""
+  for id in List.filled_by(lessons.size, id => id).sorted_by(id => lessons[id].rank) {
+    lesson = lessons[id]
+    above = if lesson.fate is :moves { lesson.new_parent } else { lesson.parent }
+    new_parent: Int? = if above < id { above } else { none }
+    if lesson.fate is :removed or new_parent != parent { continue }
+    path = namesake_paths(lessons)[id].join("/")
+    text.add(if lesson.fate is :replaced { "{indent}+ T\n" } else { "{indent}T <- {path}\n" })
+    text.add(namesake_lines(lessons, id, "{indent} "))
+  }
+
+  text
+}
+
+fn Link.folder(self, paths: [List<Text>]) -> List<Text> {
+  var folder = copy paths[@from % paths.size]
+  if @is_in_code { folder.push("code") }
+  folder
+}
+
+fn Link.target(self, paths: [List<Text>]) -> Text {
+  from = @folder(paths)
+  to = paths[@to % paths.size]
+  var shared = 0
+  while @route is :direct and from.get(shared) is some(name) and to.get(shared) == name {
+    shared += 1
+  }
+
+  detour: Text = match @route {
+    :direct | :by_top => ""
+    :by_outside => "../d/"
+    :by_lesson(id) => "{paths[id % paths.size][0]}/../"
+  }
+
+  down = to[shared..].map(name => "{name}/").join("")
+  "{"../".repeat(from.size - shared)}{detour}{down}{@ending.text}"
+}
+
+// A link in d/, and the file or folder that the disk finds at its end.
+data Found { path: Text, inode: Int? }
+
+// They're listed by their names.
+fn follow_links() -> Map<Text, Found> {
+  var disk = main_host().edit_disk(shared_disk => shared_disk.at_snapshot())
+  with Fs, Disk, FileInfo, FileControl = edit disk {
+    links = io.walk("d", below => below != ".makeroom").filter(entry => entry.stat.kind is :link)
+    Map.of(links, link => {
+      inode = file_details.metadata(system.any_path("d/{link.name}"), follow: true)?.inode
+      ("{name_of(link.name)}", Found { path: link.name, inode })
+    })
+  }
+}
+
+// Whether the target passes a name outside the course, other than the course's own.
+fn strays(link: Str, target: Str) -> Bool {
+  var names = "d/{link}/..".split('/').map(name => "{name}")
+  names.truncate(names.size - 2)
+  for name in target.split('/').filter(name => name != "" and name != ".") {
+    if name != ".." { names.push(name) } else if names.pop() is none { return true }
+    if names.first() is some(first) and first != "d" { return true }
+  }
+
+  false
+}
+
+test "the links that are warned of are those that the disk then follows to something else" (
+  lessons: Namesakes,
+  links: Links,
+) with scenarios {
+  paths = namesake_paths(lessons)
+  with_course(() => {
+    for path in paths {
+      for name in ["data", "01-slides", ".cache/data", "code/data"] {
+        write_file("d/{path.join("/")}/{name}", "")
+      }
+    }
+
+    for at, link in links {
+      make_link("d/{link.folder(paths).join("/")}/link{at}", link.target(paths))
+    }
+
+    write_file("o", namesake_lines(lessons, none, ""))
+    before = follow_links()
+    planned = run_command("plan d o")
+    applied = run_command("apply d o --remove")
+    expect planned.exit_code == 0 and applied.exit_code == 0
+    expect applied.stderr.starts_with(planned.stderr)
+
+    after = follow_links()
+    for at, link in links {
+      was = before["link{at}"]
+      is_warned = planned.stderr.contains(link_warning(was.path))
+      now = after.get("link{at}") else {
+        expect not is_warned
+        continue
+      }
+
+      // The program can't look outside the course, so it takes every name there to exist.
+      is_unknown = was.inode is none and strays(now.path, link.target(paths))
+      expect is_warned == (now.inode != was.inode or is_unknown)
     }
   })
 }
