@@ -2,7 +2,7 @@
 
 ## Open questions
 - **Does removing a file change its path, when COURSE seems to be one chapter?** It's taken to, as in the table, so the removal is refused. Nothing would be renamed wrongly, but the table and the removed lesson would go to a `.makeroom` inside the chapter.
-- **Should links be updated?** They aren't, and there's no warning. A link to a lesson that moves is left broken, or leads to whatever takes that path, so rule 5 holds for the link and not for what it leads to. The alternatives are to warn, or to rewrite links that stay inside the course.
+- **Does a link that's already broken get a warning?** Only if the change would make it lead to something. One that leads nowhere both before and after gets none.
 
 ## Rules that must always hold
 1. Sorting the lessons' names as plain text gives exactly my outline's order.
@@ -13,6 +13,7 @@
 6. Looking at a plan changes nothing.
 7. After a change, `outline` lists exactly the lessons that it placed.
 8. A folder in doubt only becomes a lesson when my outline gives its path or its whole name.
+9. Of the links that are checked, I'm warned of just those whose text would stop leading to the same thing.
 
 ## Other rules
 
@@ -47,3 +48,8 @@
 - A file's number that only came to match its parents' through a change isn't a position. The file keeps that number, with a warning, for as long as it's at the path where the latest change left it. This is kept in `settled.json` too.
 - COURSE's own name is that of the real folder, even if it's given through a link. If no lesson holds a file that moves, as when the outline names a plain folder, COURSE's number alone among its leading ones is enough for a refusal.
 - A change that would give two things one path, or a name over 255 bytes, is refused before anything moves.
+
+### Links
+- A target is read a name at a time, as Linux reads it. So `../03-C/../02-B` breaks when `03-C` moves, and a target that leaves the course and comes back by the course's name is checked too.
+- Any name is taken to exist if it's outside the course, in a hidden folder or past another link, since those aren't looked into. A link to one is warned of if its text would name another place.
+- A link to a lesson's folder leads to the same thing for as long as it reaches that folder, whatever changes inside it.

@@ -34,6 +34,8 @@ COURSE is always the course's top folder, even to change one chapter. Folders ar
 
 Each change leaves its table, its outline and any lessons that it removed in `COURSE/.makeroom/N/`. It also records which folders are lessons and which files' numbers aren't positions, for when their names alone would leave that in doubt. So keep `.makeroom` with your own copy, and leave it out of what you publish.
 
+Symbolic links are never rewritten. `plan` and `apply` warn on standard error of each link in the course with a relative target that the change would break or lead elsewhere, and name it by its present path. They go by the target's text, without following other links. Absolute targets, hidden links and links written inside files aren't checked.
+
 ## The outline
 
 Write a title on each line, without its position, and indent it below its chapter. Move a line to move a lesson, add one to make an empty folder, and delete one to remove a lesson.
@@ -79,6 +81,7 @@ The first two start once the outline has been read and its lines matched to fold
   - The names on the disk keep as much as the best of all numberings. Among those that keep the most names, the one that's chosen keeps the most numbers, and then the most paths in the whole course.
   - `outline` reads back the lessons that were placed, and no others.
 - That a generated chapter is refused just when a file that changes repeats its number.
+- That the links which are warned of are just those that would stop leading to the same thing. Generated links are followed on a simulated disk, before and after the change.
 - That a change is made whole or rolled back after a kill, a power cut or a failing disk, even if the rollback is cut short too, and on a disk that renames as NFS does. This is tried at every step of one tangled plan, and at random steps of generated ones.
 - That a change is rolled back if the disk refuses a new name, or another file in the course can't be read.
 - That an empty lesson is put back before the empty folders in `.makeroom/pending` are deleted. It wouldn't be if you deleted the journal by hand.

@@ -182,7 +182,8 @@ fn roll_back(folder: io.Folder) {
 // `location` is the folder's absolute path, with no links in it.
 fn make_plan(folder: io.Folder, location: Str, outline_text: Str, options: Options) -> Plan {
   wanted = outline.parse(outline_text)
-  course = survey.read_course(folder, options.separator)
+  listed = survey.list(folder)
+  course = survey.course_of(folder, listed, options.separator)
 
   // Once an outline has been applied, its paths and its + marks are out of date.
   if journal.was_last_applied(folder, outline_text) and already_matches(course, wanted) {
@@ -193,6 +194,10 @@ fn make_plan(folder: io.Folder, location: Str, outline_text: Str, options: Optio
   plan = Plan.new(course, wanted, priority, top_name: name_of(location))
   for path in plan.left_alone {
     tell("{path} keeps its name, since its number may not be a position")
+  }
+
+  for path in survey.links_at_risk(folder, listed, location, plan) {
+    tell("{path} is a link that will no longer lead where it does now")
   }
 
   plan

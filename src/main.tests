@@ -404,7 +404,7 @@ fn make_link(path: Str, target: Str) {
 }
 
 fn link_warning(path: Str) -> Text {
-  "makeroom: the link \"{path}\" will no longer lead where it does now\n"
+  "makeroom: \"{path}\" is a link that will no longer lead where it does now\n"
 }
 
 test "a link is warned of if its target moves without it" with scenarios {
@@ -421,7 +421,65 @@ test "a link is warned of if its target moves without it" with scenarios {
         + "makeroom: the table of the latest change is in d/.makeroom/1/paths.csv\n",
     }
 
-    expect read_file("d/00-C/latest") == "x"
+    expect follow_links()["latest"].inode is not none
+  })
+}
+
+// The links that `plan` warns of, among these, when C moves to the front and X into it.
+fn warned_links(links: [(Str, Str)]) -> Text {
+  write_course("d/01-A/01-X/f d/01-A/02-Y/f d/02-B/f d/03-C/f", "C\n X\nA\nB\n")
+  for (path, target) in links { make_link("d/{path}", target) }
+  planned = run_command("plan d o")
+  expect planned.exit_code == 0
+  planned.stderr.lines().filter_map(line => line.split('"').get(1)).join(" ")
+}
+
+test "a link's text is all that counts, so other links aren't followed" with scenarios {
+  with_course(() => {
+    links = [
+      ("shared", "03-C"),
+      ("02-B/through", "../shared/f"),
+      ("02-B/second", "../shared"),
+      ("03-C/b", "../02-B"),
+      ("02-B/through_moved", "../03-C/b/f"),
+      ("02-B/circle", "circle"),
+    ]
+    expect warned_links(links) == "02-B/through_moved shared"
+  })
+}
+
+test "a link that's renamed only breaks those that lead to it" with scenarios {
+  with_course(() => {
+    expect warned_links([("03-C/03-link", "f"), ("03-C/other", "03-link")]) == "03-C/other"
+  })
+}
+
+test "a link out of the course only breaks at another depth" with scenarios {
+  with_course(() => {
+    links = [("01-A/01-X/out", "../../../x"), ("03-C/out", "../../x")]
+    expect warned_links(links) == ""
+    write_file("o", "A\nB\nC\nX\n")
+    expect run_command("plan d o").stderr == link_warning("01-A/01-X/out")
+  })
+}
+
+test "a link that keeps its path in a new chapter doesn't keep the old one's files" with scenarios {
+  with_course(() => {
+    write_course("d/01-A/data d/01-A/01-X/f", "+ A\n X\n")
+    make_link("d/01-A/01-X/up", "../data")
+    expect run_command("plan d o").stderr == link_warning("01-A/01-X/up")
+  })
+}
+
+test "absolute, hidden, removed and broken links get no warning" with scenarios {
+  with_course(() => {
+    links = [
+      ("02-B/absolute", "/here/d/03-C/f"),
+      ("02-B/.hidden", "../03-C/f"),
+      ("01-A/02-Y/removed", "../../03-C/f"),
+      ("02-B/broken", "../03-C/missing"),
+    ]
+    expect warned_links(links) == ""
   })
 }
 

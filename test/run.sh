@@ -64,7 +64,7 @@ ln -s data.csv linked/03-C/latest
 ln -s ../../outside linked/03-C/outside
 printf 'C\nA\nB\n' > outline
 expect_exit 0 "$PROGRAM" apply linked outline
-test "$(grep 'the link' err | cut -d '"' -f 2 | tr '\n' ' ')" = '01-A/data 02-B/back '
+test "$(grep 'is a link' err | cut -d '"' -f 2 | tr '\n' ' ')" = '01-A/data 02-B/back '
 test "$(readlink linked/01-A/data) $(readlink linked/00-C/latest)" = '../03-C/data.csv data.csv'
 
 expect_exit 1 "$PROGRAM" apply missing outline
