@@ -2,7 +2,7 @@
 
 ## Open questions
 - **Does removing a file change its path, when COURSE seems to be one chapter?** It's taken to, as in the table, so the removal is refused. Nothing would be renamed wrongly, but the table and the removed lesson would go to a `.makeroom` inside the chapter.
-- **Does a link that's already broken get a warning?** Only if the change would make it lead to something. One that leads nowhere both before and after gets none.
+- **Does a link that's already broken get a warning?** Only if the change would make it lead to something, or to a place that isn't looked into. One that leads nowhere both before and after gets none.
 
 ## Rules that must always hold
 1. Sorting the lessons' names as plain text gives exactly my outline's order.
@@ -29,8 +29,9 @@
 - Only files repeat their parents' numbers. So `02-Data/02-01-Lists` has the position 02 and the title `01-Lists`.
 - The outline decides a name that reads both ways. For a hand-made `12-Factor App` beside `01-Intro`, `outline` suggests `Factor App`, and the teacher has to correct that once.
 - A folder with no number stays with its parent, unless the outline names it.
-- So does one whose number is in doubt, with a warning: one that's wider or narrower than its neighbors' (or, if it's alone and has no leading zero, its parent's), or that looks like a year where no other number has four digits. Without padding, a number that's no higher than the count of numbered folders isn't in doubt, and README.md gives the rule for three in a row. Only folders' numbers count for that, and a repeated number counts once.
-- That guess is only made for a folder that the latest change didn't settle. While it stays at the path where that change left it, a lesson stays a lesson, and a folder in doubt stays in doubt until an outline names it, even among a lesson's materials. A settled lesson can make its row of three positions. A settled folder in doubt can't, but it doesn't break the row. This is kept in `.makeroom/N/settled.json`. If that's missing, as in a copy without `.makeroom`, every folder is guessed at again, and if it's damaged, the command stops.
+- So does one whose number is in doubt, with a warning: one that's wider or narrower than its neighbors' (or, if it's alone and has no leading zero, its parent's), or that looks like a year where no other number has four digits. Without padding, a number that's no higher than the count of numbered folders isn't in doubt, and README.md gives the rule for three in a row.
+- That guess is only made for a folder that the latest change didn't settle. While it stays at the path where that change left it, a lesson stays a lesson, and a folder in doubt stays in doubt until an outline names it, even among a lesson's materials. This is kept in `.makeroom/N/settled.json`. If that's missing, as in a copy without `.makeroom`, every folder is guessed at again, and if it's damaged, the command stops.
+- In a row of three, only folders' numbers count, and a repeated number counts once. One settled lesson is enough to make the rest positions. A folder that's settled as in doubt stays so, but doesn't break the row.
 - An outline that moves nothing, but names a folder in doubt, counts as a change. Its record has an empty table.
 - A line with just the rest of a name in doubt (`Recap` for `2024-Recap`) is refused in any chapter, unless a lesson has that title. So is one with the whole name of a lesson that also has its own line (`10-Tips` beside `Tips`).
 - Lessons with the same title in one chapter are matched in order, if there are as many lines as folders.

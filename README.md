@@ -42,7 +42,7 @@ Write a title on each line, without its position, and indent it below its chapte
 
 | Line | Meaning |
 |-|-|
-| `Loops` | The lesson with this title in this chapter, or else the only one left elsewhere, or else an unnumbered folder in this chapter with this name, or else a new one. If several could be meant, it's refused. So it is if the title is the rest of a name in doubt, as `Recap` is of `2024-Recap`: use `<-` or `+` there. |
+| `Loops` | The lesson with this title in this chapter, or else the only one left elsewhere, or else an unnumbered folder in this chapter with this name, or else a new one. If several could be meant, it's refused. It's also refused if it may be about a folder in doubt, as `Recap` may be about `2024-Recap`. Use `<-` or `+` there. |
 | `12-Factor App` | The same. If no lesson has this title, but a folder's whole name is this, the 12 is part of its title, and it gets a position in front. |
 | `For Loops <- 01-Basics/03-Loops` | The folder that's at this path now, with this title. |
 | `+ Quiz` | A new folder, even if another has this title. |
