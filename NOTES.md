@@ -1,8 +1,8 @@
 # Notes
 
 ## Open questions
-- **Does removing a file change its path, when COURSE seems to be one chapter?** It's taken to, as in the table, so the removal is refused. Nothing would be renamed wrongly, but the table and the removed lesson would go to a `.makeroom` inside the chapter.
-- **Does a link that's already broken get a warning?** Only if the change would make it lead to something, or to a place that isn't looked into. One that leads nowhere both before and after gets none.
+- **With `--files mp4`, should a line `Quiz.pdf` be refused if there's a `04-Quiz.pdf`?** It makes a folder, since the ticket only refuses that without the option.
+- **Does a file in doubt have companions?** It's taken to have them once an outline names it. So `2024-Recap.mp4` and `2024-Recap.pdf` get one comment, and only the first can be named. Until then, each counts as any other file.
 
 ## Rules that must always hold
 1. Sorting the lessons' names as plain text gives exactly my outline's order.
@@ -14,29 +14,43 @@
 7. After a change, `outline` lists exactly the lessons that it placed.
 8. A folder in doubt only becomes a lesson when my outline gives its path or its whole name.
 9. Of the links that are checked, I'm warned of just those whose text would stop leading to the same thing.
+10. A lesson and its companions are never parted. They end up side by side with one stem, or are set aside together, even if a change is interrupted and recovered.
+11. With the same options, each of these rules holds for lesson files as it does for lesson folders, and for chapters that mix them.
 
 ## Other rules
 
 ### Numbers
 - Paths come before numbers, so a number counts as changed when it's written differently. To add a lesson after `10 20 99`, 99 moves, and the padding only widens to `010 020 099 100` with `--keep-numbers`.
 - 0 is a spare number, but only where using it saves a path or a number.
-- A folder's lessons all get one width, of at most 18 digits. A new folder counts from 01.
-- Of the ways that keep the most names, it takes one that keeps the most numbers, counting lessons that arrive or are retitled, and then the most paths inside the lessons, not counting those that change anyway.
+- A folder's lessons, whether files or folders, all get one width, of at most 18 digits. A new folder counts from 01.
+- Of the ways that keep the most names, it takes one that keeps the most numbers, counting lessons that arrive or are retitled, and then the most paths inside the lessons and among their companions, not counting those that change anyway.
 - New numbers are spread evenly across their gap. At the end they go up by 1, or by 10 in a folder that counts in tens.
 
 ### Folders
-- Only folders are lessons, and only a name's first number can be its position. A link counts as a file, and its target is neither followed nor updated.
-- Only files repeat their parents' numbers. So `02-Data/02-01-Lists` has the position 02 and the title `01-Lists`.
+- Without `--files`, only folders are lessons. Only a name's first number can be its position. A link counts as a file, and its target is neither followed nor updated.
+- Only files repeat their parents' numbers. So the folder `02-Data/02-01-Lists` has the position 02 and the title `01-Lists`. But two or more side by side that each start with their chapter's number and a second number are in doubt.
 - The outline decides a name that reads both ways. For a hand-made `12-Factor App` beside `01-Intro`, `outline` suggests `Factor App`, and the teacher has to correct that once.
 - A folder with no number stays with its parent, unless the outline names it.
 - So does one whose number is in doubt, with a warning: one that's wider or narrower than its neighbors' (or, if it's alone and has no leading zero, its parent's), or that looks like a year where no other number has four digits. Without padding, a number that's no higher than the count of numbered folders isn't in doubt, and README.md gives the rule for three in a row.
 - That guess is only made for a folder that the latest change didn't settle. While it stays at the path where that change left it, a lesson stays a lesson, and a folder in doubt stays in doubt until an outline names it, even among a lesson's materials. This is kept in `.makeroom/N/settled.json`. If that's missing, as in a copy without `.makeroom`, every folder is guessed at again, and if it's damaged, the command stops.
-- In a row of three, only folders' numbers count, and a repeated number counts once. One settled lesson is enough to make the rest positions. A folder that's settled as in doubt stays so, but doesn't break the row.
+- In a row of three, only the numbers of folders and lesson files count, and a repeated number counts once. One settled lesson is enough to make the rest positions. One that's settled as in doubt, or is in doubt for its two numbers, stays so, but doesn't break the row.
 - An outline that moves nothing, but names a folder in doubt, counts as a change. Its record has an empty table.
 - A line with just the rest of a name in doubt (`Recap` for `2024-Recap`) is refused in any chapter, unless a lesson has that title. So is one with the whole name of a lesson that also has its own line (`10-Tips` beside `Tips`).
 - Lessons with the same title in one chapter are matched in order, if there are as many lines as folders.
 - Names that start with a dot, and lost+found, aren't looked into, renamed or listed in the table. Any other folder that can't be read stops the command.
 - Applying the latest outline again changes nothing while the course has its titles in its order, even if it has `<-` or `+`. It has to be the very same text. `outline` starts with a comment that numbers the latest change, so an outline that's printed afresh is always followed.
+
+### Lesson files
+- The rules for folders above take a chapter's lesson files and folders together. Companions don't count as neighbors.
+- A file that starts with two numbers is in doubt if the first is that of any lesson that holds it. Here and for folders, the number has to be written exactly as the lesson's is, and `01-10 Tips` has two numbers, while `01-3D` has one.
+- A file in doubt follows its parents' numbers as any other file does. If it keeps its name, it gets the same warning as a folder in doubt.
+- A folder with no number only has companions if the outline names it. So `Vars.mp4` can be added beside `Vars/`, but they can't both have lines. Nor can `Vars.pdf` have one beside `Vars.mp4`, with `--files mp4,pdf`.
+- A lesson file gives up its number if that's changed or written differently, or if it leaves its chapter or is removed. Each other file beside it whose first number has that value gets a warning.
+- A change is refused if it would give one stem to a lesson and to something in doubt, since one would become the other's companion.
+- A removed lesson and its companions go to one folder in `.makeroom/N/removed`.
+- What was settled about a file is handed on by a change that doesn't list its extension. What was settled about a companion holds for a lesson that's put beside it by hand.
+- Without `--files`, a line that would make a folder is refused if it's any numbered file's name without the position, even one among a lesson's materials or with no extension.
+- `recover` accepts `--files`, and has no need of it.
 
 ### Recovering
 - If something is left in `.makeroom/pending` that has no old path, such as a file that was saved into a new lesson after the interruption, `recover` stops and names its folder. So it does if the journal is gone. It keeps the table there, and finishes once that has been moved out by hand.
@@ -48,9 +62,11 @@
 - Unless the title follows the numbers, a file keeps its name, with a warning, if they may be a date (`02-03-2024`). So does one with a single number that's in a series with its neighbors (`01-video`, `02-quiz`), is in a subfolder (`images/01.png`), or may be an amount (`10 Tips`, `1.5 Volts`).
 - A file's number that only came to match its parents' through a change isn't a position. The file keeps that number, with a warning, for as long as it's at the path where the latest change left it. This is kept in `settled.json` too.
 - COURSE's own name is that of the real folder, even if it's given through a link. If no lesson holds a file that moves, as when the outline names a plain folder, COURSE's number alone among its leading ones is enough for a refusal.
+- When COURSE seems to be one chapter, removing a file counts as changing its path, so it's refused too. The position of a lesson file or its companion doesn't show COURSE to be a chapter, unless a second number follows.
 - A change that would give two things one path, or a name over 255 bytes, is refused before anything moves.
 
 ### Links
 - A target is read a name at a time, as Linux reads it. So `../03-C/../02-B` breaks when `03-C` moves, and a target that leaves the course and comes back by the course's name is checked too.
 - Any name is taken to exist if it's outside the course, in a hidden folder or past another link, since those aren't looked into. A link to one is warned of if its text would name another place.
+- A link that's already broken only gets a warning if the change would make it lead to something, or to a place that isn't looked into.
 - A link to a lesson's folder leads to the same thing for as long as it reaches that folder, whatever changes inside it.
