@@ -1,6 +1,7 @@
 // The files and folders of a course, as they are before a change.
 import json { Json }
 import ./names { Numbered, Prefix, Separator }
+import ./repeats
 
 // An index into a course's nodes. A folder's is lower than those of its contents.
 pub type NodeId = Size
@@ -97,18 +98,40 @@ pub fn Course.numbered_in(self, folder: NodeId) -> List<NumberedFolder> {
   })
 
   style = Style.new(found.map(each => each.prefix), @numbered(folder)?.prefix)
+  repeating = @repeating_in(folder)
+  var guessed = Set<NodeId>()
   for edit each in found {
-    is_lesson = @settled.is_lesson.get(@nodes[each.id].path) else style.allows(each.prefix)
-    each.is_doubtful = not is_lesson
+    if @settled.is_lesson.get(@nodes[each.id].path) is some(is_lesson) {
+      each.is_doubtful = not is_lesson
+    } else if repeating.has(each.id) {
+      each.is_doubtful = true
+    } else if not style.allows(each.prefix) {
+      each.is_doubtful = true
+      guessed.add(each.id)
+    }
   }
 
   found.sort_by(each => each.prefix.number)
-  if not style.is_padded { @accept_counts(edit found) }
+  if not style.is_padded { accept_counts(edit found, guessed) }
   found
 }
 
-// Three or more numbers in a row are all positions if one of them is, unless they were settled.
-fn Course.accept_counts(self, edit sorted: [NumberedFolder]) {
+// The folders in this one whose first number seems to be its own, as in 02-Data/02-01-Lists. One
+// alone may be a lesson whose title starts with a number.
+fn Course.repeating_in(self, folder: NodeId) -> Set<NodeId> {
+  own = @numbered(folder)?.prefix else return Set()
+  digits = own.digits()
+  folders = @nodes[folder].children.filter(id => {
+    node = @nodes[id]
+    node.is_folder and node.name.starts_with(digits) and repeats.first_of_two(node.name) == own
+  })
+
+  if folders.size >= 2 { Set.of(folders) } else { Set() }
+}
+
+// Three or more numbers in a row are all positions if one of them is. That only lifts a doubt that
+// was `guessed` from a number's width.
+fn accept_counts(edit sorted: [NumberedFolder], guessed: Set<NodeId>) {
   var start: Size = 0
   for end in 1..=sorted.size {
     last = sorted[end - 1].prefix.number
@@ -116,7 +139,7 @@ fn Course.accept_counts(self, edit sorted: [NumberedFolder]) {
     is_count = last - sorted[start].prefix.number >= 2
     if is_count and sorted[start..end].any(each => not each.is_doubtful) {
       for edit each in sorted[start..end] {
-        if not @settled.is_lesson.has(@nodes[each.id].path) { each.is_doubtful = false }
+        if guessed.has(each.id) { each.is_doubtful = false }
       }
     }
 

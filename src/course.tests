@@ -29,6 +29,21 @@ test "three numbers in a row are all positions if one is, where none is padded" 
   expect doubtful("01-a 99-b 100-c 101-d") == "100-c 101-d"
 }
 
+test "two folders that each start with their chapter's number and another are in doubt" {
+  expect doubtful("01-01-a 01-02-b 02-c") == "01-01-a 01-02-b"
+  expect doubtful("01-1.5_Volts 01-1984") == "01-1.5_Volts 01-1984"
+  expect doubtful("01-10-Tips 02-10-Tricks") == ""
+  expect doubtful("01-01-a 01-3D 01-b") == ""
+  expect doubtful("1-1-a 1-2-b") == ""
+}
+
+test "a count doesn't lift that doubt, but a record does" {
+  listing: List<Text> = ["2-A/", "2-A/1-a/", "2-A/2-1-b/", "2-A/2-2-c/", "2-A/3-d/"]
+  settled = Settled { is_lesson: Map.of_pairs([("2-A/2-1-b", true)]) }
+  found = Course.new(listing, "-", settled).numbered_in(1)
+  expect found.map(each => each.is_doubtful) == [false, false, true, false]
+}
+
 test "only folders are numbered, and they come in the order of their numbers" {
   course = Course.new(["10-Last/", "3-notes.txt", "9-First/", "images/"], "-")
   expect course.numbered_in(top).map(folder => folder.title) == ["First", "Last"]

@@ -345,6 +345,19 @@ test "a count may widen, but two numbers in a row aren't a count" with scenarios
   })
 }
 
+test "folders that repeat their chapter's number are left as they are" with scenarios {
+  with_course(() => {
+    write_file("d/01-Intro/01-10 Tips/a.md", "x")
+    write_course("d/01-Intro/02-Setup/a.md d/01-Intro/03-Video.mp4", "")
+    write_course("d/02-Data/02-01-Lists/a.md d/02-Data/02-02-Maps/a.md", "")
+    stdout =
+      "Intro\n  10 Tips\n  Setup\nData\n  {left_out("02-01-Lists")}  {left_out("02-02-Maps")}"
+    expect run_command("outline d") == CommandResult { stdout }
+    write_file("o", stdout)
+    expect run_command("plan d o").stdout == header
+  })
+}
+
 fn needs_top_folder(file: Str) -> CommandResult {
   CommandResult {
     exit_code: 1,

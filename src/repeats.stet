@@ -50,6 +50,12 @@ pub fn has_in_a_row(name: Str, numbers: [Prefix]) -> Bool {
   false
 }
 
+// The first of the name's leading numbers, if it has two or more, as 02-01-Lists does.
+pub fn first_of_two(name: Str) -> Prefix? {
+  [first, _, ..] = leads_of(name) else return none
+  first.prefix
+}
+
 // The leading numbers of the files in one folder, by the text that comes before them.
 pub type Neighbors { numbers: Map<Text, Set<Prefix>> }
 
