@@ -89,12 +89,12 @@ pub fn Course.numbered(self, id: NodeId) -> Numbered? {
 }
 
 // A folder whose name looks numbered. If it's doubtful, the number may be the start of a title.
-pub data NumberedFolder { id: NodeId, prefix: Prefix, title: Text, is_doubtful: Bool = false }
+pub data NumberedNode { id: NodeId, prefix: Prefix, title: Text, is_doubtful: Bool = false }
 
 // The numbered folders directly inside this one, in the order of their numbers.
-pub fn Course.numbered_in(self, folder: NodeId) -> List<NumberedFolder> {
+pub fn Course.numbered_in(self, folder: NodeId) -> List<NumberedNode> {
   var found = @nodes[folder].children.filter_map(id => {
-    @numbered(id).map(name => NumberedFolder { id, prefix: name.prefix, title: name.title })
+    @numbered(id).map(name => NumberedNode { id, prefix: name.prefix, title: name.title })
   })
 
   style = Style.new(found.map(each => each.prefix), @numbered(folder)?.prefix)
@@ -131,7 +131,7 @@ fn Course.repeating_in(self, folder: NodeId) -> Set<NodeId> {
 
 // Three or more numbers in a row are all positions if one of them is. That only lifts a doubt that
 // was `guessed` from a number's width.
-fn accept_counts(edit sorted: [NumberedFolder], guessed: Set<NodeId>) {
+fn accept_counts(edit sorted: [NumberedNode], guessed: Set<NodeId>) {
   var start: Size = 0
   for end in 1..=sorted.size {
     last = sorted[end - 1].prefix.number

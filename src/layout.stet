@@ -1,5 +1,5 @@
 // Gives each item of an outline its new number and path.
-import ./course { Course, NodeId, NumberedFolder, join_path, path_inside }
+import ./course { Course, NodeId, NumberedNode, join_path, path_inside }
 import ./keeping { Natural }
 import ./matching { Matching }
 import ./names { Prefix, Width }
@@ -98,15 +98,15 @@ spec fn Source.keeps(
   width: Int,
   number: Int,
 ) -> Bool {
-  some(some(folder)) = @matching.folder_of.get(item) else return false
-  node = @course.nodes.get(folder) else return false
+  some(some(lesson)) = @matching.node_of.get(item) else return false
+  node = @course.nodes.get(lesson) else return false
   title = @outline.items.get(item)?.title else return false
   match priority {
     :paths => node.is_folder
-      and @matching.folder_of.get(parent) is some(some(chapter))
+      and @matching.node_of.get(parent) is some(some(chapter))
       and node.parent == chapter
       and node.name == zero_padded(number, width) + @course.separator.bytes + title.bytes
-    :numbers => @position_of(folder, title)?.number == number
+    :numbers => @position_of(lesson, title)?.number == number
   }
 }
 
@@ -120,7 +120,7 @@ fn Source.number_chapters(self, priority: Priority) -> List<Numbering> {
   var numberings = List.filled(@outline.items.size, Numbering { width: 1, numbers: [] })
   for parent in reverse 0..@outline.items.size {
     chosen = @number_lessons(sizes, parent, priority)
-    if @matching.folder_of[parent] is some(chapter) {
+    if @matching.node_of[parent] is some(chapter) {
       sizes[chapter] += @paths_kept(sizes, parent, chosen)
     }
 
@@ -187,17 +187,17 @@ fn Source.entry(self, sizes: [Int], parent: ItemId, item: ItemId) -> Entry {
   proved require item < @outline.items.size and @outline.items[item].title.size > 0
   claim @describes(parent, item, result)
 
-  folder = @matching.folder_of[item] else return Entry { had: none, paths: 0 }
+  lesson = @matching.node_of[item] else return Entry { had: none, paths: 0 }
   title = @outline.items[item].title
-  can_stay = @matching.folder_of[parent] == @course.nodes[folder].parent
-    and @course.numbered(folder)?.title == title
+  can_stay = @matching.node_of[parent] == @course.nodes[lesson].parent
+    and @course.numbered(lesson)?.title == title
 
-  proof names.parts_spell_name(@course.nodes[folder].name, @course.separator)
+  proof names.parts_spell_name(@course.nodes[lesson].name, @course.separator)
   prove every prefix: Prefix {
     if prefix.number < 10.power(prefix.width)
-        and @course.nodes[folder].name
+        and @course.nodes[lesson].name
           == zero_padded(prefix.number, prefix.width) + @course.separator.bytes + title.bytes {
-      names.split(@course.nodes[folder].name, @course.separator) is some(parts)
+      names.split(@course.nodes[lesson].name, @course.separator) is some(parts)
         and parts.prefix == prefix
         and parts.title == title
     }
@@ -205,15 +205,15 @@ fn Source.entry(self, sizes: [Int], parent: ItemId, item: ItemId) -> Entry {
     names.name_reads_back(prefix, @course.separator, title)
   }
 
-  Entry { had: @position_of(folder, title), paths: if can_stay { sizes[folder] } else { 0 } }
+  Entry { had: @position_of(lesson, title), paths: if can_stay { sizes[lesson] } else { 0 } }
 }
 
 // The first case repeats `old_positions`, so that the proof needn't rely on how those were found.
-fn Source.position_of(self, folder: NodeId, title: Str) -> Prefix? {
-  if @course.numbered(folder) is some(name) and name.title == title {
+fn Source.position_of(self, lesson: NodeId, title: Str) -> Prefix? {
+  if @course.numbered(lesson) is some(name) and name.title == title {
     name.prefix
   } else {
-    @old_positions[folder]
+    @old_positions[lesson]
   }
 }
 
@@ -313,13 +313,13 @@ fn place_lessons(
 fn find_positions(course: Course, outline: Outline, matching: Matching) -> List<Prefix?> {
   var positions: List<Prefix?> = List.filled(course.nodes.size, none)
   for parent in 0..course.nodes.size {
-    for folder in course.numbered_in(parent) {
-      positions[folder.id] = if matching.item_of[folder.id] is some(item) {
-        position_under_title(folder, course.nodes[folder.id].name, outline.items[item].title)
-      } else if folder.is_doubtful {
+    for entry in course.numbered_in(parent) {
+      positions[entry.id] = if matching.item_of[entry.id] is some(item) {
+        position_under_title(entry, course.nodes[entry.id].name, outline.items[item].title)
+      } else if entry.is_doubtful {
         none
       } else {
-        folder.prefix
+        entry.prefix
       }
     }
   }
@@ -328,10 +328,10 @@ fn find_positions(course: Course, outline: Outline, matching: Matching) -> List<
 }
 
 // The outline's title shows whether a number is a position. In `12 Factors <- 12-Factor`, it isn't.
-fn position_under_title(folder: NumberedFolder, name: Str, title: Str) -> Prefix? {
-  if title == folder.title { return folder.prefix }
-  digits = folder.prefix.digits()
+fn position_under_title(entry: NumberedNode, name: Str, title: Str) -> Prefix? {
+  if title == entry.title { return entry.prefix }
+  digits = entry.prefix.digits()
   is_in_title =
-    names.leading_digits(title) == digits and names.leading_digits(folder.title) != digits
-  if folder.is_doubtful or title == name or is_in_title { none } else { folder.prefix }
+    names.leading_digits(title) == digits and names.leading_digits(entry.title) != digits
+  if entry.is_doubtful or title == name or is_in_title { none } else { entry.prefix }
 }

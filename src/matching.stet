@@ -1,11 +1,11 @@
 // Works out which folder each line of an outline is about.
-import ./course { Course, NodeId, NumberedFolder, join_path, top }
+import ./course { Course, NodeId, NumberedNode, join_path, top }
 import ./names { Prefix }
 import ./outline { ItemId, Outline, root }
 
 pub type Matching {
-  pub readonly folder_of: List<NodeId?>,  // by item, and none for a new folder
-  pub readonly item_of: List<ItemId?>,    // by node
+  pub readonly node_of: List<NodeId?>,  // by item, and none for a new folder
+  pub readonly item_of: List<ItemId?>,  // by node
 }
 
 pub type Mismatch =
@@ -28,7 +28,7 @@ pub Mismatch is Shown {
 // Paths decide first, then titles in the same chapter, and then titles anywhere in the course.
 pub fn Matching.new(course: Course, outline: Outline) -> Matching {
   var matching = Matching {
-    folder_of: List.filled(outline.items.size, none),
+    node_of: List.filled(outline.items.size, none),
     item_of: List.filled(course.nodes.size, none),
   }
 
@@ -41,19 +41,19 @@ pub fn Matching.new(course: Course, outline: Outline) -> Matching {
   matching
 }
 
-fn Matching.pair(edit self, item: ItemId, folder: NodeId) {
-  require @folder_of[item] is none, @item_of[folder] is none
+fn Matching.pair(edit self, item: ItemId, entry: NodeId) {
+  require @node_of[item] is none, @item_of[entry] is none
 
-  @folder_of[item] = folder
-  @item_of[folder] = item
+  @node_of[item] = entry
+  @item_of[entry] = item
 }
 
 fn Matching.pair_by_path(edit self, course: Course, outline: Outline) {
   for id, item in outline.items {
     :path(path) = item.origin else continue
-    folder = course.folder_at(path) else fail Mismatch.no_such_folder(item.line_number, path)
-    if @item_of[folder] is not none { fail Mismatch.used_twice(item.line_number, path) }
-    @pair(id, folder)
+    entry = course.folder_at(path) else fail Mismatch.no_such_folder(item.line_number, path)
+    if @item_of[entry] is not none { fail Mismatch.used_twice(item.line_number, path) }
+    @pair(id, entry)
   }
 }
 
@@ -62,15 +62,15 @@ fn Matching.pair_in_chapters(edit self, course: Course, outline: Outline) -> Boo
   left = @titles_left(course, outline)
   var has_paired = false
   for parent, chapter_line in outline.items {
-    chapter = @folder_of[parent] else continue
+    chapter = @node_of[parent] else continue
     wanted = @unpaired_by_title(outline, chapter_line.children)
     if wanted.is_empty() { continue }
     found = @candidates_in(course, chapter, wanted, left)
 
     // Namesakes are paired in order, but only if there are as many lines as folders.
     for title, items in wanted {
-      if found.get(title) is some(folders) and folders.size == items.size {
-        for at, item in items { @pair(item, folders[at]) }
+      if found.get(title) is some(entries) and entries.size == items.size {
+        for at, item in items { @pair(item, entries[at]) }
         has_paired = true
       }
     }
@@ -104,15 +104,15 @@ fn Matching.pair_moved(edit self, course: Course, outline: Outline) -> Bool {
   wanted = @unpaired_by_title(outline, outline.ids())
 
   // A folder in doubt is only fetched from another chapter by its whole name.
-  movable = @unlisted(course).filter(folder => {
-    not folder.is_doubtful or wanted.has(course.nodes[folder.id].name)
+  movable = @unlisted(course).filter(entry => {
+    not entry.is_doubtful or wanted.has(course.nodes[entry.id].name)
   })
 
   found = by_title(course, movable, wanted, @titles_left(course, outline))
   var has_paired = false
   for title, items in wanted {
-    if items is [item] and found.get(title) is some([folder]) {
-      @pair(item, folder)
+    if items is [item] and found.get(title) is some([entry]) {
+      @pair(item, entry)
       has_paired = true
     }
   }
@@ -123,9 +123,9 @@ fn Matching.pair_moved(edit self, course: Course, outline: Outline) -> Bool {
 // Only its path or its whole name makes a lesson of a folder in doubt. Recap may be about
 // 2024-Recap, but may as well be new.
 fn Matching.check_doubtful_are_named(self, course: Course, outline: Outline) {
-  for (id, folder) in @doubtful_pairs(course) {
+  for (id, entry) in @doubtful_pairs(course) {
     item = outline.items[id]
-    node = course.nodes[folder]
+    node = course.nodes[entry]
     if item.origin is :by_title and item.title != node.name {
       fail Mismatch.ambiguous(item.line_number, [node.path])
     }
@@ -138,22 +138,22 @@ fn Matching.check_rest_are_new(self, course: Course, outline: Outline) {
   for title, items in wanted {
     for id in items {
       item = outline.items[id]
-      if found.get(title) is some(folders) {
-        fail Mismatch.ambiguous(item.line_number, folders.map(folder => course.nodes[folder].path))
+      if found.get(title) is some(entries) {
+        fail Mismatch.ambiguous(item.line_number, entries.map(entry => course.nodes[entry].path))
       }
 
-      chapter = @folder_of[item.parent] else continue
+      chapter = @node_of[item.parent] else continue
 
       // The folder 10-Tips went to the line Tips, though this line has its whole name.
       path = join_path(course.nodes[chapter].path, title)
-      if course.folder_at(path) is some(folder)
-          and @item_of[folder] is some(rival)
+      if course.folder_at(path) is some(entry)
+          and @item_of[entry] is some(rival)
           and outline.items[rival].origin is :by_title {
         fail Mismatch.ambiguous(item.line_number, [path])
       }
 
-      if @look_alike(course, chapter, title) is some(folder) {
-        fail Mismatch.other_separator(item.line_number, course.nodes[folder].path)
+      if @look_alike(course, chapter, title) is some(entry) {
+        fail Mismatch.other_separator(item.line_number, course.nodes[entry].path)
       }
     }
   }
@@ -172,31 +172,31 @@ fn Matching.look_alike(self, course: Course, chapter: NodeId, title: Str) -> Nod
 }
 
 fn Matching.unpaired_by_title(self, outline: Outline, among: [ItemId]) -> Map<Text, List<ItemId>> {
-  unpaired = among.filter(id => @folder_of[id] is none and outline.items[id].origin is :by_title)
+  unpaired = among.filter(id => @node_of[id] is none and outline.items[id].origin is :by_title)
   unpaired.group_by(id => outline.items[id].title)
 }
 
 // The lines that are about folders in doubt, directly inside the course or one of its lessons.
 pub fn Matching.doubtful_pairs(self, course: Course) -> List<(ItemId, NodeId)> {
-  @folder_of
-    .filter_map(folder => folder)
-    .flat_map(parent => course.numbered_in(parent).filter(folder => folder.is_doubtful))
-    .filter_map(folder => @item_of[folder.id].map(item => (item, folder.id)))
+  @node_of
+    .filter_map(entry => entry)
+    .flat_map(parent => course.numbered_in(parent).filter(entry => entry.is_doubtful))
+    .filter_map(entry => @item_of[entry.id].map(item => (item, entry.id)))
 }
 
 // The numbered folders directly inside this one that no line is about.
-pub fn Matching.unlisted_in(self, course: Course, parent: NodeId) -> List<NumberedFolder> {
-  course.numbered_in(parent).filter(folder => @item_of[folder.id] is none)
+pub fn Matching.unlisted_in(self, course: Course, parent: NodeId) -> List<NumberedNode> {
+  course.numbered_in(parent).filter(entry => @item_of[entry.id] is none)
 }
 
 // The same at any depth, apart from those inside a lesson's materials, as in code/01-setup.
-fn Matching.unlisted(self, course: Course) -> List<NumberedFolder> {
-  var found = List<NumberedFolder>(), is_lesson = @item_of.map(item => item is not none)
+fn Matching.unlisted(self, course: Course) -> List<NumberedNode> {
+  var found = List<NumberedNode>(), is_lesson = @item_of.map(item => item is not none)
   for id in 0..course.nodes.size {
     if not is_lesson[id] { continue }
-    for folder in @unlisted_in(course, id) {
-      is_lesson[folder.id] = not folder.is_doubtful
-      found.push(folder)
+    for entry in @unlisted_in(course, id) {
+      is_lesson[entry.id] = not entry.is_doubtful
+      found.push(entry)
     }
   }
 
@@ -207,7 +207,7 @@ fn Matching.unlisted(self, course: Course) -> List<NumberedFolder> {
 data TitlesLeft { of_lessons: Set<Text>, of_lines: Set<Text> }
 
 fn Matching.titles_left(self, course: Course, outline: Outline) -> TitlesLeft {
-  lessons = @unlisted(course).filter(folder => not folder.is_doubtful)
+  lessons = @unlisted(course).filter(entry => not entry.is_doubtful)
   TitlesLeft {
     of_lessons: Set.of(lessons.map(lesson => lesson.title)),
     of_lines: Set.of(@unpaired_by_title(outline, outline.ids()).keys()),
@@ -218,19 +218,19 @@ fn Matching.titles_left(self, course: Course, outline: Outline) -> TitlesLeft {
 // lesson and a line with the same title are kept for each other, wherever they are.
 fn by_title(
   course: Course,
-  folders: [NumberedFolder],
+  entries: [NumberedNode],
   wanted: Map<Text, List<ItemId>>,
   left: TitlesLeft,
 ) -> Map<Text, List<NodeId>> {
   var found = Map<Text, List<NodeId>>()
-  for folder in folders {
-    name = course.nodes[folder.id].name
-    title = if wanted.has(name) { name } else { folder.title }
-    has_own_line = not folder.is_doubtful and left.of_lines.has(folder.title)
+  for entry in entries {
+    name = course.nodes[entry.id].name
+    title = if wanted.has(name) { name } else { entry.title }
+    has_own_line = not entry.is_doubtful and left.of_lines.has(entry.title)
     if not has_own_line and not left.of_lessons.has(title) {
-      found.get_or_insert(title, []).push(folder.id)
-    } else if not folder.is_doubtful {
-      found.get_or_insert(folder.title, []).push(folder.id)
+      found.get_or_insert(title, []).push(entry.id)
+    } else if not entry.is_doubtful {
+      found.get_or_insert(entry.title, []).push(entry.id)
     }
   }
 

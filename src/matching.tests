@@ -1,7 +1,7 @@
 // The folder that each line is about, in a course that has these folders.
 fn folders(listing: Str, text: Str) -> Text {
   course = Course.new(listing.words().map(path => "{path}/"), "-")
-  found = Matching.new(course, outline.parse(text)).folder_of
+  found = Matching.new(course, outline.parse(text)).node_of
   found[1..].map(folder => folder.map(id => course.nodes[id].path) else "new").join(" ")
 }
 
@@ -117,7 +117,7 @@ fn course_of(drafts: Drafts) -> Course {
 }
 
 // What `outline` would list.
-fn lessons_in(course: Course, parent: NodeId) -> List<NumberedFolder> {
+fn lessons_in(course: Course, parent: NodeId) -> List<NumberedNode> {
   course.numbered_in(parent)
     .filter(folder => not folder.is_doubtful)
     .flat_map(folder => [folder] + lessons_in(course, folder.id))
@@ -139,7 +139,7 @@ fn moved_lines(course: Course, drafts: Drafts) -> List<Text> {
 
 test "a lesson's line stays with its folder, wherever it's moved to" (drafts: Drafts) {
   course = course_of(drafts)
-  found = Matching.new(course, outline.parse(moved_lines(course, drafts).join("\n"))).folder_of
+  found = Matching.new(course, outline.parse(moved_lines(course, drafts).join("\n"))).node_of
   expect found[1..] == lessons_in(course, top).reversed().map(lesson => some(lesson.id))
 }
 
@@ -157,7 +157,7 @@ test "an added line takes no lesson, and no other folder without its whole name"
   }
 
   wanted = outline.parse((lines + [indent + added.text]).join("\n"))
-  found = Matching.new(course, wanted).folder_of catch :ambiguous(_, _) | :other_separator(_, _) {
+  found = Matching.new(course, wanted).node_of catch :ambiguous(_, _) | :other_separator(_, _) {
     return
   }
 

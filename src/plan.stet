@@ -56,7 +56,7 @@ pub fn Plan.new(course: Course, outline: Outline, priority: Priority, top_name: 
     is_in_listed_folder = matching.item_of[node.parent] is not none
     if matching.item_of[id] is some(item) {
       path = layout.places[item].path
-      has_same_parent = matching.folder_of[outline.items[item].parent] == node.parent
+      has_same_parent = matching.node_of[outline.items[item].parent] == node.parent
       new_paths.push(path)
       plan.add(node.path, path, is_taken_along: has_same_parent and name_of(path) == node.name)
     } else if is_in_listed_folder and layout.old_positions[id] is not none {
@@ -85,7 +85,7 @@ pub fn Plan.new(course: Course, outline: Outline, priority: Priority, top_name: 
   }
 
   for item, place in layout.places {
-    if matching.folder_of[item] is not none { continue }
+    if matching.node_of[item] is not none { continue }
     new_paths.push(place.path)
     plan.add(none, place.path, is_taken_along: false)
   }

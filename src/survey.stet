@@ -68,22 +68,22 @@ pub fn outline_of(course: Course) -> Text {
 }
 
 fn add_items(edit text: Text, course: Course, parent: NodeId, indent: Str) {
-  folders = course.numbered_in(parent)
-  by_title = folders.group_by(folder => folder.title)
-  for folder in folders.filter(folder => not folder.is_doubtful) {
+  entries = course.numbered_in(parent)
+  by_title = entries.group_by(entry => entry.title)
+  for entry in entries.filter(entry => not entry.is_doubtful) {
     // Paths tell namesakes apart, wherever their lines are moved to.
-    line = if by_title[folder.title].size > 1 {
-      outline.line_with_path(folder.title, course.nodes[folder.id].path)
+    line = if by_title[entry.title].size > 1 {
+      outline.line_with_path(entry.title, course.nodes[entry.id].path)
     } else {
-      outline.quote(folder.title)
+      outline.quote(entry.title)
     }
 
     text.add("{indent}{line}\n")
-    add_items(edit text, course, folder.id, "{indent}  ")
+    add_items(edit text, course, entry.id, "{indent}  ")
   }
 
-  for folder in folders.filter(folder => folder.is_doubtful) {
-    name = json.quote(course.nodes[folder.id].name)
+  for entry in entries.filter(entry => entry.is_doubtful) {
+    name = json.quote(course.nodes[entry.id].name)
     text.add("{indent}# {name} is left out, since its number may be part of its title.\n")
   }
 }
