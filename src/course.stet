@@ -29,6 +29,8 @@ pub Settled is Json { is_saved = true }
 pub type Course {
   pub readonly nodes: List<Node>,
   pub readonly separator: Separator,
+  pub readonly extensions: List<Text>,  // of the files that can be lessons, best first
+  leaders: List<NodeId>,                // before an outline has named anything
   folders: Map<Text, NodeId>,
   settled: Settled,
 }
@@ -38,6 +40,7 @@ pub fn Course.new(
   listing: [Text],
   separator: Separator,
   take settled: Settled = Settled {},
+  extensions: [Text] = [],
 ) -> Course {
   var nodes: List<Node> = [Node { name: "", path: "", is_folder: true, parent: top }]
   var folders = Map<Text, NodeId>()
@@ -53,7 +56,9 @@ pub fn Course.new(
     nodes.push(Node { name, path, is_folder, parent })
   }
 
-  Course { nodes, separator, folders, settled }
+  var course = Course { nodes, separator, extensions, leaders: [], folders, settled }
+  course.leaders = course.find_leaders(is_named: _ => false)
+  course
 }
 
 fn split_path(path: Str) -> (Str, Str) {
@@ -83,17 +88,79 @@ pub fn Course.settled_positions(self, file: NodeId) -> Size? {
   @settled.positions.get(@nodes[file].path)
 }
 
-// A folder's name as a position and a title, if it can be read that way.
-pub fn Course.numbered(self, id: NodeId) -> Numbered? {
-  if @nodes[id].is_folder { names.split(@nodes[id].name, @separator) } else { none }
+// ## Lesson files and companions
+
+// The name without its dot and extension, if that's one of the listed ones.
+pub fn Course.file_stem(self, name: Str) -> Text? {
+  (stem, some(extension)) = name.cut_last('.') else return none
+  if @extensions.has(extension) { stem } else { none }
 }
 
-// A folder whose name looks numbered. If it's doubtful, the number may be the start of a title.
+// Only what can be a lesson has a stem: a folder, or a file with a listed extension.
+pub fn Course.stem(self, id: NodeId) -> Text? {
+  node = @nodes[id]
+  if node.is_folder { node.name } else { @file_stem(node.name) }
+}
+
+// For each node, its leader: the one whose companion it is if that's a lesson, or else itself. A
+// folder with no number only leads if it `is_named` in the outline.
+pub fn Course.find_leaders(self, is_named: fn(NodeId) -> Bool) -> List<NodeId> {
+  var leaders: List<NodeId> = List.filled_by(@nodes.size, id => id)
+  if @extensions.is_empty() { return leaders }
+  for folder in @nodes {
+    var by_stem = Map<Text, List<NodeId>>()
+    for id in folder.children {
+      is_plain_folder = @nodes[id].is_folder and @numbered(id) is none and not is_named(id)
+      if not is_plain_folder and @stem(id) is some(stem) {
+        by_stem.get_or_insert(stem, []).push(id)
+      }
+    }
+
+    for id in folder.children.filter(id => not @nodes[id].is_folder) {
+      name = @nodes[id].name
+      var rivals = List<NodeId>()
+      for at, byte in name.bytes {
+        if byte == '.' and by_stem.get(name[..at]) is some(ids) { rivals.extend(ids) }
+      }
+
+      if rivals.min_by(rival => @rank(rival)) is some(leader) { leaders[id] = leader }
+    }
+  }
+
+  leaders
+}
+
+// A folder comes first, then the shortest stem, then the extension that's listed first. But what's
+// numbered comes before all else, or 1.mp4 would lead the lesson "1. Intro.mp4".
+fn Course.rank(self, id: NodeId) -> (Bool, Bool, Int, Int) {
+  node = @nodes[id]
+  is_plain = @numbered(id) is none
+  if node.is_folder { return (is_plain, false, node.name.size, 0) }
+  (stem, some(extension)) = node.name.cut_last('.') else panic("only a file with a stem leads")
+  (is_plain, true, stem.size, @extensions.find(extension) else panic("its extension is listed"))
+}
+
+// ## Positions and doubt
+
+// The name of what can be a lesson, as a position and a title, if it can be read that way. A file's
+// title has its extension, as its line does.
+pub fn Course.numbered(self, id: NodeId) -> Numbered? {
+  node = @nodes[id]
+  if node.is_folder { names.split(node.name, @separator) } else { @numbered_file(node.name) }
+}
+
+pub fn Course.numbered_file(self, name: Str) -> Numbered? {
+  _ = try names.split(try @file_stem(name), @separator)
+  names.split(name, @separator)
+}
+
+// What looks like a lesson by its name. If it's doubtful, the number may be the start of a title.
 pub data NumberedNode { id: NodeId, prefix: Prefix, title: Text, is_doubtful: Bool = false }
 
-// The numbered folders directly inside this one, in the order of their numbers.
+// The numbered folders and lesson files directly inside this one, in the order of their numbers.
 pub fn Course.numbered_in(self, folder: NodeId) -> List<NumberedNode> {
   var found = @nodes[folder].children.filter_map(id => {
+    if @leaders[id] != id { return none }
     @numbered(id).map(name => NumberedNode { id, prefix: name.prefix, title: name.title })
   })
 
@@ -103,7 +170,7 @@ pub fn Course.numbered_in(self, folder: NodeId) -> List<NumberedNode> {
   for edit each in found {
     if @settled.is_lesson.get(@nodes[each.id].path) is some(is_lesson) {
       each.is_doubtful = not is_lesson
-    } else if repeating.has(each.id) {
+    } else if repeating.has(each.id) or @is_repeating_file(each.id) {
       each.is_doubtful = true
     } else if not style.allows(each.prefix) {
       each.is_doubtful = true
@@ -127,6 +194,17 @@ fn Course.repeating_in(self, folder: NodeId) -> Set<NodeId> {
   })
 
   if folders.size >= 2 { Set.of(folders) } else { Set() }
+}
+
+// Whether it's a file that starts with two numbers, of which the first is that of a lesson above
+// it.
+fn Course.is_repeating_file(self, id: NodeId) -> Bool {
+  if @nodes[id].is_folder { return false }
+  first = repeats.first_of_two(@nodes[id].name) else return false
+  var holder = @nodes[id].parent
+  while holder != top and @numbered(holder)?.prefix != first { holder = @nodes[holder].parent }
+
+  holder != top
 }
 
 // Three or more numbers in a row are all positions if one of them is. That only lifts a doubt that

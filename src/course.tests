@@ -55,6 +55,54 @@ test "a listing becomes a tree" {
   expect course.nodes[4] == Node { name: "c.txt", path: "a/b/c.txt", is_folder: false, parent: 3 }
 }
 
+// ## Lesson files
+
+fn course_with_files(listing: Str, separator: Separator = "-") -> Course {
+  Course.new(listing.words().map(path => "{path}"), separator, extensions: ["mp4", "pdf"])
+}
+
+// Each companion among these, and then its leader.
+fn companions(listing: Str, separator: Separator = "-") -> Text {
+  course = course_with_files(listing, separator)
+  led = List.filled_by(course.nodes.size, id => id).filter(id => course.leaders[id] != id)
+  led.map(id => "{course.nodes[id].name}>{course.nodes[course.leaders[id]].name}").join(" ")
+}
+
+test "a companion starts with a stem and a dot" {
+  expect companions("1-a.mp4 1-a.en.srt 1-a 1-ab.srt 1-a.d/") == "1-a.en.srt>1-a.mp4"
+  expect companions("1-a.b.mp4 1-a.srt 1-a.b.") == "1-a.b.>1-a.b.mp4"
+  expect companions("1-a.MP4 1-a.srt") == ""
+  expect companions("a/ a.mp4 a.srt") == "a.srt>a.mp4"
+}
+
+test "a folder leads first, then the shortest stem, then the first extension" {
+  expect companions("1-a/ 1-a.mp4 1-a.zip") == "1-a.mp4>1-a 1-a.zip>1-a"
+  expect companions("1-a.b/ 1-a.mp4 1-a.b.mp4") == "1-a.b.mp4>1-a.b"
+  expect companions("1-a/ 1-a.b/ 1-a.b.zip") == "1-a.b.zip>1-a"
+  expect companions("1-a.b.mp4 1-a.b.srt 1-a.pdf") == "1-a.b.mp4>1-a.pdf 1-a.b.srt>1-a.pdf"
+  expect companions("1-a.pdf 1-a.mp4") == "1-a.pdf>1-a.mp4"
+  expect companions("1.mp4 1.a.mp4 1.a.srt", ".") == "1.a.srt>1.a.mp4"
+}
+
+// The titles of the lessons among these in 02-A/03-B, with a question mark if they're in doubt.
+fn titles(listing: Str) -> Text {
+  inside = listing.words().map(name => "02-A/03-B/{name}").join(" ")
+  found = course_with_files("02-A/ 02-A/03-B/ {inside}").numbered_in(2)
+  found.map(each => each.title + if each.is_doubtful { "?" } else { "" }).join(" ")
+}
+
+test titles {
+  "02-b/ 01-a.mp4 03-c.pdf 03-c.en.pdf"    => "a.mp4 b c.pdf"
+  "01-a.zip 01-.mp4 01.mp4 a.mp4 01-mp4"   => ""
+  "01-a/ 2024-b.mp4 2024-b.pdf"            => "a b.mp4?"
+  "01-a.mp4 3-Way/"                        => "a.mp4 Way?"
+  "8-a/ 9-b.mp4 10-c.pdf 404-d.mp4"        => "a b.mp4 c.pdf d.mp4?"
+  "10-a/ 20-b/ 4-c.mp4 4-c.pdf 4-c.en.pdf" => "c.mp4? a b"
+  "02-03-a.pdf 03-01-b.mp4 04-01-c.mp4"    => "03-a.pdf? 01-b.mp4? 01-c.mp4"
+  "02-a.mp4 03-3D.mp4"                     => "a.mp4 3D.mp4"
+  "03-01-a/ 03-02-b.mp4"                   => "01-a 02-b.mp4?"
+}
+
 // ## Generated counts
 
 // Counts from these cross into another width, or into the years.

@@ -5,7 +5,7 @@ import io
 import sockets
 import ./course { name_of }
 import ./journal
-import ./names { Separator }
+import ./names { Extensions, Separator }
 import ./numbering { Priority }
 import ./outline
 import ./plan { Plan, already_matches }
@@ -77,6 +77,7 @@ spec fn has_name_in_course(path: Str) -> Bool {
 data Options {
   separator: Separator = "-",  // what stands between a folder's number and its title
   keep_numbers: Bool,  // widen the padding whenever that saves a number, though it renames more
+  files: Extensions?,  // take numbered files with these extensions for lessons, as in mp4,pdf
   command: Command,
 }
 
@@ -90,16 +91,26 @@ data Consent {
   remove: Bool,  // set aside the lessons that the outline leaves out
 }
 
-Options is cli.Cli { separator as "-s --separator", command as "COMMAND" }
+Options is cli.Cli {
+  separator as "-s --separator", files as "--files EXTENSIONS", command as "COMMAND"
+}
+
 Consent is cli.Cli
 
-fn current_outline(path: Path, separator: Separator) -> Text {
+fn Options.extensions(self) -> List<Text> {
+  listed = @files else return []
+  listed.split(',').map(extension => "{extension}")
+}
+
+fn current_outline(path: Path, options: Options) -> Text {
   claim never uses files except [files.read, io.Folder.lock]
 
   folder = io.Folder.open_to_read(path)
   _lock = lock_to_read(folder)
-  text = survey.outline_of(survey.read_course(folder, separator))
-  if text.is_empty() { tell("no folder is numbered with --separator {separator}") }
+  text = survey.outline_of(survey.read_course(folder, options.separator, options.extensions()))
+  if text.is_empty() {
+    tell("no folder is numbered with --separator {options.separator}")
+  }
 
   // This line keeps a new outline from passing for a retry of the last one, if the rest is the
   // same.
@@ -183,7 +194,7 @@ fn roll_back(folder: io.Folder) {
 fn make_plan(folder: io.Folder, location: Str, outline_text: Str, options: Options) -> Plan {
   wanted = outline.parse(outline_text)
   listed = survey.list(folder)
-  course = survey.course_of(folder, listed, options.separator)
+  course = survey.course_of(folder, listed, options.separator, extensions: [])
 
   // Once an outline has been applied, its paths and its + marks are out of date.
   if journal.was_last_applied(folder, outline_text) and already_matches(course, wanted) {
@@ -209,7 +220,7 @@ fn run(options: Options) {
   claim before recover { options.command is :recover(_) }
 
   match options.command {
-    :outline(course) => io.write_stdout(current_outline(course.path(), options.separator))
+    :outline(course) => io.write_stdout(current_outline(course.path(), options))
     :plan(course, wanted) => print_table(preview(course.path(), wanted.path(), options))
     :apply(course, wanted, consent) =>
       print_table(apply(course.path(), wanted.path(), consent, options))

@@ -496,6 +496,39 @@ test "absolute, hidden, removed and broken links get no warning" with scenarios 
   })
 }
 
+// ## Lesson files
+
+// Makes these files, whose names have spaces between them, in a folder of d/.
+fn write_chapter(folder: Str, files: Str) {
+  for name in files.words() { write_file("d/{folder}/{name}", name) }
+}
+
+test "outline lists lesson files, but not their companions" with scenarios {
+  with_course(() => {
+    write_chapter("01-Basics", "01-Welcome.mp4 02-Install.mp4 02-Install.en.srt 02-Install.pdf")
+    write_chapter("01-Basics", "03-Lab/main.py 03-Lab.mp4 04-Quiz.pdf 2024-Recap.mp4 cover.pdf")
+    write_chapter("02-Data", "01-Lists.mp4 02-Maps.mp4")
+    write_chapter("03-Web", "03-01-Html.mp4")
+    expect run_command("outline d --files mp4,pdf") == CommandResult {
+      stdout: "Basics\n  Welcome.mp4\n  Install.mp4\n  Lab\n  Quiz.pdf\n  {left_out("2024-Recap.mp4")}"
+        + "Data\n  Lists.mp4\n  Maps.mp4\nWeb\n  {left_out("03-01-Html.mp4")}",
+    }
+
+    expect run_command("outline d") == CommandResult { stdout: "Basics\n  Lab\nData\nWeb\n" }
+  })
+}
+
+test "an extension is ASCII letters and digits" with scenarios {
+  command = each("outline c", "plan c o", "apply c o")
+  with_course(() => {
+    write_file("o", "Basics\n Hello\n Loops\nData\n Lists\n Maps\n")
+    expect run_command("{command} --files 7z,MP4,7z").exit_code == 0
+    for listed in ["", ",", "mp4,", ",mp4", "a,,b", ".mp4", "tar.gz", "a, b", "*", "é"] {
+      expect run_command("{command} --files '{listed}'").exit_code == 2
+    }
+  })
+}
+
 // ## Generated chapters
 
 table Number | text: Str {

@@ -30,6 +30,15 @@ pub type Separator = Text
   where it.size > 0 and it.bytes.all(byte => punctuation.has(byte)),
     "must be made of dashes, underscores, dots and spaces"
 
+// The extensions of lesson files as they're given, such as mp4,pdf.
+pub type Extensions = Text
+  where it.split(',').all(each => is_extension(each)),
+    "must be ASCII letters and digits, with commas between extensions, as in mp4,pdf"
+
+fn is_extension(text: Str) -> Bool {
+  not text.is_empty() and text.bytes.all(byte => byte.is_letter() or byte.is_digit())
+}
+
 pub data Numbered { prefix: Prefix, title: Text }
 
 // Only the first number can be a position, so 03-10-Minute Drills has the title 10-Minute Drills.

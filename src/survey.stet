@@ -13,16 +13,21 @@ import ./plan { Plan }
 // Hidden folders are listed, but not what's in them.
 pub fn list(folder: io.Folder) -> List<io.Entry> { folder.walk(enter: path => is_visible(path)) }
 
-pub fn read_course(folder: io.Folder, separator: Separator) -> Course {
-  course_of(folder, list(folder), separator)
+pub fn read_course(folder: io.Folder, separator: Separator, extensions: [Text] = []) -> Course {
+  course_of(folder, list(folder), separator, extensions)
 }
 
 // A link counts as a file, so nothing outside the course is ever renamed through one.
-pub fn course_of(folder: io.Folder, listed: [io.Entry], separator: Separator) -> Course {
+pub fn course_of(
+  folder: io.Folder,
+  listed: [io.Entry],
+  separator: Separator,
+  extensions: [Text],
+) -> Course {
   entries = listed.filter(entry => is_visible(entry.name))
   listing =
     entries.map(entry => if entry.stat.kind is :folder { "{entry.name}/" } else { entry.name })
-  Course.new(listing, separator, journal.last_settled(folder))
+  Course.new(listing, separator, journal.last_settled(folder), extensions)
 }
 
 // The links that the plan would break or lead elsewhere. `location` is the folder's absolute path.
