@@ -31,7 +31,7 @@ pub type Course {
   pub readonly separator: Separator,
   pub readonly extensions: List<Text>,  // of the files that can be lessons, best first
   leaders: List<NodeId>,                // before an outline has named anything
-  folders: Map<Text, NodeId>,
+  by_path: Map<Text, NodeId>,           // It only has files if some can be lessons.
   settled: Settled,
 }
 
@@ -43,20 +43,20 @@ pub fn Course.new(
   extensions: [Text] = [],
 ) -> Course {
   var nodes: List<Node> = [Node { name: "", path: "", is_folder: true, parent: top }]
-  var folders = Map<Text, NodeId>()
-  folders[""] = top
+  var by_path = Map<Text, NodeId>()
+  by_path[""] = top
   for listed in listing {
     path = listed.trim_suffix("/")
     (folder, name) = split_path(path)
-    parent = folders.get(folder) else panic("a folder is listed before its contents")
+    parent = by_path.get(folder) else panic("a folder is listed before its contents")
     id = nodes.size
     is_folder = listed.ends_with("/")
-    if is_folder { folders[path] = id }
+    if is_folder or not extensions.is_empty() { by_path[path] = id }
     nodes[parent].children.push(id)
     nodes.push(Node { name, path, is_folder, parent })
   }
 
-  var course = Course { nodes, separator, extensions, leaders: [], folders, settled }
+  var course = Course { nodes, separator, extensions, leaders: [], by_path, settled }
   course.leaders = course.find_leaders(is_named: _ => false)
   course
 }
@@ -80,8 +80,8 @@ pub spec fn path_inside(folder: [u8], name: [u8]) -> [u8] {
   if folder.is_empty() { name } else { folder + ['/'] + name }
 }
 
-pub fn Course.folder_at(self, path: Str) -> NodeId? {
-  if path.is_empty() { none } else { @folders.get(path) }
+pub fn Course.node_at(self, path: Str) -> NodeId? {
+  if path.is_empty() { none } else { @by_path.get(path) }
 }
 
 pub fn Course.settled_positions(self, file: NodeId) -> Size? {

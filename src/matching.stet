@@ -1,11 +1,12 @@
-// Works out which folder each line of an outline is about.
+// Works out which folder or file each line of an outline is about.
 import ./course { Course, NodeId, NumberedNode, join_path, top }
 import ./names { Prefix }
 import ./outline { ItemId, Outline, root }
 
 pub type Matching {
-  pub readonly node_of: List<NodeId?>,  // by item, and none for a new folder
-  pub readonly item_of: List<ItemId?>,  // by node
+  pub readonly node_of: List<NodeId?>,   // by item, and none for a new folder
+  pub readonly item_of: List<ItemId?>,   // by node
+  pub readonly leader_of: List<NodeId>,  // by node, as `Course.find_leaders` says
 }
 
 pub type Mismatch =
@@ -13,6 +14,12 @@ pub type Mismatch =
   | used_twice(line: Int, path: Text)
   | ambiguous(line: Int, paths: List<Text>)
   | other_separator(line: Int, path: Text)
+  | no_such_lesson(line: Int, path: Text)
+  | no_such_file(line: Int, title: Text)
+  | below_file(line: Int, title: Text, path: Text)
+  | other_extension(line: Int, path: Text)
+  | companion(line: Int, path: Text, lesson: Text)
+  | needs_files(line: Int, path: Text)
 
 pub Mismatch is Shown {
   fn text(self) -> LogLine {
@@ -21,6 +28,15 @@ pub Mismatch is Shown {
       :used_twice(line, path) => "line {line}: an earlier line already names {path}"
       :ambiguous(line, paths) => "line {line}: can't tell which lines with this title are about {paths}. End each with <- PATH, or start it with + for a new folder"
       :other_separator(line, path) => "line {line}: {path} seems to be numbered in another way. Give its --separator, or start the line with + for a new folder"
+      :no_such_lesson(line, path) =>
+        "line {line}: {path} is neither a folder nor a file with a listed extension"
+      :no_such_file(line, title) => "line {line}: {title} matches no lesson. Put the file in its chapter, or start the line with + for a new folder"
+      :below_file(line, title, path) => "line {line}: {title} can't go inside the file {path}"
+      :other_extension(line, path) =>
+        "line {line}: {path} needs a title that ends in its own extension"
+      :companion(line, path, lesson) =>
+        "line {line}: {path} goes with {lesson}, so it can't have a line"
+      :needs_files(line, path) => "line {line}: this seems to be about the file {path}. Give --files with its extension, or start the line with + for a new folder"
     }
   }
 }
@@ -30,14 +46,18 @@ pub fn Matching.new(course: Course, outline: Outline) -> Matching {
   var matching = Matching {
     node_of: List.filled(outline.items.size, none),
     item_of: List.filled(course.nodes.size, none),
+    leader_of: [],
   }
 
   matching.pair(root, top)
   matching.pair_by_path(course, outline)
   while matching.pair_in_chapters(course, outline) or matching.pair_moved(course, outline) {}
 
+  matching.leader_of = course.find_leaders(is_named: id => matching.item_of[id] is not none)
+  matching.check_files(course, outline)
   matching.check_doubtful_are_named(course, outline)
   matching.check_rest_are_new(course, outline)
+  matching.check_rest_are_folders(course, outline)
   matching
 }
 
@@ -51,13 +71,17 @@ fn Matching.pair(edit self, item: ItemId, entry: NodeId) {
 fn Matching.pair_by_path(edit self, course: Course, outline: Outline) {
   for id, item in outline.items {
     :path(path) = item.origin else continue
-    entry = course.folder_at(path) else fail Mismatch.no_such_folder(item.line_number, path)
+    entry = course.node_at(path) else {
+      if course.extensions.is_empty() { fail Mismatch.no_such_folder(item.line_number, path) }
+      fail Mismatch.no_such_lesson(item.line_number, path)
+    }
+
     if @item_of[entry] is not none { fail Mismatch.used_twice(item.line_number, path) }
     @pair(id, entry)
   }
 }
 
-// Pairs lines with the folders in their own chapters. Returns whether there were any.
+// Pairs lines with what's in their own chapters. Returns whether there were any.
 fn Matching.pair_in_chapters(edit self, course: Course, outline: Outline) -> Bool {
   left = @titles_left(course, outline)
   var has_paired = false
@@ -79,7 +103,7 @@ fn Matching.pair_in_chapters(edit self, course: Course, outline: Outline) -> Boo
   has_paired
 }
 
-// The folders directly inside a chapter, by the title of the line that could take each.
+// What can be a lesson directly inside a chapter, by the title of the line that could take each.
 fn Matching.candidates_in(
   self,
   course: Course,
@@ -90,7 +114,7 @@ fn Matching.candidates_in(
   var found = by_title(course, @unlisted_in(course, chapter), wanted, left)
   for id in course.nodes[chapter].children {
     node = course.nodes[id]
-    is_free = node.is_folder and course.numbered(id) is none and @item_of[id] is none
+    is_free = course.stem(id) is not none and course.numbered(id) is none and @item_of[id] is none
     if is_free and not found.has(node.name) and not left.of_lessons.has(node.name) {
       found[node.name] = [id]
     }
@@ -99,7 +123,7 @@ fn Matching.candidates_in(
   found
 }
 
-// Pairs each title that only one line and one folder still have. Returns whether there was any.
+// Pairs each title that only one line and one lesson still have. Returns whether there was any.
 fn Matching.pair_moved(edit self, course: Course, outline: Outline) -> Bool {
   wanted = @unpaired_by_title(outline, outline.ids())
 
@@ -118,6 +142,29 @@ fn Matching.pair_moved(edit self, course: Course, outline: Outline) -> Bool {
   }
 
   has_paired
+}
+
+// A line can only be about a file that stays a lesson file under its new name.
+fn Matching.check_files(self, course: Course, outline: Outline) {
+  for id, item in outline.items {
+    file = @node_of[id] else continue
+    node = course.nodes[file]
+    if node.is_folder { continue }
+    if @leader_of[file] != file {
+      fail Mismatch.companion(item.line_number, node.path, course.nodes[@leader_of[file]].path)
+    }
+
+    stem = course.stem(file) else fail Mismatch.no_such_lesson(item.line_number, node.path)
+    ending = node.name[stem.size..]
+    if not item.title.ends_with(ending) or item.title == ending {
+      fail Mismatch.other_extension(item.line_number, node.path)
+    }
+
+    if item.children.first() is some(child) {
+      below = outline.items[child]
+      fail Mismatch.below_file(below.line_number, below.title, node.path)
+    }
+  }
 }
 
 // Only its path or its whole name makes a lesson of a folder in doubt. Recap may be about
@@ -146,7 +193,7 @@ fn Matching.check_rest_are_new(self, course: Course, outline: Outline) {
 
       // The folder 10-Tips went to the line Tips, though this line has its whole name.
       path = join_path(course.nodes[chapter].path, title)
-      if course.folder_at(path) is some(entry)
+      if course.node_at(path) is some(entry)
           and @item_of[entry] is some(rival)
           and outline.items[rival].origin is :by_title {
         fail Mismatch.ambiguous(item.line_number, [path])
@@ -155,6 +202,25 @@ fn Matching.check_rest_are_new(self, course: Course, outline: Outline) {
       if @look_alike(course, chapter, title) is some(entry) {
         fail Mismatch.other_separator(item.line_number, course.nodes[entry].path)
       }
+    }
+  }
+}
+
+// A line that seems to be about a file only makes a folder if it starts with +.
+fn Matching.check_rest_are_folders(self, course: Course, outline: Outline) {
+  wanted = @unpaired_by_title(outline, outline.ids())
+  for title, items in wanted {
+    if course.file_stem(title) is not none {
+      fail Mismatch.no_such_file(outline.items[items[0]].line_number, title)
+    }
+  }
+
+  if wanted.is_empty() or not course.extensions.is_empty() { return }
+  for node in course.nodes {
+    if not node.is_folder
+        and names.split(node.name, course.separator) is some(name)
+        and wanted.get(name.title) is some(items) {
+      fail Mismatch.needs_files(outline.items[items[0]].line_number, node.path)
     }
   }
 }
@@ -176,7 +242,8 @@ fn Matching.unpaired_by_title(self, outline: Outline, among: [ItemId]) -> Map<Te
   unpaired.group_by(id => outline.items[id].title)
 }
 
-// The lines that are about folders in doubt, directly inside the course or one of its lessons.
+// The lines that are about folders or files in doubt, directly inside the course or one of its
+// lessons.
 pub fn Matching.doubtful_pairs(self, course: Course) -> List<(ItemId, NodeId)> {
   @node_of
     .filter_map(entry => entry)
@@ -184,7 +251,7 @@ pub fn Matching.doubtful_pairs(self, course: Course) -> List<(ItemId, NodeId)> {
     .filter_map(entry => @item_of[entry.id].map(item => (item, entry.id)))
 }
 
-// The numbered folders directly inside this one that no line is about.
+// The numbered folders and lesson files directly inside this one that no line is about.
 pub fn Matching.unlisted_in(self, course: Course, parent: NodeId) -> List<NumberedNode> {
   course.numbered_in(parent).filter(entry => @item_of[entry.id] is none)
 }

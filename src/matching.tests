@@ -84,6 +84,68 @@ test "a folder in doubt that a line names has first claim on the lines below it"
     == "4-Quiz 4-Quiz/01-Tips 02-Quiz 02-Quiz/05-4-Quiz"
 }
 
+// ## Lesson files
+
+// What each line is about. Here a folder's path ends in a slash.
+fn lessons(listing: Str, text: Str, extensions: [Text] = ["mp4", "pdf"]) -> Text {
+  course = Course.new(listing.words().map(path => "{path}"), "-", extensions: extensions)
+  found = Matching.new(course, outline.parse(text)).node_of
+  found[1..].map(node => node.map(id => course.nodes[id].path) else "new").join(" ")
+}
+
+test "a file's line is matched as a folder's is" {
+  listing = "01-A/ 01-A/01-X.mp4 01-A/02-Y.mp4 01-A/Z.mp4 02-B/ 02-B/01-X.mp4"
+  expect lessons(listing, "B\n X.mp4\n Y.mp4\nA\n Z.mp4\n X.mp4")
+    == "02-B 02-B/01-X.mp4 01-A/02-Y.mp4 01-A 01-A/Z.mp4 01-A/01-X.mp4"
+  expect lessons(listing, "W.mp4 <- 02-B/01-X.mp4") == "02-B/01-X.mp4"
+  expect lessons(listing, "X.mp4") fails :ambiguous(1, _)
+  expect lessons("01-A/ 2024-X.mp4", "A\nX.mp4") fails :ambiguous(2, ["2024-X.mp4"])
+  expect lessons("01-A/ 2024-X.mp4", "A\n 2024-X.mp4") == "01-A 2024-X.mp4"
+}
+
+test "a line that ends in a listed extension has to match, unless it has a +" {
+  expect lessons("01-A/ X.mp4", "A\n X.mp4") fails :no_such_file(2, "X.mp4")
+  expect lessons("01-X.mp4 01-X.pdf", "X.mp4\nX.pdf") fails :no_such_file(2, "X.pdf")
+  expect lessons("code/ code/01-X.mp4", "X.mp4") fails :no_such_file(1, "X.mp4")
+  expect lessons("01-X.mp4/", "X.mp4\n A\n+ Y.mp4\nNode.js") == "01-X.mp4 new new new"
+}
+
+test "nothing goes inside a file" {
+  expect lessons("01-X.mp4 02-A/", "X.mp4\n {each("A", "+ A")}") fails :below_file(
+    2,
+    "A",
+    "01-X.mp4",
+  )
+}
+
+test "a path can't change a file's extension, or name what can't be a lesson" {
+  title = each("X.pdf", "X", "X.MP4", "Xmp4", ".mp4")
+  expect lessons("01-X.mp4", "{title} <- 01-X.mp4") fails :other_extension(1, "01-X.mp4")
+  expect lessons("01-X.zip", "X.zip <- 01-X.zip") fails :no_such_lesson(1, "01-X.zip")
+  expect lessons("01-X.mp4", "X.mp4 <- 02-X.mp4") fails :no_such_lesson(1, "02-X.mp4")
+}
+
+test "a companion can't have a line" {
+  ending = each("srt", "pdf", "en.mp4")
+  expect lessons("01-X.mp4 01-X.{ending}", "Y.{ending} <- 01-X.{ending}") fails :companion(
+    1,
+    _,
+    "01-X.mp4",
+  )
+  expect lessons("X.mp4 X.pdf", "X.pdf") fails :companion(1, "X.pdf", "X.mp4")
+  expect lessons("X/ X.mp4", "X\nX.mp4") fails :companion(2, "X.mp4", "X")
+  expect lessons("X/ X.mp4", "X.mp4") == "X.mp4"
+}
+
+test "without the option, a numbered file's line doesn't make a folder" {
+  listing = "01-A/ 01-A/code/ 01-A/code/01-X.mp4 Y.mp4"
+  expect lessons(listing, "A\nX.mp4", []) fails :needs_files(2, "01-A/code/01-X.mp4")
+  expect lessons(listing, "A\n+ X.mp4\nX\nY.mp4", []) == "01-A new new new"
+  expect lessons("01-X.mp4 02-X.mp4/", "X.mp4", []) == "02-X.mp4"
+  expect lessons("01-X.mp4", "X.mp4 <- 01-X.mp4", []) fails :no_such_folder(1, "01-X.mp4")
+  expect lessons("01-X", "X", []) fails :needs_files(1, "01-X")
+}
+
 // ## Generated courses
 
 // Each of these can be taken for some of the others.

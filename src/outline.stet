@@ -11,7 +11,7 @@ pub type ItemId = Size
 // The item that stands for the whole course, and has no line.
 pub const root: ItemId = 0
 
-// Which folder an item is about.
+// Which folder or file an item is about.
 pub type Origin = by_title | new_folder | path(Text)
 
 pub data Item {
@@ -146,5 +146,5 @@ pub fn quote(text: Str) -> Text {
   if is_plain { text } else { json.quote(text) }
 }
 
-// The line that gives a title to the folder at this path.
+// The line that gives a title to the lesson at this path.
 pub fn line_with_path(title: Str, path: Str) -> Text { "{quote(title)} {arrow} {quote(path)}" }

@@ -63,7 +63,7 @@ test "files keep the number of a title that was never a position" {
 }
 
 test "a name that's taken or too long is refused" {
-  expect plan_for("01-A", "A") fails BadName.taken("01-A")
+  expect plan_for("01-A", "+ A") fails BadName.taken("01-A")
   expect plan_for("01-A/ 01-A/01-x 01-A/06-x 04-B/ 05-C/", "B\nC\nA") fails BadName.taken(
     "06-A/06-x"
   )
