@@ -130,6 +130,15 @@ pub fn Course.find_leaders(self, is_named: fn(NodeId) -> Bool) -> List<NodeId> {
   leaders
 }
 
+// Where a companion goes when its lesson gets this path: beside it, with its stem and its own
+// ending.
+pub fn Course.companion_path(self, id: NodeId, lesson: NodeId, lesson_path: Str) -> Text {
+  stem = @stem(lesson) else panic("a lesson has a stem")
+  start = lesson_path.strip_suffix(@nodes[lesson].name[stem.size..])
+    else panic("a lesson keeps its extension")
+  start + @nodes[id].name[stem.size..]
+}
+
 // A folder comes first, then the shortest stem, then the extension that's listed first. But what's
 // numbered comes before all else, or 1.mp4 would lead the lesson "1. Intro.mp4".
 fn Course.rank(self, id: NodeId) -> (Bool, Bool, Int, Int) {

@@ -88,7 +88,7 @@ spec fn Source.kept(
     + Int(@keeps(parent, item, priority, width, number))
 }
 
-// Whether the lesson's folder is already in this chapter, under the very name that it would get.
+// Whether the lesson is already in this chapter, under the very name that it would get.
 // With `:numbers`, it only has to have had this number, wherever it was.
 spec fn Source.keeps(
   self,
@@ -102,8 +102,7 @@ spec fn Source.keeps(
   node = @course.nodes.get(lesson) else return false
   title = @outline.items.get(item)?.title else return false
   match priority {
-    :paths => node.is_folder
-      and @matching.node_of.get(parent) is some(some(chapter))
+    :paths => @matching.node_of.get(parent) is some(some(chapter))
       and node.parent == chapter
       and node.name == zero_padded(number, width) + @course.separator.bytes + title.bytes
     :numbers => @position_of(lesson, title)?.number == number
@@ -135,16 +134,21 @@ spec fn Source.is_numbered(self, parent: ItemId, priority: Priority, chosen: Num
   fits(chosen.numbers, count, chosen.width) and @keeps_most(parent, priority, chosen)
 }
 
-// For each node, how many paths there are at or below it, apart from those of the lessons inside
-// it.
+// For each node, how many paths there are at or below it and among its companions, apart from
+// those of the lessons inside it.
 fn Source.count_materials(self) -> List<Int> {
   claim every size in result { size >= 1 }
 
   var sizes = List.filled(@course.nodes.size, 1)
   for id in reverse 1..@course.nodes.size {
     parent = @course.nodes[id].parent
-    is_removed = @matching.item_of[parent] is not none and @old_positions[id] is not none
-    if @matching.item_of[id] is none and not is_removed { sizes[parent] += sizes[id] }
+    leader = @matching.leader_of[id]
+    is_removed = @matching.item_of[parent] is not none and @old_positions[leader] is not none
+    if @matching.item_of[leader] is none and not is_removed {
+      sizes[parent] += sizes[id]
+    } else if leader != id {
+      sizes[leader] += 1
+    }
   }
 
   sizes
@@ -190,7 +194,7 @@ fn Source.entry(self, sizes: [Int], parent: ItemId, item: ItemId) -> Entry {
   lesson = @matching.node_of[item] else return Entry { had: none, paths: 0 }
   title = @outline.items[item].title
   can_stay = @matching.node_of[parent] == @course.nodes[lesson].parent
-    and @course.numbered(lesson)?.title == title
+    and names.split(@course.nodes[lesson].name, @course.separator)?.title == title
 
   proof names.parts_spell_name(@course.nodes[lesson].name, @course.separator)
   prove every prefix: Prefix {
@@ -210,7 +214,8 @@ fn Source.entry(self, sizes: [Int], parent: ItemId, item: ItemId) -> Entry {
 
 // The first case repeats `old_positions`, so that the proof needn't rely on how those were found.
 fn Source.position_of(self, lesson: NodeId, title: Str) -> Prefix? {
-  if @course.numbered(lesson) is some(name) and name.title == title {
+  if names.split(@course.nodes[lesson].name, @course.separator) is some(name)
+      and name.title == title {
     name.prefix
   } else {
     @old_positions[lesson]

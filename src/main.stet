@@ -194,7 +194,7 @@ fn roll_back(folder: io.Folder) {
 fn make_plan(folder: io.Folder, location: Str, outline_text: Str, options: Options) -> Plan {
   wanted = outline.parse(outline_text)
   listed = survey.list(folder)
-  course = survey.course_of(folder, listed, options.separator, extensions: [])
+  course = survey.course_of(folder, listed, options.separator, options.extensions())
 
   // Once an outline has been applied, its paths and its + marks are out of date.
   if journal.was_last_applied(folder, outline_text) and already_matches(course, wanted) {

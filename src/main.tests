@@ -529,6 +529,67 @@ test "an extension is ASCII letters and digits" with scenarios {
   })
 }
 
+test "a video that's added gets a number, and so do its companions" with scenarios {
+  with_course(() => {
+    write_chapter("01-Basics", "01-Welcome.mp4 02-Install.mp4 02-Install.en.srt 05-Quiz.pdf")
+    write_chapter("01-Basics", "03-Lab/01-03-notes.md 03-Lab.zip Vars.mp4 Vars.srt")
+    wanted = "Basics\n  Welcome.mp4\n  Install.mp4\n  Vars.mp4\n  Lab\n  Quiz.pdf\n"
+    write_file("o", wanted)
+    expect run_command("apply d o --files mp4,pdf") == CommandResult {
+      stdout: """
+        change,old path,new path
+        moved,01-Basics/03-Lab,01-Basics/04-Lab
+        moved,01-Basics/03-Lab.zip,01-Basics/04-Lab.zip
+        moved,01-Basics/03-Lab/01-03-notes.md,01-Basics/04-Lab/01-04-notes.md
+        moved,01-Basics/Vars.mp4,01-Basics/03-Vars.mp4
+        moved,01-Basics/Vars.srt,01-Basics/03-Vars.srt
+
+        """,
+      stderr: "makeroom: the table of the latest change is in d/.makeroom/1/paths.csv\n",
+    }
+
+    expect run_command("outline d --files mp4,pdf")
+      == CommandResult { stdout: "# The course after change 1.\n{wanted}" }
+  })
+}
+
+test "in a tie, the lesson with more companions keeps its number" with scenarios {
+  with_course(() => {
+    write_chapter("01-One", "10-A.mp4 20-B.mp4 20-B.srt 30-C.mp4")
+    write_chapter("02-Two", "10-D.mp4 20-E.mp4 30-F.mp4 30-F.de.srt 30-F.en.srt 30-F.pdf")
+    write_file("o", "One\n  B.mp4\n  A.mp4\n  C.mp4\nTwo\n  F.mp4\n  D.mp4\n  E.mp4\n")
+    stdout = """
+      change,old path,new path
+      moved,01-One/10-A.mp4,01-One/25-A.mp4
+      moved,02-Two/30-F.de.srt,02-Two/05-F.de.srt
+      moved,02-Two/30-F.en.srt,02-Two/05-F.en.srt
+      moved,02-Two/30-F.mp4,02-Two/05-F.mp4
+      moved,02-Two/30-F.pdf,02-Two/05-F.pdf
+
+      """
+    expect run_command("plan d o --files mp4") == CommandResult { stdout }
+  })
+}
+
+test "a line that misuses a file is refused by name, and nothing changes" with scenarios {
+  command = each("plan", "apply --remove")
+  (line, options, named) = each(
+    ("Vars.mp4", "--files mp4", "Vars.mp4"),
+    ("Install.mp4\n    Lab", "--files mp4", "Lab"),
+    ("Install.pdf <- 01-Basics/02-Install.mp4", "--files mp4,pdf", "02-Install.mp4"),
+    ("Text.srt <- 01-Basics/02-Install.srt", "--files mp4,srt", "02-Install.srt"),
+    ("Install.mp4", "", "02-Install.mp4. Give --files"),
+  )
+  with_course(() => {
+    write_chapter("01-Basics", "01-Welcome.mp4 02-Install.mp4 02-Install.srt")
+    before = run_command("outline d --files mp4")
+    write_file("o", "Basics\n  {line}\n  Welcome.mp4\n")
+    refused = run_command("{command} d o {options}")
+    expect refused.exit_code == 1 and refused.stdout == "" and refused.stderr.contains(named)
+    expect run_command("outline d --files mp4") == before
+  })
+}
+
 // ## Generated chapters
 
 table Number | text: Str {

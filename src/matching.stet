@@ -209,20 +209,27 @@ fn Matching.check_rest_are_new(self, course: Course, outline: Outline) {
 // A line that seems to be about a file only makes a folder if it starts with +.
 fn Matching.check_rest_are_folders(self, course: Course, outline: Outline) {
   wanted = @unpaired_by_title(outline, outline.ids())
+  if wanted.is_empty() { return }
+  numbered = if course.extensions.is_empty() { files_by_title(course) } else { Map() }
   for title, items in wanted {
-    if course.file_stem(title) is not none {
-      fail Mismatch.no_such_file(outline.items[items[0]].line_number, title)
+    line = outline.items[items[0]].line_number
+    if course.file_stem(title) is not none { fail Mismatch.no_such_file(line, title) }
+    if numbered.get(title) is some(file) {
+      fail Mismatch.needs_files(line, course.nodes[file].path)
+    }
+  }
+}
+
+// A numbered file, anywhere in the course, for each name that's left without its position.
+fn files_by_title(course: Course) -> Map<Text, NodeId> {
+  var files = Map<Text, NodeId>()
+  for id, node in course.nodes {
+    if not node.is_folder and names.split(node.name, course.separator) is some(name) {
+      files[name.title] = id
     }
   }
 
-  if wanted.is_empty() or not course.extensions.is_empty() { return }
-  for node in course.nodes {
-    if not node.is_folder
-        and names.split(node.name, course.separator) is some(name)
-        and wanted.get(name.title) is some(items) {
-      fail Mismatch.needs_files(outline.items[items[0]].line_number, node.path)
-    }
-  }
+  files
 }
 
 // Finds a folder such as 01_Intro for the title Intro, where the separator isn't an underscore.

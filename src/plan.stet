@@ -54,18 +54,21 @@ pub fn Plan.new(course: Course, outline: Outline, priority: Priority, top_name: 
   for id in 1..course.nodes.size {
     node = course.nodes[id]
     is_in_listed_folder = matching.item_of[node.parent] is not none
-    if matching.item_of[id] is some(item) {
-      path = layout.places[item].path
+    leader = matching.leader_of[id]  // A companion shares its lesson's fate.
+    if matching.item_of[leader] is some(item) {
+      place = layout.places[item].path
+      path: Text = if leader == id { place } else { course.companion_path(id, leader, place) }
       has_same_parent = matching.node_of[outline.items[item].parent] == node.parent
       new_paths.push(path)
       plan.add(node.path, path, is_taken_along: has_same_parent and name_of(path) == node.name)
-    } else if is_in_listed_folder and layout.old_positions[id] is not none {
+    } else if is_in_listed_folder and layout.old_positions[leader] is not none {
       new_paths.push(none)
       plan.add(node.path, none, is_taken_along: false)
     } else if new_paths[node.parent] is some(folder) {
       name = verdicts[id].new_name else node.name
       path = join_path(folder, name)
-      is_doubtful_folder = course.numbered(id) is not none and layout.old_positions[id] is none
+      is_doubtful_folder =
+        node.is_folder and course.numbered(id) is not none and layout.old_positions[id] is none
       if is_doubtful_folder { plan.settled.is_lesson[path] = false }
       if verdicts[id].positions is some(count) { plan.settled.positions[path] = count }
       if (is_doubtful_folder and is_in_listed_folder) or verdicts[id].is_doubtful {

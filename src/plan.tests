@@ -88,6 +88,52 @@ test "a chapter's number has to be followed by just those of the lessons that ho
   expect plan_in_chapter(lone, "A\nX <- 1-A/10-X") fails GivenChapter { .. }
 }
 
+// ## Lesson files
+
+fn plan_with_files(listing: Str, text: Str, top_name: Str = "") -> Plan {
+  course = Course.new(listing.words().map(path => "{path}"), "-", extensions: ["mp4", "pdf"])
+  Plan.new(course, outline.parse(text), :paths, top_name)
+}
+
+fn file_moves(listing: Str, text: Str) -> Text {
+  plan = plan_with_files(listing, text)
+  plan.moves.map(each => "{each.old_path else ""}>{each.new_path else ""}").join(" ")
+}
+
+test "companions are retitled with their lesson, and keep their endings" {
+  expect file_moves("01-A.b.en.srt 01-A.b.mp4", "C.d.mp4 <- 01-A.b.mp4")
+    == "01-A.b.en.srt>01-C.d.en.srt 01-A.b.mp4>01-C.d.mp4"
+  expect file_moves("01-A/ 01-A.mp4", "B.pdf <- 01-A") == "01-A>01-B.pdf 01-A.mp4>01-B.pdf.mp4"
+  expect file_moves("A/ A.mp4 B/ B.mp4", "A") == "A>01-A A.mp4>01-A.mp4"
+  expect plan_with_files("01-A.mp4 01-A.srt 01-B.srt", "B.mp4 <- 01-A.mp4") fails BadName.taken(_)
+}
+
+test "a folder's companions need the option" {
+  expect moves("01-A/ 01-A.zip", "B <- 01-A") == ["01-A>01-B"]
+}
+
+test "a lesson counts once, however many companions it has" {
+  expect file_moves("01-A.a 01-A.b 01-A.c 01-A.mp4 02-B/ 03-C.pdf", "B\nC.pdf\nA.mp4")
+    == "01-A.a>04-A.a 01-A.b>04-A.b 01-A.c>04-A.c 01-A.mp4>04-A.mp4"
+}
+
+test "a lesson that's taken from a removed chapter brings its companions" {
+  expect file_moves("01-A/ 01-A/01-X.mp4 01-A/01-X.srt 01-A/02-Y.mp4 01-A/02-Y.srt", "X.mp4")
+    == "01-A> 01-A/01-X.mp4>01-X.mp4 01-A/01-X.srt>01-X.srt"
+}
+
+test "neither a lesson file nor its companion follows its chapter's number" {
+  listing = "00-Y/ 01-Z/ 02-A/ 02-A/02-X.mp4 02-A/02-X.srt"
+  expect file_moves(listing, "Y\nZ\nN\nA\n X.mp4") == "02-A>03-A >02-N"
+  expect plan_with_files(listing, "Y\nZ\nN\nA\n X.mp4").left_alone == []
+}
+
+test "a file in doubt, or among a lesson's materials, counts as any other file" {
+  listing = "02-A/ 02-A/02-01-X.mp4 02-A/02-01-X.srt 02-A/code/ 02-A/code/02-a.mp4 03-B/ 04-C/"
+  expect file_moves(listing, "B\nC\nA") == moves(listing, "B\nC\nA").join(" ")
+  expect moves(listing, "B\nC\nA").size == 4
+}
+
 // ## Several changes in a row
 
 type Number = Int where 0 <= it <= 5
