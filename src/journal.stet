@@ -93,9 +93,10 @@ pub fn latest_number(folder: io.Folder) -> Int? {
 
 fn prepare(folder: io.Folder, journal: Journal, plan: Plan, outline_text: Str) {
   folder.make_folders("{pending}/moving")
+  slots = journal.slots()
   for index, move in journal.moves {
-    if move.old_path is none { folder.make_folders(slot_of(index, move)) }
-    if move.new_path is none { folder.make_folders("{pending}/removed/{index}") }
+    if move.old_path is none { folder.make_folders(slots[index]) }
+    if move.new_path is none { folder.make_folders(parent_of(slots[index])) }
   }
 
   folder.save_new("{pending}/paths.csv", plan.path_table())
@@ -106,12 +107,19 @@ fn prepare(folder: io.Folder, journal: Journal, plan: Plan, outline_text: Str) {
 
 type Slot = Text where it.starts_with("{pending}/moving/") or it.starts_with("{pending}/removed/")
 
-fn slot_of(index: Int, move: Move) -> Slot {
-  if move.removed_path() is some(path) {
-    "{pending}/removed/{index}/{name_of(path)}"
-  } else {
-    "{pending}/moving/{index}"
+// A removed lesson and its companions share a folder, which has the index of the first of them.
+fn Journal.slots(self) -> List<Slot> {
+  var slots = List<Slot>(), firsts = Map<Text, Int>()
+  for index, move in @moves {
+    if move.removed_path() is some(path) {
+      first = firsts.get_or_insert(move.lesson else path, index)
+      slots.push("{pending}/removed/{first}/{name_of(path)}")
+    } else {
+      slots.push("{pending}/moving/{index}")
+    }
   }
+
+  slots
 }
 
 // A plan never touches what's hidden at the top of a course, where the journal is.
@@ -126,9 +134,10 @@ fn Journal.new_spots(self) -> List<Spot> { @spots(move => move.new_path) }
 
 // Sorting puts each folder before its contents.
 fn Journal.spots(self, path_of: fn(Move) -> Text?) -> List<Spot> {
+  slots = @slots()
   var spots = List<Spot>()
   for index, move in @moves {
-    if path_of(move) is some(path) { spots.push(Spot { path, slot: slot_of(index, move) }) }
+    if path_of(move) is some(path) { spots.push(Spot { path, slot: slots[index] }) }
   }
 
   spots.sorted_by(spot => spot.path)

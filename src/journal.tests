@@ -90,6 +90,19 @@ test "the table that says where they belong outlives it too" {
   expect folder.exists("{pending}/paths.csv")
 }
 
+test "a journal from before there were companions is rolled back" {
+  folder = io.Folder.open_to_edit("course")
+  for at, name in ["p", "q"] {
+    folder.make_folders("{pending}/removed/{at}")
+    folder.rename_new("c/{name}", "{pending}/removed/{at}/{name}")
+  }
+
+  moves = `[{"old_path":"c/p","new_path":null},{"old_path":"c/q","new_path":null}]`
+  folder.save(placing, `{"moves":` + moves + "}")
+  expect roll_back(folder)
+  expect described(folder) == as_it_was
+}
+
 test "a journal can't pass a slot off as its file's second name" {
   folder = io.Folder.open_to_edit("course")
   slot = "{pending}/moving/0"

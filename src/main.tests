@@ -590,6 +590,30 @@ test "a line that misuses a file is refused by name, and nothing changes" with s
   })
 }
 
+test "a lesson and its companions are set aside in one folder, on request" with scenarios {
+  with_course(() => {
+    write_chapter("01-A", "01-X.en.srt 01-X.mp4 01-X.pdf 02-Lab/main.py 02-Lab.zip")
+    write_file("o", "A\n")
+    expect run_command("apply d o --files mp4").exit_code == 1
+    expect run_command("apply d o --files mp4 --remove").exit_code == 0
+    for path in "0/01-X.en.srt 0/01-X.mp4 0/01-X.pdf 3/02-Lab/main.py 3/02-Lab.zip".words() {
+      expect read_file("d/.makeroom/1/removed/{path}") == path[2..]
+    }
+  })
+}
+
+test "whatever fails, no lesson is parted from its companions" with scenarios {
+  with_course(() => {
+    write_chapter("01-A", "01-X.mp4 01-X.srt 02-Y.mp4 02-Y.srt")
+    write_file("o", "A\nZ.mp4 <- 01-A/02-Y.mp4\n")
+    write_file("empty", "")  // Its plan lists every path.
+    check_all_or_nothing("apply d o --remove --files mp4", reads: [
+      "recover d",
+      "plan d empty --files mp4",
+    ])
+  })
+}
+
 // ## Generated chapters
 
 table Number | text: Str {

@@ -12,7 +12,11 @@ import ./repeats { Neighbors, Parents, Verdict }
 const max_name_bytes = 255  // This is Linux's limit.
 
 // Something that's new has no old path, and something that's removed has no new one.
-pub data Move { old_path: Text?, new_path: Text? }
+pub data Move {
+  old_path: Text?,
+  new_path: Text?,
+  lesson: Text? = none,  // For a companion that's removed, this is its lesson's old path.
+}
 
 pub fn Move.removed_path(self) -> Text? {
   if @new_path is none { @old_path } else { none }
@@ -63,7 +67,8 @@ pub fn Plan.new(course: Course, outline: Outline, priority: Priority, top_name: 
       plan.add(node.path, path, is_taken_along: has_same_parent and name_of(path) == node.name)
     } else if is_in_listed_folder and layout.old_positions[leader] is not none {
       new_paths.push(none)
-      plan.add(node.path, none, is_taken_along: false)
+      lesson: Text? = if leader == id { none } else { course.nodes[leader].path }
+      plan.add(node.path, none, is_taken_along: false, lesson: lesson)
     } else if new_paths[node.parent] is some(folder) {
       name = verdicts[id].new_name else node.name
       path = join_path(folder, name)
@@ -105,8 +110,14 @@ pub fn already_matches(course: Course, outline: Outline) -> Bool {
   Plan.new(course, outline.titles_only(), :paths).moves.is_empty() catch _ { false }
 }
 
-fn Plan.add(edit self, take old_path: Text?, take new_path: Text?, is_taken_along: Bool) {
-  change = Move { old_path, new_path }
+fn Plan.add(
+  edit self,
+  take old_path: Text?,
+  take new_path: Text?,
+  is_taken_along: Bool,
+  take lesson: Text? = none,
+) {
+  change = Move { old_path, new_path, lesson }
   if not is_taken_along { @moves.push(change) }
   if change.old_path != change.new_path { @changed_paths.push(change) }
 }
