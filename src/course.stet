@@ -19,7 +19,7 @@ pub data Node {
 // What the latest change took names for, by the paths that it left them at. A guess from their
 // neighbors or their parents could come out differently, now that those have changed.
 pub data Settled {
-  is_lesson: Map<Text, Bool> = Map(),  // for each numbered folder
+  is_lesson: Map<Text, Bool> = Map(),  // for each numbered folder, lesson file and companion
   // How many of a file's leading numbers are positions, if more of them than that match by chance.
   positions: Map<Text, Size> = Map(),
 }
@@ -58,6 +58,15 @@ pub fn Course.new(
 
   var course = Course { nodes, separator, extensions, leaders: [], by_path, settled }
   course.leaders = course.find_leaders(is_named: _ => false)
+
+  // What was settled about 10-Tips.pdf holds for a 10-Tips.mp4 that was put beside it since.
+  for id in 1..course.nodes.size {
+    leader = course.leaders[id]
+    if leader != id and course.was_lesson(leader) is none and course.was_lesson(id) is some(was) {
+      course.settled.is_lesson[course.nodes[leader].path] = was
+    }
+  }
+
   course
 }
 
@@ -83,6 +92,9 @@ pub spec fn path_inside(folder: [u8], name: [u8]) -> [u8] {
 pub fn Course.node_at(self, path: Str) -> NodeId? {
   if path.is_empty() { none } else { @by_path.get(path) }
 }
+
+// Whether the latest change took this name's first number for a position, if it settled that.
+pub fn Course.was_lesson(self, id: NodeId) -> Bool? { @settled.is_lesson.get(@nodes[id].path) }
 
 pub fn Course.settled_positions(self, file: NodeId) -> Size? {
   @settled.positions.get(@nodes[file].path)
@@ -177,7 +189,7 @@ pub fn Course.numbered_in(self, folder: NodeId) -> List<NumberedNode> {
   repeating = @repeating_in(folder)
   var guessed = Set<NodeId>()
   for edit each in found {
-    if @settled.is_lesson.get(@nodes[each.id].path) is some(is_lesson) {
+    if @was_lesson(each.id) is some(is_lesson) {
       each.is_doubtful = not is_lesson
     } else if repeating.has(each.id) or @is_repeating_file(each.id) {
       each.is_doubtful = true

@@ -614,6 +614,64 @@ test "whatever fails, no lesson is parted from its companions" with scenarios {
   })
 }
 
+// Applies the outline to d/ with these options, and returns what `outline --files mp4,pdf` lists.
+fn lessons_after(wanted: Str, options: Str = "--files mp4,pdf") -> Text {
+  write_file("o", wanted)
+  expect run_command("apply d o --remove {options}").exit_code == 0
+  run_command("outline d --files mp4,pdf").stdout.cut('\n').1 else panic("there's a heading")
+}
+
+test "a lesson file stays a lesson, and one in doubt stays so, whatever its neighbors do"
+    with scenarios {
+  options = each("--files mp4,pdf", "--files zip", "")
+  with_course(() => {
+    write_chapter("1-A", "10-X.mp4 20-Y.mp4 404-page.mp4")
+    write_chapter("2-B", "01-Y/f 2-Way.mp4")
+    rest = "A\n  X.mp4\n  {left_out("404-page.mp4")}B\n  {left_out("2-Way.mp4")}"
+    expect lessons_after("A\n X.mp4\nB\n") == rest
+
+    // The next change hands that on, even if it has other options.
+    kept = if options.contains("mp4") { " X.mp4\n" } else { "" }
+    expect lessons_after("A\n{kept}B\nC\n", options) == "{rest}C\n"
+  })
+}
+
+test "naming a file in doubt settles it, and a lesson that's put beside it" with scenarios {
+  with_course(() => {
+    write_chapter("02-A", "02-10-Tips.pdf")
+    write_file("o", "A\n")
+    expect run_command("plan d o --files pdf") == CommandResult {
+      stdout: header,
+      stderr: "makeroom: \"02-A/02-10-Tips.pdf\" keeps its name, since its number may not be a position\n",
+    }
+
+    expect lessons_after("A\n 10-Tips.pdf <- 02-A/02-10-Tips.pdf") == "A\n  10-Tips.pdf\n"
+    expect read_file("d/.makeroom/1/paths.csv") == header
+    write_chapter("02-A", "02-10-Tips.mp4")
+    expect run_command("outline d --files mp4,pdf").stdout.ends_with("A\n  10-Tips.mp4\n")
+  })
+}
+
+test "a file doesn't become a lesson by following its parents' numbers" with scenarios {
+  with_course(() => {
+    write_chapter("01-A/02-B", "01_02-slides.pdf 01-02-video.mp4")
+    expect lessons_after("A\nB")
+      == "A\nB\n  {left_out("02-slides.pdf")}  {left_out("02-video.mp4")}"
+  })
+}
+
+test "a lesson file keeps its number when its chapter is renumbered without the option"
+    with scenarios {
+  with_course(() => {
+    write_chapter("1-A", "2-X.mp4 2-X.srt")
+    write_chapter("0-B", "f")
+    _ = lessons_after("B\nC\nA\n X.mp4\n")
+    expect read_file("d/2-A/2-X.mp4") is not none
+    _ = lessons_after("B\nC\nD\nA\n", options: "")
+    for name in ["2-X.mp4", "2-X.srt"] { expect read_file("d/3-A/{name}") == name }
+  })
+}
+
 // ## Generated chapters
 
 table Number | text: Str {

@@ -27,7 +27,7 @@ pub data Plan {
   changed_paths: List<Move> = [],  // These include what's taken along.
   left_alone: List<Text> = [],     // the new paths of names whose numbers are in doubt
   settled: Settled = Settled {},
-  is_needed: Bool = false,  // True if anything moves, or the outline names a folder in doubt.
+  is_needed: Bool = false,  // True if anything moves, or the outline names something in doubt.
 }
 
 pub type BadName = taken(Text) | too_long(Text)
@@ -62,7 +62,12 @@ pub fn Plan.new(course: Course, outline: Outline, priority: Priority, top_name: 
     if matching.item_of[leader] is some(item) {
       place = layout.places[item].path
       path: Text = if leader == id { place } else { course.companion_path(id, leader, place) }
-      has_same_parent = matching.node_of[outline.items[item].parent] == node.parent
+      chapter = outline.items[item].parent
+      has_same_parent = matching.node_of[chapter] == node.parent
+      if not node.is_folder {
+        plan.settle_lesson_file(path, layout.places[chapter].positions)
+      }
+
       new_paths.push(path)
       plan.add(node.path, path, is_taken_along: has_same_parent and name_of(path) == node.name)
     } else if is_in_listed_folder and layout.old_positions[leader] is not none {
@@ -72,11 +77,17 @@ pub fn Plan.new(course: Course, outline: Outline, priority: Priority, top_name: 
     } else if new_paths[node.parent] is some(folder) {
       name = verdicts[id].new_name else node.name
       path = join_path(folder, name)
-      is_doubtful_folder =
-        node.is_folder and course.numbered(id) is not none and layout.old_positions[id] is none
-      if is_doubtful_folder { plan.settled.is_lesson[path] = false }
+      numbered = if node.is_folder { course.numbered(id) } else { course.numbered_file(name) }
+      is_doubtful = numbered is not none and layout.old_positions[leader] is none
+      if is_doubtful {
+        plan.settled.is_lesson[path] = false
+      } else if not node.is_folder and course.was_lesson(id) is some(was) {
+        plan.settled.is_lesson[path] = was  // A later run may list its extension again.
+      }
+
       if verdicts[id].positions is some(count) { plan.settled.positions[path] = count }
-      if (is_doubtful_folder and is_in_listed_folder) or verdicts[id].is_doubtful {
+      is_left_out = is_doubtful and is_in_listed_folder and leader == id
+      if (is_left_out and name == node.name) or verdicts[id].is_doubtful {
         plan.left_alone.push(path)
       }
 
@@ -120,6 +131,13 @@ fn Plan.add(
   change = Move { old_path, new_path, lesson }
   if not is_taken_along { @moves.push(change) }
   if change.old_path != change.new_path { @changed_paths.push(change) }
+}
+
+// The number of a lesson file or a companion is its own. Even a run that doesn't list its extension
+// mustn't take it for its chapter's.
+fn Plan.settle_lesson_file(edit self, path: Str, parents: [Prefix]) {
+  @settled.is_lesson[path] = true
+  if repeats.may_repeat(name_of(path), parents) { @settled.positions[path] = 0 }
 }
 
 // Says, for each node, whether it's a file that has to follow its parents' numbers.

@@ -40,6 +40,11 @@ fn repeated_counts(leads: [Lead], positions: [Prefix]) -> List<Int> {
   counts.filter(count => prefixes[..count] == positions.last_items(count))
 }
 
+// Whether the name would pass for one that repeats the numbers of these parents.
+pub fn may_repeat(name: Str, positions: [Prefix]) -> Bool {
+  not repeated_counts(leads_of(name), positions).is_empty()
+}
+
 // Whether these numbers come in a row among the name's leading ones, exactly as they're written.
 pub fn has_in_a_row(name: Str, numbers: [Prefix]) -> Bool {
   prefixes = leads_of(name).map(lead => lead.prefix)
