@@ -30,7 +30,7 @@ pub type Course {
   pub readonly nodes: List<Node>,
   pub readonly separator: Separator,
   pub readonly extensions: List<Text>,  // of the files that can be lessons, best first
-  leaders: List<NodeId>,                // before an outline has named anything
+  pub readonly leaders: List<NodeId>,   // before an outline has named anything
   by_path: Map<Text, NodeId>,           // It only has files if some can be lessons.
   settled: Settled,
 }

@@ -207,6 +207,10 @@ fn make_plan(folder: io.Folder, location: Str, outline_text: Str, options: Optio
     tell("{path} keeps its name, since its number may not be a position")
   }
 
+  for path in plan.left_behind {
+    tell("{path} has a number that a lesson beside it gives up, but isn't its companion")
+  }
+
   for path in survey.links_at_risk(folder, listed, location, plan) {
     tell("{path} is a link that will no longer lead where it does now")
   }

@@ -590,6 +590,38 @@ test "a line that misuses a file is refused by name, and nothing changes" with s
   })
 }
 
+test "lesson files move between chapters, and a file that's left behind is warned of"
+    with scenarios {
+  with_course(() => {
+    write_chapter("01-Basics", "01-Welcome.mp4 02-Install.mp4 02-Install.en.srt 02-exercise.zip")
+    write_chapter("01-Basics", "03-Old.mp4 03-Old.srt notes.md")
+    write_chapter("02-Data", "02-Maps.mp4")
+    write_file(
+      "o",
+      "Basics\n  Welcome.mp4\nTools\n  Setup.mp4 <- 01-Basics/02-Install.mp4\nData\n  Maps.mp4\n",
+    )
+    expect run_command("apply d o --remove --files mp4") == CommandResult {
+      stdout: """
+        change,old path,new path
+        moved,01-Basics/02-Install.en.srt,02-Tools/02-Setup.en.srt
+        moved,01-Basics/02-Install.mp4,02-Tools/02-Setup.mp4
+        removed,01-Basics/03-Old.mp4,
+        removed,01-Basics/03-Old.srt,
+        moved,02-Data,03-Data
+        moved,02-Data/02-Maps.mp4,03-Data/02-Maps.mp4
+        added,,02-Tools
+
+        """,
+      stderr: """
+        makeroom: "01-Basics/02-exercise.zip" has a number that a lesson beside it gives up, but isn't its companion
+        makeroom: the table of the latest change is in d/.makeroom/1/paths.csv
+        makeroom: what was removed is in d/.makeroom/1/removed
+
+        """,
+    }
+  })
+}
+
 test "a lesson and its companions are set aside in one folder, on request" with scenarios {
   with_course(() => {
     write_chapter("01-A", "01-X.en.srt 01-X.mp4 01-X.pdf 02-Lab/main.py 02-Lab.zip")

@@ -26,17 +26,19 @@ pub data Plan {
   moves: List<Move> = [],          // A folder takes along whatever has no move of its own.
   changed_paths: List<Move> = [],  // These include what's taken along.
   left_alone: List<Text> = [],     // the new paths of names whose numbers are in doubt
+  left_behind: List<Text> = [],    // the old paths of files with numbers that lesson files give up
   settled: Settled = Settled {},
   is_needed: Bool = false,  // True if anything moves, or the outline names something in doubt.
 }
 
-pub type BadName = taken(Text) | too_long(Text)
+pub type BadName = taken(Text) | too_long(Text) | shared_stem(file: Text, leader: Text)
 
 pub BadName is Shown {
   fn text(self) -> LogLine {
     match self {
       :taken(path) => "two things would have the path {path}"
       :too_long(path) => "a name would be over {max_name_bytes} bytes long: {path}"
+      :shared_stem(file, leader) => "{file} would become a companion of {leader}"
     }
   }
 }
@@ -99,6 +101,7 @@ pub fn Plan.new(course: Course, outline: Outline, priority: Priority, top_name: 
     }
   }
 
+  plan.left_behind = find_left_behind(course, outline, matching, layout)
   if names.split(top_name, course.separator) is some(name) {
     check_is_top(course, matching, layout, name.prefix, new_paths)
   }
@@ -113,6 +116,7 @@ pub fn Plan.new(course: Course, outline: Outline, priority: Priority, top_name: 
 
   plan.is_needed = not plan.moves.is_empty() or not matching.doubtful_pairs(course).is_empty()
   check_names(new_paths.filter_map(path => path))
+  check_stems(course, matching, new_paths, plan.settled)
   plan
 }
 
@@ -176,6 +180,38 @@ fn parents_of_files(course: Course, matching: Matching, layout: Layout, folder: 
   parents
 }
 
+// The other files that have a number which a lesson file beside them gives up.
+fn find_left_behind(
+  course: Course,
+  outline: Outline,
+  matching: Matching,
+  layout: Layout,
+) -> List<Text> {
+  var given_up = Set<(NodeId, Int)>(), others = List<NodeId>()
+  for id, node in course.nodes {
+    if node.is_folder { continue }
+    leader = matching.leader_of[id]
+    position = layout.old_positions[leader]
+    item = matching.item_of[leader]
+    is_removed = position is not none and matching.item_of[node.parent] is not none
+    if item is none and not is_removed {
+      others.push(id)
+    } else if leader == id and position is some(had) {
+      stays = item is some(line)
+        and matching.node_of[outline.items[line].parent] == node.parent
+        and layout.places[line].positions.last() == had
+      if not stays { given_up.add((node.parent, had.number)) }
+    }
+  }
+
+  if given_up.is_empty() { return [] }
+  others.filter_map(id => {
+    node = course.nodes[id]
+    first = try repeats.first_number(node.name)
+    if given_up.has((node.parent, first.number)) { node.path } else { none }
+  })
+}
+
 // A file that repeats the number of the course's own folder shows that to be a chapter. It could
 // only be renamed rightly from the top.
 fn check_is_top(
@@ -197,8 +233,14 @@ fn check_is_top(
     numbers.push(numbers[node.parent])
     if is_lesson[id] and position is some(own) { numbers[id].push(own) }
 
-    is_changed_file = not node.is_folder and new_paths[id] != node.path
-    if is_changed_file and repeats.has_in_a_row(node.name, numbers[id]) {
+    if node.is_folder or new_paths[id] == node.path { continue }
+
+    // The one number of a lesson file or its companion is its own position.
+    leader = matching.leader_of[id]
+    has_position = layout.old_positions[leader] is not none
+      and (is_lesson[node.parent] or matching.item_of[leader] is not none)
+    if has_position and repeats.first_of_two(node.name) is none { continue }
+    if repeats.has_in_a_row(node.name, numbers[node.parent]) {
       fail GivenChapter { file: node.path }
     }
   }
@@ -210,6 +252,33 @@ fn check_names(paths: [Text]) {
     if seen.has(path) { fail BadName.taken(path) }
     if system.raw_name_bytes(name_of(path)).size > max_name_bytes { fail BadName.too_long(path) }
     seen.add(path)
+  }
+}
+
+// Under the new names, each lesson file and companion has to keep its leader, and no lesson may
+// gain a file that was left in doubt. `new_paths` has those of the nodes, and then the new
+// folders'.
+fn check_stems(course: Course, matching: Matching, new_paths: [Text?], settled: Settled) {
+  if course.extensions.is_empty() { return }
+  var listing = List<Text>()
+  for id in 1..new_paths.size {
+    path = new_paths[id] else continue
+    is_file = id < course.nodes.size and not course.nodes[id].is_folder
+    listing.push(if is_file { path } else { "{path}/" })
+  }
+
+  after = Course.new(listing.sorted(), course.separator, extensions: course.extensions)
+  for id, node in course.nodes {
+    file = new_paths[id] else continue
+    if node.is_folder { continue }
+    leader = after.nodes[after.leaders[after.node_at(file) else panic("it was listed")]].path
+    is_sound = if matching.item_of[matching.leader_of[id]] is not none {
+      new_paths[matching.leader_of[id]] == leader
+    } else {
+      settled.is_lesson.get(file) != false or settled.is_lesson.get(leader) != true
+    }
+
+    if not is_sound { fail BadName.shared_stem(file, leader) }
   }
 }
 

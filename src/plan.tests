@@ -134,6 +134,47 @@ test "a file in doubt, or among a lesson's materials, counts as any other file" 
   expect moves(listing, "B\nC\nA").size == 4
 }
 
+fn left_behind(listing: Str, text: Str) -> Text {
+  plan_with_files(listing, text).left_behind.join(" ")
+}
+
+test "another file is warned of if a lesson file beside it gives up its number" {
+  listing = "1-A/ 1-A/0-W.mp4 1-A/1-X.mp4 1-A/1-X.srt 1-A/1-x.zip 1-A/1D.obj 1-A/2-y.zip 1-B.zip"
+  expect left_behind(listing, "A\n W.mp4\n N\n X.mp4") == "1-A/1-x.zip"
+  expect left_behind(listing, "A\n W.mp4\nB\n X.mp4") == "1-A/1-x.zip"
+  expect left_behind(listing, "A\n W.mp4") == "1-A/1-x.zip"
+  expect left_behind(listing, "A\n W.mp4\n Y.mp4 <- 1-A/1-X.mp4") == ""
+  expect left_behind(listing, "") == ""
+  expect left_behind("1-X.mp4 01_x.zip 1.txt 11-x.zip", "") == "01_x.zip 1.txt"
+  expect left_behind("1-X/ 1-X.mp4 1-x.zip", "") == ""
+}
+
+test "a lesson isn't given the stem of something in doubt" {
+  chapter = "02-A/ 02-A/01-W.mp4 02-A/02-1-X.mp4"
+  expect plan_with_files(
+    "{chapter} 02-A/1-X.pdf",
+    "A\n W.mp4\n 1-X.pdf <- 02-A/1-X.pdf",
+  ) fails BadName.shared_stem("02-A/02-1-X.pdf", "02-A/02-1-X.mp4")
+  expect plan_with_files(chapter, "A\n W.mp4\n + 1-X") fails BadName.shared_stem(
+    "02-A/02-1-X.mp4",
+    "02-A/02-1-X",
+  )
+
+  // Any other file may become a companion.
+  expect file_moves("01-X.srt X.mp4", "X.mp4") == "X.mp4>01-X.mp4"
+}
+
+test "a lesson file's own number doesn't show the course to be a chapter, but two numbers do" {
+  expect plan_with_files("02-X.mp4 02-X.srt", "Y.mp4 <- 02-X.mp4", "02-Data") succeeds
+  expect plan_with_files("02-X/ 02-X.zip", "", "02-Data") succeeds
+  expect plan_with_files("02-01-X.mp4", "X.mp4 <- 02-01-X.mp4", "02-Data") fails GivenChapter { .. }
+  expect plan_with_files(
+    "01-A/ 01-A/02-01-X.pdf",
+    "B <- 01-A\n 01-X.pdf",
+    "02-Data",
+  ) fails GivenChapter { .. }
+}
+
 // ## Several changes in a row
 
 type Number = Int where 0 <= it <= 5

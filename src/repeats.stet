@@ -55,6 +55,8 @@ pub fn has_in_a_row(name: Str, numbers: [Prefix]) -> Bool {
   false
 }
 
+pub fn first_number(name: Str) -> Prefix? { leads_of(name).first()?.prefix }
+
 // The first of the name's leading numbers, if it has two or more, as 02-01-Lists does.
 pub fn first_of_two(name: Str) -> Prefix? {
   [first, _, ..] = leads_of(name) else return none
