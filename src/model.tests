@@ -45,6 +45,8 @@ data Lesson {
   rank: Digit,
   fate: Fate,
   is_retitled: Bool,
+  is_video: Bool,
+  companions: Digit,
 }
 
 type Lessons = List<Lesson> where it.size <= 12
@@ -56,18 +58,37 @@ data Trial {
   is_mixed: Bool,  // If so, each lesson is numbered in its own style, and not its chapter's.
   separator: Mark,
   priority: Priority,
+  has_files: Bool,  // If not, --files isn't given, and there are no videos or companions.
 }
 
 fn Trial.ids(self) -> List<Int> { List.filled_by(@lessons.size, id => id) }
+
+fn Trial.extensions(self) -> List<Text> {
+  if @has_files { ["mp4", "pdf"] } else { [] }
+}
+
+fn Trial.is_file(self, id: Int) -> Bool {
+  @has_files and @lessons[id].is_video and @lessons[id].fate is not :added
+}
+
+fn Trial.extension(self, id: Int) -> Text {
+  if @is_file(id) { ".mp4" } else { "" }
+}
+
+const endings: List<Text> = [".pdf", ".en.mp4", ".en.srt"]
 
 // ## The course as it starts
 
 fn Trial.old_ids(self) -> List<Int> { @ids().filter(id => @lessons[id].fate is not :added) }
 
-// A lesson's parent is an earlier lesson, or none at the top.
+// A lesson's parent is an earlier folder, or none at the top.
 fn Trial.old_parent(self, id: Int) -> Int? {
   parent = @lessons[id].old_parent
-  if parent < id and @lessons[parent].fate is not :added { parent } else { none }
+  if parent < id and @lessons[parent].fate is not :added and not @is_file(parent) {
+    parent
+  } else {
+    none
+  }
 }
 
 fn Trial.old_digits(self, id: Int) -> Text {
@@ -79,27 +100,47 @@ fn Trial.old_digits(self, id: Int) -> Text {
 // Each title starts with the same digits as its position.
 fn Trial.old_title(self, id: Int) -> Text { "{@old_digits(id)}{@separator.text}Topic{id}" }
 
-fn Trial.old_folder(self, id: Int) -> Text {
-  above = @old_parent(id).map(parent => @old_folder(parent) + "/") else ""
-  "{above}{@old_digits(id)}{@separator.text}{@old_title(id)}"
+fn Trial.old_path(self, id: Int) -> Text {
+  above = @old_parent(id).map(parent => @old_path(parent) + "/") else ""
+  "{above}{@old_digits(id)}{@separator.text}{@old_title(id)}{@extension(id)}"
 }
 
 fn digits_of(name: Str) -> Text { name[..name.skip(0, ascii_set("0123456789"))] }
 
-// A lesson's folder, a file that repeats all of its numbers, and one that's named after its title.
-// A file from the top level has only its lesson's number, wherever that goes.
-fn Trial.paths_of(self, id: Int, folder: Str) -> List<Text> {
+// The lesson's own path, then those inside it, and then its companions'.
+fn Trial.paths_of(self, id: Int, path: Str) -> List<Text> {
+  stem = path.trim_suffix(@extension(id))
+  count = if @has_files { @lessons[id].companions % 4 } else { 0 }
+  var paths: List<Text> = [path]
+  if not @is_file(id) { paths += @materials_of(id, path) }
+  paths + endings.first_items(count).map(ending => stem + ending)
+}
+
+// A file that repeats all of a folder's numbers, and one that's named after its title. A file from
+// the top level has only its lesson's number, wherever that goes.
+fn Trial.materials_of(self, id: Int, folder: Str) -> List<Text> {
   numbers = folder.split('/').map(name => digits_of(name))
   repeated = numbers.last_items(if @old_parent(id) is none { 1 } else { numbers.size })
-  [folder, "{folder}/{repeated.join(".")}_slides", "{folder}/{@old_title(id)}.txt"]
+  titled = "{folder}/{@old_title(id)}.txt"
+
+  // Beside other numbered files, the first might be taken for one of a series.
+  has_neighbors = @has_files and @old_ids().any(other => {
+    @old_parent(other) == id and (@is_file(other) or @lessons[other].companions % 4 > 0)
+  })
+
+  if has_neighbors { [titled] } else { ["{folder}/{repeated.join(".")}_slides", titled] }
 }
 
 fn Trial.make_course(self) -> io.Folder {
   folder = io.Folder.open_or_create("course")
   for id in @old_ids() {
-    paths = @paths_of(id, @old_folder(id))
-    folder.make_folders(paths[0])
-    for at in 1..3 { folder.save(paths[at], "{id}.{at}") }
+    for at, path in @paths_of(id, @old_path(id)) {
+      if at > 0 or @is_file(id) {
+        folder.save(path, "{id}.{at}")
+      } else {
+        folder.make_folders(path)
+      }
+    }
   }
 
   folder
@@ -110,14 +151,26 @@ fn Trial.may_be_doubted(self, id: Int) -> Bool {
   width = @old_digits(id).size
   others = @old_ids().filter(other => other != id and @old_parent(other) == @old_parent(id))
   compared = if others.is_empty() and @old_parent(id) is some(parent) { [parent] } else { others }
-  @old_digits(id).starts_with("202") or compared.any(other => @old_digits(other).size != width)
+  @old_digits(id).starts_with("202")
+    or compared.any(other => @old_digits(other).size != width)
+    or @repeats_chapter(id, others)
+}
+
+// Every name here starts with two numbers, so it's only the first that has to be compared.
+fn Trial.repeats_chapter(self, id: Int, others: [Int]) -> Bool {
+  digits = @old_digits(id)
+  above = @old_parent(id).map(parent => @old_path(parent)) else return false
+  holders = above.split('/').map(name => digits_of(name))
+  if @is_file(id) { return holders.has(digits) }
+  holders.last() == digits
+    and others.any(other => not @is_file(other) and @old_digits(other) == digits)
 }
 
 // Records those as lessons, as an earlier change would have. The rest have to be recognized.
 fn Trial.settle_doubts(self, folder: io.Folder) {
   doubted = @old_ids().filter(id => @may_be_doubted(id))
   if doubted.is_empty() { return }
-  settled = Settled { is_lesson: Map.of(doubted, id => (@old_folder(id), true)) }
+  settled = Settled { is_lesson: Map.of(doubted, id => (@old_path(id), true)) }
   journal.carry_out(folder, Plan { settled }, "")
 }
 
@@ -126,11 +179,16 @@ fn Trial.settle_doubts(self, folder: io.Folder) {
 fn Trial.new_parent(self, id: Int) -> Int? {
   lesson = @lessons[id]
   parent = if lesson.fate is :stays { lesson.old_parent } else { lesson.new_parent }
-  if parent < id and @lessons[parent].fate is not :removed { parent } else { none }
+  if parent < id and @lessons[parent].fate is not :removed and not @is_file(parent) {
+    parent
+  } else {
+    none
+  }
 }
 
 fn Trial.new_title(self, id: Int) -> Text {
-  @old_title(id) + if @lessons[id].is_retitled { " Revised" } else { "" }
+  revised = if @lessons[id].is_retitled { " Revised" } else { "" }
+  "{@old_title(id)}{revised}{@extension(id)}"
 }
 
 fn Trial.new_children(self, parent: Int?) -> List<Int> {
@@ -144,7 +202,7 @@ fn Trial.lines(self, has_path: fn(Int) -> Bool, parent: Int? = none) -> List<Tex
   var lines = List<Text>()
   for id in @new_children(parent) {
     is_by_path = @lessons[id].fate is not :added and has_path(id)
-    lines.push(@new_title(id) + if is_by_path { " <- {@old_folder(id)}" } else { "" })
+    lines.push(@new_title(id) + if is_by_path { " <- {@old_path(id)}" } else { "" })
     lines += @lines(has_path, id).map(line => "  {line}")
   }
 
@@ -152,7 +210,7 @@ fn Trial.lines(self, has_path: fn(Int) -> Bool, parent: Int? = none) -> List<Tex
 }
 
 fn Trial.plan(self, folder: io.Folder, lines: [Text]) -> Plan {
-  course = survey.read_course(folder, @separator.text)
+  course = survey.read_course(folder, @separator.text, @extensions())
   Plan.new(course, outline.parse(lines.join("\n")), @priority)
 }
 
@@ -169,10 +227,13 @@ fn Trial.apply(self, folder: io.Folder) -> Plan {
 
 // ## What has to hold afterward
 
-// Checks the lessons below `parent`, whose path is `above`, and notes each one's folder.
+fn is_video(name: Str) -> Bool { name.ends_with(".mp4") and not name.ends_with(".en.mp4") }
+
+// Checks the lessons below `parent`, whose path is `above`, and notes each one's path.
 fn Trial.visit(self, folder: io.Folder, parent: Int?, above: Str, edit found: Map<Int, Text>) {
   names = folder.list(above.trim_suffix("/"))
-    .filter(entry => entry.stat.kind is :folder and entry.name != ".makeroom")
+    .filter(entry => entry.name != ".makeroom")
+    .filter(entry => entry.stat.kind is :folder or is_video(entry.name))
     .map(entry => entry.name)
     .sorted()
   children = @new_children(parent)
@@ -180,11 +241,11 @@ fn Trial.visit(self, folder: io.Folder, parent: Int?, above: Str, edit found: Ma
     == children.map(id => "{@separator.text}{@new_title(id)}")
   for at, id in children {
     found[id] = above + names[at]
-    @visit(folder, id, "{above}{names[at]}/", edit found)
+    if not @is_file(id) { @visit(folder, id, "{above}{names[at]}/", edit found) }
   }
 }
 
-// Each lesson's new folder, by its id.
+// Each lesson's new path, by its id.
 fn Trial.find_lessons(self, folder: io.Folder) -> Map<Int, Text> {
   var found = Map<Int, Text>()
   @visit(folder, none, "", edit found)
@@ -198,12 +259,12 @@ test "names sort as the outline does, and the table leads to every file" (trial:
   found = trial.find_lessons(folder)
   var rows: List<List<Text>> = [["change", "old path", "new path"]]
   for id, lesson in trial.lessons {
-    before = trial.paths_of(id, trial.old_folder(id))
+    before = trial.paths_of(id, trial.old_path(id))
     match lesson.fate {
       :added => rows.push(["added", "", found[id]])
       :removed => for path in before { rows.push(["removed", path, ""]) }
       :stays | :moves => for at, path in trial.paths_of(id, found[id]) {
-        if at > 0 { expect folder.read_text(path) == "{id}.{at}" }
+        if at > 0 or trial.is_file(id) { expect folder.read_text(path) == "{id}.{at}" }
         if path != before[at] { rows.push(["moved", before[at], path]) }
       }
     }
@@ -267,7 +328,9 @@ test "each folder keeps as many names and numbers as any numbering could" (trial
   }
 }
 
-// How many lessons below this one could keep their paths, if each folder keeps the most that it
+fn Trial.path_count(self, id: Int) -> Int { @paths_of(id, @old_path(id)).size }
+
+// How many paths of the lessons below this one could stay, if each folder keeps the most that it
 // can.
 fn Trial.most_paths(self, parent: Int?) -> Int {
   ids = @new_children(parent)
@@ -275,7 +338,7 @@ fn Trial.most_paths(self, parent: Int?) -> Int {
   at_stake = ids.map(id => {
     lesson = @lessons[id]
     can_stay = lesson.fate is not :added and parent == @old_parent(id) and not lesson.is_retitled
-    if can_stay { 1 + @most_paths(id) } else { 0 }
+    if can_stay { @path_count(id) + @most_paths(id) } else { 0 }
   })
 
   var most = 0
@@ -301,6 +364,7 @@ fn Trial.crowded(self) -> Trial {
     if id < 3 {
       lesson.number = id + 4
       lesson.fate = :stays
+      lesson.is_video = false
     }
   }
 
@@ -313,8 +377,8 @@ test "of the numberings that keep the most, none leaves more of the course's pat
   _ = trial.apply(folder)
 
   found = trial.find_lessons(folder)
-  unchanged = trial.old_ids().count(id => found.get(id) == trial.old_folder(id))
-  expect unchanged == trial.most_paths(none)
+  unchanged = trial.old_ids().filter(id => found.get(id) == trial.old_path(id))
+  expect unchanged.sum(id => trial.path_count(id)) == trial.most_paths(none)
 }
 
 // Nothing is settled beforehand here, so a lesson that the outline drops may stay, in doubt.
@@ -322,7 +386,8 @@ test "outline reads back just the lessons that were placed" (trial: Trial) {
   folder = trial.make_course()
   journal.carry_out(folder, trial.plan(folder, trial.lines(_ => true)), "")
 
-  printed = survey.outline_of(survey.read_course(folder, trial.separator.text)).lines()
+  printed =
+    survey.outline_of(survey.read_course(folder, trial.separator.text, trial.extensions())).lines()
   lines = printed.filter(line => not line.trim().starts_with("#")).map(line => "{line}")
   expect lines == trial.lines(_ => false)
   expect not trial.plan(folder, lines).is_needed
