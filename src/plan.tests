@@ -296,3 +296,129 @@ test "a folder stays in doubt until an outline gives its path or its whole name"
     }
   }
 }
+
+// ## Generated stems
+
+// Names made from these often share a stem, or start with another's.
+table Stem | text: Str {
+  short    | "A"
+  dotted   | "A.b"
+  numbered | "01-A"
+}
+
+table Ending | text: Str {
+  folder     | "/"
+  video      | ".mp4"
+  handout    | ".pdf"
+  subtitles  | ".en.srt"
+}
+
+// Unless it `is_alone`, it has the folder and the number of the one before it.
+data Thing { parent: Number, start: Start, stem: Stem, ending: Ending, is_alone: Bool }
+
+// A line with a path, which is left out if it's unused. It keeps a file's extension.
+data Choice { is_used: Bool, rank: Number, new_stem: Stem?, is_indented: Bool }
+
+type Things = List<Thing> where 1 <= it.size <= 8
+type Rounds = List<[Choice; 8]> where 1 <= it.size <= 3
+
+const extensions: List<Text> = ["mp4", "pdf"]
+
+fn listing_of(things: Things) -> List<Text> {
+  var folders: List<Text> = ["", "01-C/"], paths = Set.of(folders[1..]), start: Text = "01-C/01-"
+  for thing in things {
+    if thing.is_alone {
+      start = folders[thing.parent % folders.size] + thing.start.text
+    }
+
+    path = "{start}{thing.stem.text}{thing.ending.text}"
+    paths.add(path)
+    if thing.ending is :folder { folders.push_unique(path) }
+  }
+
+  paths.keys().sorted()
+}
+
+fn plain_stem(node: course.Node) -> Text {
+  if node.is_folder { node.name } else { node.name.cut_last('.').0 }
+}
+
+// The ticket's words: a folder first, then the shortest stem, then the extension listed first.
+fn plain_leader(course: Course, file: NodeId, named: Set<NodeId>) -> NodeId? {
+  node = course.nodes[file]
+  rivals = course.nodes[node.parent].children.filter(id => {
+    rival = course.nodes[id]
+    can_lead = if rival.is_folder {
+      rival.name.bytes[0].is_digit() or named.has(id)
+    } else {
+      not rival.name.ends_with(".srt")
+    }
+
+    can_lead and node.name.starts_with("{plain_stem(rival)}.")
+  })
+
+  rivals.min_by(id => {
+    rival = course.nodes[id]
+    (not rival.is_folder, plain_stem(rival).size, rival.name.ends_with(".pdf"))
+  })
+}
+
+// The paths that `outline` has lines for, in its order.
+fn lesson_paths(course: Course, parent: NodeId) -> List<Text> {
+  course.numbered_in(parent)
+    .filter(each => not each.is_doubtful)
+    .flat_map(each => [course.nodes[each.id].path] + lesson_paths(course, each.id))
+}
+
+test "whatever stems are alike, companions follow, and outline lists just what was placed" (
+  things: Things,
+  rounds: Rounds,
+) {
+  var listing = listing_of(things), settled = Settled {}
+  for choices in rounds {
+    before = Course.new(listing, "-", settled, extensions)
+    var text = "", named = Set<NodeId>(), has_chapter = false
+    firsts: List<NodeId> = List.filled_by(min(listing.size, 8), at => at + 1)
+    ids = firsts.filter(id => choices[id - 1].is_used)
+    for id in ids.sorted_by(id => choices[id - 1].rank) {
+      node = before.nodes[id]
+      if not node.is_folder and plain_leader(before, id, Set.of(ids)) != id { continue }
+      choice = choices[id - 1]
+      title = choice.new_stem.map(stem => stem.text + node.name[plain_stem(node).size..])
+        else before.numbered(id)?.title
+        else node.name
+      if choice.is_indented and has_chapter { text.add(" ") } else { has_chapter = node.is_folder }
+      text.add("{title} <- {node.path}\n")
+      named.add(id)
+    }
+
+    plan = Plan.new(before, outline.parse(text), :paths) catch BadName(_) { continue }
+    new_paths = before.nodes.map(node => {
+      change = plan.changed_paths.first_where(change => change.old_path == node.path)
+      change.map(each => each.new_path) else some(node.path)
+    })
+
+    listing = listing_after(listing, plan)
+    settled = plan.settled
+    after = Course.new(listing, "-", settled, extensions)
+    placed = ids.filter(id => named.has(id)).sorted_by(id => choices[id - 1].rank)
+    expect lesson_paths(after, course.top) == placed.filter_map(id => new_paths[id])
+
+    was_listed = lesson_paths(before, course.top)
+    for id, node in before.nodes {
+      if node.is_folder { continue }
+      leader = plain_leader(before, id, named) else continue
+      lesson = before.nodes[leader]
+      if not named.has(leader) and not was_listed.has(lesson.path) { continue }
+      stem = plain_stem(lesson)
+      new_stem = new_paths[leader].map(path => "{path.trim_suffix(lesson.name[stem.size..])}")
+      expect new_paths[id] == new_stem.map(start => start + node.name[stem.size..])
+    }
+
+    for id in in_doubt(before).filter(id => not named.has(id)) {
+      path = new_paths[id] else continue
+      now = after.node_at(path) else panic("it was kept")
+      expect in_doubt(after).has(after.leaders[now])
+    }
+  }
+}
