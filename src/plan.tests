@@ -206,6 +206,11 @@ test "a folder in doubt among a lesson's materials stays so when its neighbors l
   expect Plan.new(course, outline.parse("A\nB\ncode\n page"), :paths) fails :ambiguous(4, _)
 }
 
+test "a line has the whole name of a folder in doubt, though it's also another's title" {
+  listing = "406-404-A/ B/ B/01-C/ B/404-A/"
+  expect moves(listing, "404-A\nB\n C\n404-A <- 406-404-A").has("B/404-A>135-404-A")
+}
+
 test "a file's title never changes, whatever numbers its lesson is given" (
   handout: Handout,
   insertions: Insertions,
@@ -274,7 +279,16 @@ test "a folder stays in doubt until an outline gives its path or its whole name"
       id = 1 + line.folder % listing.size
       node = course.nodes[id]
       rest = course.numbered(id)?.title else node.name
-      if line.naming is not :rest_of_name { named.add(id) }
+      if line.naming is :path {
+        named.add(id)
+      } else {
+        // After a change, the rest of one name may be the whole of another.
+        title = if line.naming is :whole_name { node.name } else { rest }
+        for other, each in course.nodes {
+          if each.name == title { named.add(other) }
+        }
+      }
+
       if line.is_indented and not text.is_empty() { text.add(" ") }
       text.add(match line.naming {
         :rest_of_name => "{rest}\n"
