@@ -34,7 +34,7 @@
 - So does one whose number is in doubt, with a warning: one that's wider or narrower than its neighbors' (or, if it's alone and has no leading zero, its parent's), or that looks like a year where no other number has four digits. Without padding, a number that's no higher than the count of numbered folders isn't in doubt, and README.md gives the rule for three in a row.
 - That guess is only made for a folder that the latest change didn't settle. While it stays at the path where that change left it, a lesson stays a lesson, and a folder in doubt stays in doubt until an outline names it, even among a lesson's materials. This is kept in `.makeroom/N/settled.json`. If that's missing, as in a copy without `.makeroom`, every folder is guessed at again, and if it's damaged, the command stops.
 - In a row of three, only the numbers of folders and lesson files count, and a repeated number counts once. One settled lesson is enough to make the rest positions. One that's settled as in doubt, or is in doubt for its two numbers, stays so, but doesn't break the row.
-- An outline that moves nothing, but names a folder in doubt, counts as a change. Its record has an empty table.
+- An outline that moves nothing, but names a folder or a file in doubt, counts as a change. Its record has an empty table.
 - A line with just the rest of a name in doubt (`Recap` for `2024-Recap`) is refused in any chapter, unless a lesson has that title. So is one with the whole name of a lesson that also has its own line (`10-Tips` beside `Tips`).
 - Lessons with the same title in one chapter are matched in order, if there are as many lines as folders.
 - Names that start with a dot, and lost+found, aren't looked into, renamed or listed in the table. Any other folder that can't be read stops the command.

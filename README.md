@@ -1,6 +1,6 @@
 # makeroom
 
-Inserts, moves and removes the numbered folders of a course, at any level, and breaks as few of the students' bookmarks as it can. It runs on Linux.
+Inserts, moves and removes the numbered folders of a course, and on request its numbered files, at any level, and breaks as few of the students' bookmarks as it can. It runs on Linux.
 
 Build it with `stet build`, and copy tmp/main onto your PATH as `makeroom`.
 
@@ -32,7 +32,7 @@ Build it with `stet build`, and copy tmp/main onto your PATH as `makeroom`.
 
 COURSE is always the course's top folder, even to change one chapter. Folders are named like `01-Title`. For another style, give `--separator`, as in `-s _` or `-s '. '`. With `--keep-numbers`, the padding widens whenever that saves a number, though that renames everything in the folder. The exit code is 1 for a refusal or a failure, and 2 for a wrong command line.
 
-Each change leaves its table, its outline and any lessons that it removed in `COURSE/.makeroom/N/`. It also records which folders are lessons and which files' numbers aren't positions, for when their names alone would leave that in doubt. So keep `.makeroom` with your own copy, and leave it out of what you publish.
+Each change leaves its table, its outline and any lessons that it removed in `COURSE/.makeroom/N/`. It also records which folders and files are lessons and which files' numbers aren't positions, for when their names alone would leave that in doubt. So keep `.makeroom` with your own copy, and leave it out of what you publish.
 
 Symbolic links are never rewritten. `plan` and `apply` warn on standard error of each link in the course with a relative target that the change would break or lead elsewhere, and name it by its present path. They go by the target's text, without following other links. Absolute targets, hidden links and links written inside files aren't checked.
 
@@ -49,11 +49,45 @@ Write a title on each line, without its position, and indent it below its chapte
 | `"#1 Tip"` | A JSON string, for a title that would otherwise be read as something else. |
 | `# A comment` | Nothing. |
 
+## Lessons that are files
+
+Give `--files` with their extensions to `outline`, `plan` and `apply`, the same each time. An extension is ASCII letters and digits, and its case counts.
+
+    $ mkdir -p videos/01-Basics/03-Lab
+    $ touch videos/01-Basics/{01-Welcome.mp4,02-Install.mp4,02-Install.en.srt,03-Lab.zip}
+    $ makeroom outline videos --files mp4,pdf | tee outline.txt
+    Basics
+      Welcome.mp4
+      Install.mp4
+      Lab
+    $ touch videos/01-Basics/{Vars.mp4,Vars.srt}
+    $ sed -i 's/  Lab/  Vars.mp4\n&/' outline.txt
+    $ makeroom plan videos outline.txt --files mp4,pdf
+    change,old path,new path
+    moved,01-Basics/03-Lab,01-Basics/04-Lab
+    moved,01-Basics/03-Lab.zip,01-Basics/04-Lab.zip
+    moved,01-Basics/Vars.mp4,01-Basics/03-Vars.mp4
+    moved,01-Basics/Vars.srt,01-Basics/03-Vars.srt
+
+A file is a lesson if it's directly in the course or in a lesson's folder, and its name is a number, the separator, a title, a dot and a listed extension. Its line is its name without the position, and is matched as a folder's is. A chapter's files and folders share one order and one width, and a lesson file's number never follows its chapter's.
+
+A lesson's stem is its name, less a file's extension. Files beside it that start with its stem and a dot are its *companions*. They have no line, and are moved, renumbered, retitled and removed with it. Where several could be the lesson, a folder comes first, then the shortest stem, then the extension listed first. Any other file, such as `02-exercise.zip`, stays in its chapter, with a warning if a lesson file beside it gives up its number.
+
+These are refused:
+- a line that ends in a dot and a listed extension, and matches nothing. With `+`, it makes a folder.
+- a line indented below a file's.
+- a `<-` that changes a file's extension, or names a companion.
+- without `--files`, a line with no `+` that would make a folder, though it's a numbered file's name without the position, anywhere in the course.
+
 ## Where names can mislead it
 
 **Counts.** `outline` leaves out a folder whose number may be part of its title, and says so in a comment. But where no number in a folder has a leading zero, three or more consecutive numbers are all positions if one of them is, as in `8-A`, `9-B`, `10-C`. What the latest change settled still comes first. The limit is that names can't always tell. `10-Tips` after `8-A` and `9-B` is taken for a lesson even if 10 is part of its title, so write `10-Tips` in the outline. And a real lesson outside such a row, as `9-A` is beside `10-B` and `20-C`, is left out until you write `A <- 9-A`.
 
-**One chapter.** `plan` and `apply` refuse a COURSE that seems to be a chapter. That's when its own name is a number, the separator and a title, and the plan would move, rename or remove a file whose leading numbers include that number, directly followed by those of all the lessons that hold the file, as `01-Hello/02-01-slides.pdf` does in `02-Data`. The limit is that only such a file shows it. Without one, a chapter is changed as if it were a course, with a `.makeroom` of its own. And a real top folder, such as `101-Python`, is refused if a file has its number in that way, until you take the number off the folder's name.
+**Files.** With `--files`, a chapter's lesson files and folders are judged together. So `2024-Recap.mp4` beside `01-Intro` is left out with the same comment, and counts as any other file until a line gives its path or its whole name. The limit is that a video with an odd width can put a folder's number in doubt too.
+
+**Two numbers.** A file is in doubt if it starts with two numbers, and the first is that of a lesson that holds it, as in `02-Data/02-01-Lists.mp4`. So are two or more folders side by side that each start with their chapter's number and a second number, even without `--files`. What the latest change settled still comes first. The limit is that a real lesson such as `01-Intro/01-10 Tips.mp4` is left out until you write `10 Tips.mp4 <- 01-Intro/01-10 Tips.mp4`, while a lone folder `02-Data/02-01-Lists` is taken for the lesson `01-Lists`. A folder in doubt keeps its name when its chapter is renumbered.
+
+**One chapter.** `plan` and `apply` refuse a COURSE that seems to be a chapter. That's when its own name is a number, the separator and a title, and the plan would move, rename or remove a file whose leading numbers include that number, directly followed by those of all the lessons that hold the file, as `01-Hello/02-01-slides.pdf` does in `02-Data`. A lesson file's own number, as in `02-Maps.mp4`, doesn't count. The limit is that only such a file shows it. Without one, a chapter is changed as if it were a course, with a `.makeroom` of its own. And a real top folder, such as `101-Python`, is refused if a file has its number in that way, until you take the number off the folder's name.
 
 ## What's proved
 
@@ -69,17 +103,19 @@ Write a title on each line, without its position, and indent it below its chapte
   - a name below there that an interrupted rename left behind, once it has seen the same file in the course, with nothing moved since
   - that folder and those below it, when they're empty.
 
-The first two start once the outline has been read and its lines matched to folders, and end at the planned paths. With `--keep-numbers`, the second also takes as given which old numbers were positions. The last three are about the program's own calls. They don't cover another program that changes the course at the same moment, or what a disk loses in a power cut.
+The first two cover lesson files as well as folders, but not companions. They start once the outline has been read and its lines matched to lessons, and end at the planned paths. With `--keep-numbers`, the second also takes as given which old numbers were positions. The last three are about the program's own calls. They don't cover another program that changes the course at the same moment, or what a disk loses in a power cut.
 
 ## What's only tested
 
-- Reading outlines, and matching lines to folders. In generated courses whose names can be confused, a lesson's line stays with its folder wherever it's moved, and a folder stays in doubt until a line gives its path or its whole name.
+- Reading outlines, and matching lines to folders and files. In generated courses whose names can be confused, a lesson's line stays with its folder wherever it's moved, and a folder stays in doubt until a line gives its path or its whole name.
 - That an outline which is printed afresh is followed, and that applying it twice changes nothing more.
 - Telling a position from a title in a name that someone else made, and finding the files that repeat their parents' numbers. These are rules of thumb, which NOTES.md lists, so read the plan first. A file's own number is kept through generated runs of changes, and the rule for counts is tried on generated folders.
-- On generated courses, with several widths and separators, retitled lessons and `--keep-numbers`:
+- On generated courses, with several widths and separators, videos and companions, retitled lessons and `--keep-numbers`:
   - The course ends up as planned, and the table has every changed path.
   - The names on the disk keep as much as the best of all numberings. Among those that keep the most names, the one that's chosen keeps the most numbers, and then the most paths in the whole course.
   - `outline` reads back the lessons that were placed, and no others.
+- Which files are lessons and companions, and that a lesson and its companions end up side by side with one stem, or are set aside together. This is tried on generated names with stems that are alike, through runs of changes, and with the faults below.
+- The warning about a number that a lesson file gives up, on examples.
 - That a generated chapter is refused just when a file that changes repeats its number.
 - That the links which are warned of are just those that would stop leading to the same thing. Generated links are followed on a simulated disk, before and after the change.
 - That a change is made whole or rolled back after a kill, a power cut or a failing disk, even if the rollback is cut short too, and on a disk that renames as NFS does. This is tried at every step of one tangled plan, and at random steps of generated ones.
@@ -89,5 +125,6 @@ The first two start once the outline has been read and its lines matched to fold
 
 ## What's checked at run time
 
-- No folder is given to two lines, and no two things are given one path.
+- No folder or file is given to two lines, and no two things are given one path.
+- Under the planned names, each lesson file that's kept is still a lesson, and each of its companions is still its own.
 - No path in a plan or a journal starts with a dot, so none leads into `.makeroom`. The proof about deleting relies on this check.
