@@ -1,8 +1,8 @@
 # Notes
 
 ## Open questions
-- **With `--files mp4`, should a line `Quiz.pdf` be refused if there's a `04-Quiz.pdf`?** It makes a folder, since the ticket only refuses that without the option.
-- **Does a file in doubt have companions?** It's taken to have them once an outline names it. So `2024-Recap.mp4` and `2024-Recap.pdf` get one comment, and only the first can be named. Until then, each counts as any other file.
+- **Should an end number follow its lesson's if it's also in a title, as in `3-Python 3/python3.md`?** The ticket would rename it, but rule 3 comes first, so it keeps its name, with a warning. So does `3-Week 3/week3.pdf`.
+- **Should one that only came to match through a change?** `2-Setup/python3.md` would become `python4.md` once Setup had been 3 and then 4. By rule 3 it keeps its name, with a warning, as a leading number does.
 
 ## Rules that must always hold
 1. Sorting the lessons' names as plain text gives exactly my outline's order.
@@ -16,6 +16,8 @@
 9. Of the links that are checked, I'm warned of just those whose text would stop leading to the same thing.
 10. A lesson and its companions are never parted. They end up side by side with one stem, or are set aside together, even if a change is interrupted and recovered.
 11. With the same options, each of these rules holds for lesson files as it does for lesson folders, and for chapters that mix them.
+12. Every lesson gets the same number with `--end-numbers` as without it.
+13. When a file's end number follows its lesson's, nothing else in its name changes.
 
 ## Other rules
 
@@ -43,13 +45,14 @@
 ### Lesson files
 - The rules for folders above take a chapter's lesson files and folders together. Companions don't count as neighbors.
 - A file that starts with two numbers is in doubt if the first is that of any lesson that holds it. Here and for folders, the number has to be written exactly as the lesson's is, and `01-10 Tips` has two numbers, while `01-3D` has one.
+- A file in doubt only has companions once an outline names it. So `2024-Recap.mp4` and `2024-Recap.pdf` get one comment, and only the first can be named. Until then, each counts as any other file.
 - A file in doubt follows its parents' numbers as any other file does. If it keeps its name, it gets the same warning as a folder in doubt.
 - A folder with no number only has companions if the outline names it. So `Vars.mp4` can be added beside `Vars/`, but they can't both have lines. Nor can `Vars.pdf` have one beside `Vars.mp4`, with `--files mp4,pdf`.
 - A lesson file gives up its number if that's changed or written differently, or if it leaves its chapter or is removed. Each other file beside it whose first number has that value gets a warning.
 - A change is refused if it would give one stem to a lesson and to something in doubt, since one would become the other's companion.
 - A removed lesson and its companions go to one folder in `.makeroom/N/removed`.
 - What was settled about a file is handed on by a change that doesn't list its extension. What was settled about a companion holds for a lesson that's put beside it by hand.
-- Without `--files`, a line that would make a folder is refused if it's any numbered file's name without the position, even one among a lesson's materials or with no extension.
+- With or without `--files`, a line that would make a folder is refused if it's any numbered file's name without the position, even one among a lesson's materials or with no extension.
 - `recover` accepts `--files`, and has no need of it.
 
 ### Recovering
@@ -64,6 +67,12 @@
 - COURSE's own name is that of the real folder, even if it's given through a link. If no lesson holds a file that moves, as when the outline names a plain folder, COURSE's number alone among its leading ones is enough for a refusal.
 - When COURSE seems to be one chapter, removing a file counts as changing its path, so it's refused too. The position of a lesson file or its companion doesn't show COURSE to be a chapter, unless a second number follows.
 - A change that would give two things one path, or a name over 255 bytes, is refused before anything moves.
+
+### End numbers
+- Two end numbers differ if they're written differently, so `fig-3.png` and `fig-03.png` are a series. The text before them has to be exactly the same, and what comes after doesn't count. Only files make a series.
+- An end number is part of a title if the title of any lesson that holds the file has the same word before the same digits, whatever the case and the punctuation. It goes by the titles before the change.
+- A change records which end numbers only came to match, even without `--end-numbers`. One that matched before a change left it behind follows again once its lesson has that number back.
+- A file that the outline makes a lesson keeps its end number, as part of its title, and so do its companions.
 
 ### Links
 - A target is read a name at a time, as Linux reads it. So `../03-C/../02-B` breaks when `03-C` moves, and a target that leaves the course and comes back by the course's name is checked too.
