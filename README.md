@@ -77,7 +77,7 @@ These are refused:
 - a line that ends in a dot and a listed extension, and matches nothing. With `+`, it makes a folder.
 - a line indented below a file's.
 - a `<-` that changes a file's extension, or names a companion.
-- without `--files`, a line with no `+` that would make a folder, though it's a numbered file's name without the position, anywhere in the course.
+- with or without `--files`, a line with no `+` that would make a folder, though it's a numbered file's name without the position, anywhere in the course.
 
 ## Where names can mislead it
 

@@ -590,6 +590,18 @@ test "a line that misuses a file is refused by name, and nothing changes" with s
   })
 }
 
+test "a numbered file's line is refused alike, whatever other extensions are listed"
+    with scenarios {
+  with_course(() => {
+    write_course("d/01-Intro.mp4 d/04-Quiz.pdf", "Intro.mp4\nQuiz.pdf\n")
+    expect run_command("plan d o --files mp4") == CommandResult {
+      exit_code: 1,
+      stderr: "makeroom: line 2: this seems to be about the file 04-Quiz.pdf. Give --files with its "
+        + "extension, or start the line with + for a new folder\n",
+    }
+  })
+}
+
 test "lesson files move between chapters, and a file that's left behind is warned of"
     with scenarios {
   with_course(() => {

@@ -210,7 +210,7 @@ fn Matching.check_rest_are_new(self, course: Course, outline: Outline) {
 fn Matching.check_rest_are_folders(self, course: Course, outline: Outline) {
   wanted = @unpaired_by_title(outline, outline.ids())
   if wanted.is_empty() { return }
-  numbered = if course.extensions.is_empty() { files_by_title(course) } else { Map() }
+  numbered = files_by_title(course)
   for title, items in wanted {
     line = outline.items[items[0]].line_number
     if course.file_stem(title) is not none { fail Mismatch.no_such_file(line, title) }

@@ -146,6 +146,14 @@ test "without the option, a numbered file's line doesn't make a folder" {
   expect lessons("01-X", "X", []) fails :needs_files(1, "01-X")
 }
 
+test "nor does it if the option lists other extensions" {
+  listing = "01-X.mp4 01-X.srt 04-Quiz.pdf"
+  expect lessons(listing, "X.mp4\nQuiz.pdf", ["mp4"]) fails :needs_files(2, "04-Quiz.pdf")
+  expect lessons(listing, "X.mp4\nX.srt", ["mp4"]) fails :needs_files(2, "01-X.srt")
+  expect lessons(listing, "X.mp4\n+ Quiz.pdf\nQuiz", ["mp4"]) == "01-X.mp4 new new"
+  expect lessons("04-Quiz.pdf 05-Quiz.pdf/", "Quiz.pdf", ["mp4"]) == "05-Quiz.pdf"
+}
+
 // ## Generated courses
 
 // Each of these can be taken for some of the others.
