@@ -78,6 +78,7 @@ data Options {
   separator: Separator = "-",  // what stands between a folder's number and its title
   keep_numbers: Bool,  // widen the padding whenever that saves a number, though it renames more
   files: Extensions?,  // take numbered files with these extensions for lessons, as in mp4,pdf
+  end_numbers: Bool,  // renumber files that end in their lesson's number, as slides-03.pdf does
   command: Command,
 }
 
@@ -202,7 +203,13 @@ fn make_plan(folder: io.Folder, location: Str, outline_text: Str, options: Optio
   }
 
   priority: Priority = if options.keep_numbers { :numbers } else { :paths }
-  plan = Plan.new(course, wanted, priority, top_name: name_of(location))
+  plan = Plan.new(
+    course,
+    wanted,
+    priority,
+    top_name: name_of(location),
+    follows_end_numbers: options.end_numbers,
+  )
   for path in plan.left_alone {
     tell("{path} keeps its name, since its number may not be a position")
   }

@@ -716,6 +716,144 @@ test "a lesson file keeps its number when its chapter is renumbered without the 
   })
 }
 
+// ## End numbers
+
+// Makes a course in d/ whose lesson Loops has these files, and an outline that takes it to 04.
+fn write_loops(files: Str) {
+  write_course(
+    "d/01-Hello/slides-01.pdf d/02-Types/a.txt d/05-Maps/slides-05.pdf",
+    "Hello\nTypes\nInput\nLoops\nMaps\n",
+  )
+
+  write_chapter("03-Loops", files)
+}
+
+fn kept_warning(path: Str) -> Text {
+  "makeroom: \"{path}\" keeps its name, since its number may not be a position\n"
+}
+
+test "a handout's end number follows its lesson's on request, change after change" with scenarios {
+  with_course(() => {
+    write_loops("lesson03.md slides-03.en.pdf")
+    write_file("d/03-Loops/Quiz 03", "quiz")
+    expect run_command("plan d o") == CommandResult {
+      stdout: """
+        change,old path,new path
+        moved,03-Loops,04-Loops
+        moved,03-Loops/Quiz 03,04-Loops/Quiz 03
+        moved,03-Loops/lesson03.md,04-Loops/lesson03.md
+        moved,03-Loops/slides-03.en.pdf,04-Loops/slides-03.en.pdf
+        added,,03-Input
+
+        """,
+    }
+
+    expect run_command("apply d o --end-numbers") == CommandResult {
+      stdout: """
+        change,old path,new path
+        moved,03-Loops,04-Loops
+        moved,03-Loops/Quiz 03,04-Loops/Quiz 04
+        moved,03-Loops/lesson03.md,04-Loops/lesson04.md
+        moved,03-Loops/slides-03.en.pdf,04-Loops/slides-04.en.pdf
+        added,,03-Input
+
+        """,
+      stderr: "makeroom: the table of the latest change is in d/.makeroom/1/paths.csv\n",
+    }
+
+    expect read_file("d/04-Loops/Quiz 04") == "quiz"
+    write_file("o", "Hello\nTypes\nInput\nMaps\nLoops\n")
+    expect run_command("plan d o --end-numbers") == CommandResult {
+      stdout: """
+        change,old path,new path
+        moved,04-Loops,06-Loops
+        moved,04-Loops/Quiz 04,06-Loops/Quiz 06
+        moved,04-Loops/lesson04.md,06-Loops/lesson06.md
+        moved,04-Loops/slides-04.en.pdf,06-Loops/slides-06.en.pdf
+
+        """,
+    }
+  })
+}
+
+test "other files keep their end numbers, and one in a series is warned of" with scenarios {
+  with_course(() => {
+    write_loops("03-sheet-03.pdf code-03/main-03.py fig-02.png fig-03.png notes-2024-02-03.txt")
+    write_chapter("03-Loops", "quiz-103.pdf slides-3.pdf talk.03.pdf")
+    expect run_command("plan d o --end-numbers") == CommandResult {
+      stdout: """
+        change,old path,new path
+        moved,03-Loops,04-Loops
+        moved,03-Loops/03-sheet-03.pdf,04-Loops/04-sheet-03.pdf
+        moved,03-Loops/code-03,04-Loops/code-03
+        moved,03-Loops/code-03/main-03.py,04-Loops/code-03/main-03.py
+        moved,03-Loops/fig-02.png,04-Loops/fig-02.png
+        moved,03-Loops/fig-03.png,04-Loops/fig-03.png
+        moved,03-Loops/notes-2024-02-03.txt,04-Loops/notes-2024-02-03.txt
+        moved,03-Loops/quiz-103.pdf,04-Loops/quiz-103.pdf
+        moved,03-Loops/slides-3.pdf,04-Loops/slides-3.pdf
+        moved,03-Loops/talk.03.pdf,04-Loops/talk.03.pdf
+        added,,03-Input
+
+        """,
+      stderr: kept_warning("04-Loops/fig-03.png"),
+    }
+  })
+}
+
+test "an end number widens with its lesson's" with scenarios {
+  with_course(() => {
+    write_course(
+      "d/7-Sets/a.txt d/8-Maps/slides-8.pdf d/9-Trees/lesson9.md d/index-9.md",
+      "Sets\nMaps\nTrees\nGraphs\n",
+    )
+
+    expect run_command("plan d o --end-numbers --keep-numbers") == CommandResult {
+      stdout: """
+        change,old path,new path
+        moved,7-Sets,07-Sets
+        moved,7-Sets/a.txt,07-Sets/a.txt
+        moved,8-Maps,08-Maps
+        moved,8-Maps/slides-8.pdf,08-Maps/slides-08.pdf
+        moved,9-Trees,09-Trees
+        moved,9-Trees/lesson9.md,09-Trees/lesson09.md
+        added,,10-Graphs
+
+        """,
+    }
+  })
+}
+
+test "an end number only follows the folder that it's directly in" with scenarios {
+  with_course(() => {
+    write_course(
+      "d/00-Setup/a.txt d/01-Basics/a.txt",
+      "Setup\nBasics\nTools\nData\n  Lists.mp4\n  Maps\n",
+    )
+
+    write_chapter("02-Data", "01-Lists.mp4 02-Maps/slides-02.pdf summary-02.pdf")
+    expect run_command("plan d o --end-numbers --files mp4") == CommandResult {
+      stdout: """
+        change,old path,new path
+        moved,02-Data,03-Data
+        moved,02-Data/01-Lists.mp4,03-Data/01-Lists.mp4
+        moved,02-Data/02-Maps,03-Data/02-Maps
+        moved,02-Data/02-Maps/slides-02.pdf,03-Data/02-Maps/slides-02.pdf
+        moved,02-Data/summary-02.pdf,03-Data/summary-03.pdf
+        added,,02-Tools
+
+        """,
+    }
+  })
+}
+
+test "the other commands ignore --end-numbers" with scenarios {
+  command = each("outline c", "recover c")
+  with_course(() => {
+    expect run_command("{command} --end-numbers") == run_command(command)
+  })
+}
+
 // ## Generated chapters
 
 table Number | text: Str {

@@ -2,6 +2,7 @@
 import csv
 import system
 import ./course { Course, NodeId, Settled, join_path, name_of }
+import ./end_numbers { Series }
 import ./layout { Layout }
 import ./matching { Matching }
 import ./names { Prefix }
@@ -52,10 +53,16 @@ pub GivenChapter is Shown {
 }
 
 // `top_name` is the name of the course's own folder.
-pub fn Plan.new(course: Course, outline: Outline, priority: Priority, top_name: Str = "") -> Plan {
+pub fn Plan.new(
+  course: Course,
+  outline: Outline,
+  priority: Priority,
+  top_name: Str = "",
+  follows_end_numbers: Bool = false,
+) -> Plan {
   matching = Matching.new(course, outline)
   layout = Layout.new(course, outline, matching, priority)
-  verdicts = judge_files(course, matching, layout)
+  verdicts = judge_files(course, matching, layout, follows_end_numbers)
   var plan = Plan {}, new_paths: List<Text?> = [""]
   for id in 1..course.nodes.size {
     node = course.nodes[id]
@@ -145,17 +152,25 @@ fn Plan.settle_lesson_file(edit self, path: Str, parents: [Prefix]) {
 }
 
 // Says, for each node, whether it's a file that has to follow its parents' numbers.
-fn judge_files(course: Course, matching: Matching, layout: Layout) -> List<Verdict> {
+fn judge_files(
+  course: Course,
+  matching: Matching,
+  layout: Layout,
+  follows_end_numbers: Bool,
+) -> List<Verdict> {
   var verdicts = List.filled(course.nodes.size, Verdict {})
   for folder, node in course.nodes {
     files = node.children.filter(id => not course.nodes[id].is_folder)
     if files.is_empty() { continue }
     parents = parents_of_files(course, matching, layout, folder)
-    neighbors = Neighbors.new(files.map(id => course.nodes[id].name), parents)
+    file_names = files.map(id => course.nodes[id].name)
+    neighbors = Neighbors.new(file_names, parents)
+    series = Series.new(if follows_end_numbers { file_names } else { [] })
     for id in files {
+      name = course.nodes[id].name
       settled = course.settled_positions(id)
-      verdicts[id] =
-        repeats.judge(course.nodes[id].name, settled, parents, neighbors, course.separator)
+      verdicts[id] = end_numbers.judge(name, parents, series, follows_end_numbers)
+        else repeats.judge(name, settled, parents, neighbors, course.separator)
     }
   }
 

@@ -1,0 +1,51 @@
+// Renames a file that has its lesson's number at the end, such as 03-Loops/slides-03.en.pdf.
+import ./names { decimal_digits }
+import ./repeats { Parents, Verdict }
+
+// All the digits just before a name's first dot, or at its end, and the text on each side of them.
+data EndNumber { before: Str, digits: Str, after: Str }
+
+const joiners = ascii_set("-_ ")
+
+// Returns none if the name has no end number that could be a lesson's.
+fn end_number_of(name: Str) -> EndNumber? {
+  end = name.find_or_end('.')
+  before = name[..end].trim_end_chars(decimal_digits)
+  if before.size == end or not names.leading_digits(name).is_empty() { return none }
+
+  // It may be the end of a date, as in notes-2024-02-03.
+  if before.trim_end_chars(joiners).bytes is [.., '0'..='9'] { return none }
+  EndNumber { before, digits: name[before.size..end], after: name[end..] }
+}
+
+// The end numbers of the files in one folder, by the text that comes before them.
+pub type Series { numbers: Map<Text, Set<Text>> }
+
+pub fn Series.new(file_names: [Text]) -> Series {
+  var numbers = Map<Text, Set<Text>>()
+  for name in file_names {
+    end = end_number_of(name) else continue
+    numbers.get_or_insert(end.before, Set()).add(end.digits)
+  }
+
+  Series { numbers }
+}
+
+// Whether the number seems to count the files themselves, as in fig-02 and fig-03.
+fn Series.has(self, end: EndNumber) -> Bool {
+  @numbers.get(end.before) is some(numbers) and numbers.size > 1
+}
+
+// Returns none if the file has no end number to judge. It only follows if that `is_wanted`.
+pub fn judge(name: Str, parents: Parents, series: Series, is_wanted: Bool) -> Verdict? {
+  if not parents.is_direct { return none }
+  end = try end_number_of(name)
+  new_digits = (try parents.new_positions.last()).digits()
+  matches = parents.old_positions.last()?.digits() == end.digits
+  is_outdated = is_wanted and matches and new_digits != end.digits
+  follows = is_outdated and not series.has(end)
+  Verdict {
+    new_name: if follows { end.before + new_digits + end.after } else { none },
+    is_doubtful: is_outdated and not follows,
+  }
+}

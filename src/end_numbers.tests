@@ -1,0 +1,52 @@
+import ./names { Prefix }
+
+// What becomes of the file at `path` when its lesson gets this number.
+fn after(path: Str, number: Str, beside: Str = "") -> Text {
+  (folders, some(name)) = path.cut_last('/') else panic("the path has a folder")
+  numbered = folders.split('/').filter_map(folder => names.split(folder, "-"))
+  parents = Parents {
+    old_positions: numbered.map(folder => folder.prefix),
+    new_positions: [Prefix.parse(number) else panic("it's a number")],
+    titles: numbered.map(folder => folder.title),
+    is_direct: numbered.size == folders.split('/').count(),
+  }
+
+  series = Series.new("{name},{beside}".split(',').map(each => "{each}"))
+  verdict = judge(name, parents, series, is_wanted: true) else Verdict {}
+  verdict.new_name else if verdict.is_doubtful { "doubtful" } else { "unchanged" }
+}
+
+test "an end number follows its lesson's, at the new width" {
+  expect after("03-A/slides-03.en.pdf", "04") == "slides-04.en.pdf"
+  expect after("02-A/03-B/lesson03.md", "010") == "lesson010.md"
+  expect after("003-A/Quiz 003", "4") == "Quiz 4"
+  expect after("03-A/v03-été03.03.tar", "04") == "v03-été04.03.tar"
+  expect after("03-A/-03.", "04") == "-04."
+}
+
+test "other numbers are left alone" {
+  name = each("quiz-3.pdf", "sheet-103.pdf", "x-003", "talk.03.pdf", "x-03b", "x-02", "code/x-03")
+  expect after("02-A/03-B/{name}", "04") == "unchanged"
+}
+
+test "so is a name that starts with a digit" {
+  expect after("03-A/{each("03", "03.pdf", "3D-03.obj", "01-sheet-03.pdf")}", "04") == "unchanged"
+}
+
+test "an end number that follows another is left alone, with no warning" {
+  name = each("notes-2024-02-03.txt", "ch2_03", "x 1 - 03.md")
+  expect after("03-A/{name}", "04", beside: "notes-2024-02-04.txt") == "unchanged"
+  expect after("03-A/x2+03", "04") == "x2+04"
+}
+
+test "a file in a series is doubted, if it would have been renamed" {
+  other = each("fig-02.png", "fig-04.png", "fig-3.png", "fig-90", "fig-12345678901234567890.svg")
+  expect after("03-A/fig-03.png", "04", beside: other) == "doubtful"
+  expect after("03-A/fig-03.png", "03", beside: other) == "unchanged"
+  expect after("03-A/{other}", "05", beside: "fig-03.png") == "unchanged"
+}
+
+test "a series needs the same text before another end number" {
+  others = "fig-03.svg,fig02.png,Fig-02.png,fig-.png,fig-02b.png,fig-.02"
+  expect after("03-A/fig-03.png", "04", beside: others) == "fig-04.png"
+}
