@@ -70,7 +70,7 @@
 
 ### End numbers
 - Two end numbers differ if they're written differently, so `fig-3.png` and `fig-03.png` are a series. The text before them has to be exactly the same, and what comes after doesn't count. Only files make a series.
-- An end number is part of a title if the title of any lesson that holds the file has the same word before the same digits, whatever the case and the punctuation. It goes by the titles before the change.
+- An end number is part of a title if the title of any lesson that holds the file has the same word before the same digits, whatever the case and the punctuation. The titles before the change count, and so do those after it.
 - A change records which end numbers only came to match, even without `--end-numbers`. One that matched before a change left it behind follows again once its lesson has that number back.
 - A file that the outline makes a lesson keeps its end number, as part of its title, and so do its companions.
 

@@ -50,3 +50,19 @@ test "a series needs the same text before another end number" {
   others = "fig-03.svg,fig02.png,Fig-02.png,fig-.png,fig-02b.png,fig-.02"
   expect after("03-A/fig-03.png", "04", beside: others) == "fig-04.png"
 }
+
+test "a number that's part of a title is doubted, even if it equals the position" {
+  expect after("3-Python 3/{each("Python 3.pdf", "python3.md", "install_PYTHON-3")}", "4")
+    == "doubtful"
+  expect after("10-Top10 Tips/top-10.pdf", "11") == "doubtful"
+  expect after("1-Été 3/3-Loops/été3.md", "4") == "doubtful"
+  expect after("3-Python 3/python3.md", "3") == "unchanged"
+}
+
+test "but a title's number doesn't hold back any other" {
+  expect after("3-Python 3/slides-3.pdf", "4") == "slides-4.pdf"
+  expect after("3-Python 3/python-3-slides-3.pdf", "4") == "python-3-slides-4.pdf"
+  expect after("03-Python 3/python-03.pdf", "04") == "python-04.pdf"
+  expect after("3-Python {each("", "30", "13", "in 3 Days")}/python3.md", "4") == "python4.md"
+  expect after("3-3 Tips/_3.md", "4") == "_4.md"
+}

@@ -847,6 +847,24 @@ test "an end number only follows the folder that it's directly in" with scenario
   })
 }
 
+test "a title's number isn't taken for an end number, whether the title is old or new"
+    with scenarios {
+  (had, line) = each(
+    ("Python 3", "Python 3"),
+    ("Python 3", "Snakes <- 3-Python 3"),
+    ("Snakes", "Python 3 <- 3-Snakes"),
+  )
+  with_course(() => {
+    write_chapter("3-{had}", "python3.md slides-3.pdf")
+    write_course("d/4-A/a d/5-B/b", "A\nB\n{line}\n")
+    applied = run_command("apply d o --end-numbers")
+    lesson = "6-{line.cut_text(" <- ").0}"
+    expect applied.stderr.starts_with(kept_warning("{lesson}/python3.md"))
+    expect read_file("d/{lesson}/python3.md") == "python3.md"
+    expect read_file("d/{lesson}/slides-6.pdf") == "slides-3.pdf"
+  })
+}
+
 test "the other commands ignore --end-numbers" with scenarios {
   command = each("outline c", "recover c")
   with_course(() => {

@@ -7,7 +7,7 @@ import ./layout { Layout }
 import ./matching { Matching }
 import ./names { Prefix }
 import ./numbering { Priority }
-import ./outline { Outline }
+import ./outline { Outline, root }
 import ./repeats { Neighbors, Parents, Verdict }
 
 const max_name_bytes = 255  // This is Linux's limit.
@@ -62,7 +62,7 @@ pub fn Plan.new(
 ) -> Plan {
   matching = Matching.new(course, outline)
   layout = Layout.new(course, outline, matching, priority)
-  verdicts = judge_files(course, matching, layout, follows_end_numbers)
+  verdicts = judge_files(course, outline, matching, layout, follows_end_numbers)
   var plan = Plan {}, new_paths: List<Text?> = [""]
   for id in 1..course.nodes.size {
     node = course.nodes[id]
@@ -154,6 +154,7 @@ fn Plan.settle_lesson_file(edit self, path: Str, parents: [Prefix]) {
 // Says, for each node, whether it's a file that has to follow its parents' numbers.
 fn judge_files(
   course: Course,
+  outline: Outline,
   matching: Matching,
   layout: Layout,
   follows_end_numbers: Bool,
@@ -162,7 +163,7 @@ fn judge_files(
   for folder, node in course.nodes {
     files = node.children.filter(id => not course.nodes[id].is_folder)
     if files.is_empty() { continue }
-    parents = parents_of_files(course, matching, layout, folder)
+    parents = parents_of_files(course, outline, matching, layout, folder)
     file_names = files.map(id => course.nodes[id].name)
     neighbors = Neighbors.new(file_names, parents)
     series = Series.new(if follows_end_numbers { file_names } else { [] })
@@ -177,9 +178,15 @@ fn judge_files(
   verdicts
 }
 
-fn parents_of_files(course: Course, matching: Matching, layout: Layout, folder: NodeId) -> Parents {
+fn parents_of_files(
+  course: Course,
+  outline: Outline,
+  matching: Matching,
+  layout: Layout,
+  folder: NodeId,
+) -> Parents {
   item = matching.item_of[folder] else {
-    above = parents_of_files(course, matching, layout, course.nodes[folder].parent)
+    above = parents_of_files(course, outline, matching, layout, course.nodes[folder].parent)
     return Parents { ..above, is_direct: false }
   }
 
@@ -190,6 +197,12 @@ fn parents_of_files(course: Course, matching: Matching, layout: Layout, folder: 
     parents.old_positions.insert(0, position)
     parents.titles.insert(0, name.title)
     id = course.nodes[id].parent
+  }
+
+  var line = item
+  while line != root {
+    parents.new_titles.insert(0, outline.items[line].title)
+    line = outline.items[line].parent
   }
 
   parents

@@ -7,6 +7,7 @@ pub data Parents {
   old_positions: List<Prefix>,
   new_positions: List<Prefix>,
   titles: List<Text>,
+  new_titles: List<Text> = [],
   is_direct: Bool,  // False if another folder, such as images/, comes between them and the file.
 }
 
@@ -162,7 +163,7 @@ fn starts_like(text: Str, title: Str) -> Bool {
 
 const word_breaks = ascii_set_where(byte => not byte.is_letter() and not byte.is_digit())
 
-fn words_of(text: Str) -> List<Text> {
+pub fn words_of(text: Str) -> List<Text> {
   text.split_in(word_breaks).filter(word => not word.is_empty()).map(word => unicode.lower(word))
 }
 
