@@ -21,6 +21,7 @@ pub data Node {
 pub data Settled {
   is_lesson: Map<Text, Bool> = Map(),  // for each numbered folder, lesson file and companion
   // How many of a file's leading numbers are positions, if more of them than that match by chance.
+  // For an end number, it's 0 if that matches by chance, and 1 if its lesson has left it behind.
   positions: Map<Text, Size> = Map(),
 }
 

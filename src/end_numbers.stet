@@ -46,17 +46,29 @@ fn Series.has(self, end: EndNumber) -> Bool {
 }
 
 // Returns none if the file has no end number to judge. It only follows if that `is_wanted`.
-pub fn judge(name: Str, parents: Parents, series: Series, is_wanted: Bool) -> Verdict? {
+// `settled` is 1 if the latest change took it for a position, and 0 if it matched by chance.
+pub fn judge(
+  name: Str,
+  settled: Size?,
+  parents: Parents,
+  series: Series,
+  is_wanted: Bool,
+) -> Verdict? {
   if not parents.is_direct { return none }
   end = try end_number_of(name)
   new_digits = (try parents.new_positions.last()).digits()
   matches = parents.old_positions.last()?.digits() == end.digits
+  is_position = settled.map(count => count > 0) else matches
   is_outdated = is_wanted and matches and new_digits != end.digits
   follows = is_outdated
+    and is_position
     and not series.has(end)
     and not (parents.titles + parents.new_titles).any(title => end.is_in_title(title))
+
+  will_match = follows or new_digits == end.digits
   Verdict {
     new_name: if follows { end.before + new_digits + end.after } else { none },
     is_doubtful: is_outdated and not follows,
+    positions: if will_match == is_position { none } else { Int(is_position) },
   }
 }

@@ -12,7 +12,7 @@ fn after(path: Str, number: Str, beside: Str = "") -> Text {
   }
 
   series = Series.new("{name},{beside}".split(',').map(each => "{each}"))
-  verdict = judge(name, parents, series, is_wanted: true) else Verdict {}
+  verdict = judge(name, none, parents, series, is_wanted: true) else Verdict {}
   verdict.new_name else if verdict.is_doubtful { "doubtful" } else { "unchanged" }
 }
 

@@ -865,6 +865,43 @@ test "a title's number isn't taken for an end number, whether the title is old o
   })
 }
 
+test "an end number doesn't become a position when its lesson passes through it" with scenarios {
+  options = each("--end-numbers", "")
+  with_course(() => {
+    write_chapter("0-A", ".keep")
+    write_chapter("1-Setup", "python2.md")
+
+    // The second change leaves Setup where it is, and hands on what the first one settled.
+    for line in ["", "Later\n"] {
+      write_file("o", "A\nB\nSetup\n{line}")
+      expect run_command("apply d o {options}").exit_code == 0
+      expect read_file("d/2-Setup/python2.md") is not none
+    }
+
+    write_file("d/2-Setup/slides-2.pdf", "slides")
+    write_file("o", "A\nB\nC\nSetup\n")
+    expect run_command("apply d o --end-numbers --remove").stderr
+      .starts_with(kept_warning("3-Setup/python2.md"))
+    expect read_file("d/3-Setup/python2.md") is not none
+    expect read_file("d/3-Setup/slides-3.pdf") == "slides"
+  })
+}
+
+test "an end number that was left behind follows once its lesson is back" with scenarios {
+  with_course(() => {
+    write_chapter("1-Setup", "slides-1.pdf")
+    _ = outline_after("0-A", "A\nB\nSetup")
+    expect read_file("d/2-Setup/slides-1.pdf") is not none
+    write_chapter("2-C", "a b")  // It has more paths, so it's the one that keeps the 2.
+    _ = outline_after("", "A\nSetup\nC")
+    expect read_file("d/1-Setup/slides-1.pdf") is not none
+
+    write_file("o", "A\nB\nSetup\n")
+    expect run_command("apply d o --end-numbers --remove").exit_code == 0
+    expect read_file("d/2-Setup/slides-2.pdf") == "slides-1.pdf"
+  })
+}
+
 test "the other commands ignore --end-numbers" with scenarios {
   command = each("outline c", "recover c")
   with_course(() => {

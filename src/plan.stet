@@ -170,7 +170,7 @@ fn judge_files(
     for id in files {
       name = course.nodes[id].name
       settled = course.settled_positions(id)
-      verdicts[id] = end_numbers.judge(name, parents, series, follows_end_numbers)
+      verdicts[id] = end_numbers.judge(name, settled, parents, series, follows_end_numbers)
         else repeats.judge(name, settled, parents, neighbors, course.separator)
     }
   }
