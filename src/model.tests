@@ -58,7 +58,8 @@ data Trial {
   is_mixed: Bool,  // If so, each lesson is numbered in its own style, and not its chapter's.
   separator: Mark,
   priority: Priority,
-  has_files: Bool,  // If not, --files isn't given, and there are no videos or companions.
+  has_files: Bool,     // If not, --files isn't given, and there are no videos or companions.
+  has_handouts: Bool,  // If so, --end-numbers is given, and each folder has a file that needs it.
 }
 
 fn Trial.ids(self) -> List<Int> { List.filled_by(@lessons.size, id => id) }
@@ -128,7 +129,13 @@ fn Trial.materials_of(self, id: Int, folder: Str) -> List<Text> {
     @old_parent(other) == id and (@is_file(other) or @lessons[other].companions % 4 > 0)
   })
 
-  if has_neighbors { [titled] } else { ["{folder}/{repeated.join(".")}_slides", titled] }
+  var paths: List<Text> = [titled]
+  if not has_neighbors { paths.insert(0, "{folder}/{repeated.join(".")}_slides") }
+  if @has_handouts {
+    paths.push("{folder}/sheet{numbers[numbers.size - 1]}.en.txt")
+  }
+
+  paths
 }
 
 fn Trial.make_course(self) -> io.Folder {
@@ -211,7 +218,7 @@ fn Trial.lines(self, has_path: fn(Int) -> Bool, parent: Int? = none) -> List<Tex
 
 fn Trial.plan(self, folder: io.Folder, lines: [Text]) -> Plan {
   course = survey.read_course(folder, @separator.text, @extensions())
-  Plan.new(course, outline.parse(lines.join("\n")), @priority)
+  Plan.new(course, outline.parse(lines.join("\n")), @priority, follows_end_numbers: @has_handouts)
 }
 
 fn Trial.prepare(self, folder: io.Folder) -> Plan {
@@ -272,6 +279,17 @@ test "names sort as the outline does, and the table leads to every file" (trial:
 
   expect csv.rows(plan.path_table().utf8_lossy(), ',').sorted() == rows.sorted()
   expect trial.plan(folder, trial.lines(_ => false)) == Plan { settled: plan.settled }
+}
+
+test "every lesson gets the same path with --end-numbers as without it" (drawn: Trial) {
+  trial = Trial { ..drawn, has_handouts: true }
+  folder = trial.make_course()
+  followed = trial.prepare(folder)
+  plain = Trial { ..trial, has_handouts: false }.plan(
+    folder,
+    trial.lines(id => trial.lessons[id].is_retitled),
+  )
+  expect followed.moves.filter(move => move.old_path?.ends_with(".en.txt") != true) == plain.moves
 }
 
 // Every way to number these lessons from `lowest` up, where each keeps its number or gets the next.

@@ -436,3 +436,139 @@ test "whatever stems are alike, companions follow, and outline lists just what w
     }
   }
 }
+
+// ## End numbers
+
+fn plan_with_end_numbers(listing: Str, text: Str) -> Plan {
+  course = Course.new(listing.words().map(path => "{path}"), "-", extensions: extensions)
+  Plan.new(course, outline.parse(text), :paths, follows_end_numbers: true)
+}
+
+fn new_file_paths(listing: Str, text: Str) -> Text {
+  changes = plan_with_end_numbers(listing, text).changed_paths
+  changes.filter_map(change => change.new_path).filter(path => path.has('.')).join(" ")
+}
+
+test "an end number isn't followed in a folder that had no position" {
+  expect new_file_paths("12-F/ 12-F/x-12.a", "12-F") == "01-12-F/x-12.a"
+  expect new_file_paths("02-A/ 02-A/B/ 02-A/B/x-02.a", "A\n B") == "02-A/01-B/x-02.a"
+}
+
+test "a file that becomes a lesson keeps its end number, and so does its companion" {
+  listing = "01-A/ 01-A/x-01.mp4 01-A/x-01.srt 01-A/y-01.pdf 02-B/ 03-C/"
+  expect new_file_paths(listing, "B\nC\nA\n x-01.mp4")
+    == "04-A/01-x-01.mp4 04-A/01-x-01.srt 04-A/y-04.pdf"
+}
+
+test "a folder makes no series, and an end number can't take its name or grow too long" {
+  expect new_file_paths("1-A/ 1-A/x1.a 1-A/x2/ 2-B/ 3-C/", "B\nC\nA") == "4-A/x4.a"
+  expect plan_with_end_numbers("1-A/ 1-A/x1 1-A/x4/ 2-B/ 3-C/", "B\nC\nA") fails BadName.taken(
+    "4-A/x4"
+  )
+  long = "1-A/ 1-A/{"x".repeat(254)}1"
+  expect plan_with_end_numbers(long, "A\n{"+ B\n".repeat(10)}") fails BadName.too_long(_)
+}
+
+// What comes before an end number, and whether the ticket lets that number follow.
+table Before | text: Str   | may_follow: Bool {
+  dashed     | "fig-"      | true
+  bare       | "fig"       | true
+  spaced     | "v1 part "  | true
+  in_title   | "Topic_"    | true
+  dated      | "log-7 _-"  | false
+  dotted     | "talk."     | false
+  digit      | "7D-"       | false
+  in_folder  | "code/fig-" | false
+}
+
+table After | text: Str {
+  nothing   | ""
+  one       | ".pdf"
+  two       | ".1.txt"
+}
+
+data Sheet { lesson: Number, before: Before, number: Number, is_padded: Bool, after: After }
+
+// One change to the lessons T0 to T2. Their lines are given by path.
+data Shuffle {
+  ranks: [Number; 3],
+  is_nested: Bool,
+  added: Number,
+  priority: Priority,
+  has_option: Bool,
+}
+
+type Sheets = List<Sheet> where it.size <= 8
+type Shuffles = List<Shuffle> where it.size <= 5
+
+// A file's number is its lesson's own if it started out so. Each title ends in Topic 2.
+data Tracked { lesson: Int, before: Before, digits: Text, after: After, is_own: Bool }
+
+fn Tracked.path(self, lessons: [Text]) -> Text {
+  "{lessons[@lesson]}/{@before.text}{@digits}{@after.text}"
+}
+
+fn digits_at(path: Str) -> Text { names.leading_digits(name_of(path)) }
+
+fn Shuffle.text(self, lessons: [Text]) -> Text {
+  var text = "+ New\n".repeat(@added * 2)
+  for at, id in [0, 1, 2].sorted_by(id => @ranks[id]) {
+    text.add("{if @is_nested and at == 2 { " " } else { "" }}T{id} Topic 2 <- {lessons[id]}\n")
+  }
+
+  text
+}
+
+test "end numbers follow as the ticket says through runs of changes, and change nothing else" (
+  sheets: Sheets,
+  shuffles: Shuffles,
+) {
+  var lessons: List<Text> = ["1-T0 Topic 2", "2-T1 Topic 2", "2-T1 Topic 2/01-T2 Topic 2"]
+  var files = List<Tracked>(), settled = Settled {}
+  for sheet in sheets {
+    lesson = sheet.lesson % 3
+    digits = (sheet.number % 4).zero_pad(if sheet.is_padded { 2 } else { 1 })
+    is_own = digits == digits_at(lessons[lesson])
+    files.push_unique(Tracked { lesson, before: sheet.before, digits, after: sheet.after, is_own })
+  }
+
+  var listing = lessons.flat_map(path => ["{path}/", "{path}/code/"])
+  listing = (listing + files.map(file => file.path(lessons))).sorted()
+  for shuffle in shuffles {
+    course = Course.new(listing, "-", settled)
+    wanted = outline.parse(shuffle.text(lessons))
+    without = Plan.new(course, wanted, shuffle.priority)
+    plan = Plan.new(course, wanted, shuffle.priority, follows_end_numbers: shuffle.has_option)
+    placed = lessons.map(path => {
+      without.changed_paths.first_where(change => change.old_path == path)?.new_path else path
+    })
+
+    var warned = List<Text>(), renamed = copy files
+    for edit file in renamed {
+      had = digits_at(lessons[file.lesson])
+      gets = digits_at(placed[file.lesson])
+      if not shuffle.has_option or not file.before.may_follow or file.digits != had or had == gets {
+        continue
+      }
+
+      is_in_series = files.any(other => {
+        other.lesson == file.lesson and other.before == file.before and other.digits != had
+      })
+
+      if is_in_series or not file.is_own or (file.before is :in_title and had == "2") {
+        warned.push(file.path(placed))
+      } else {
+        file.digits = gets
+      }
+    }
+
+    // Every folder is where it would be without the option.
+    folders = listing_after(listing, without).filter(path => path.ends_with("/"))
+    listing = listing_after(listing, plan)
+    expect listing == (folders + renamed.map(file => file.path(placed))).sorted()
+    expect plan.left_alone.sorted() == warned.sorted()
+    lessons = placed
+    files = renamed
+    settled = plan.settled
+  }
+}
