@@ -1,5 +1,5 @@
 // Renames a file that has its lesson's number at the end, such as 03-Loops/slides-03.en.pdf.
-import ./names { decimal_digits }
+import ./names { Prefix, decimal_digits }
 import ./repeats { Parents, Verdict, words_of }
 
 // All the digits just before a name's first dot, or at its end, and the text on each side of them.
@@ -54,6 +54,14 @@ pub fn judge(
   series: Series,
   is_wanted: Bool,
 ) -> Verdict? {
+  claim if result?.new_name is some(new_name) {
+    is_wanted
+      and parents.is_direct
+      and parents.old_positions.last() is some(had)
+      and parents.new_positions.last() is some(gets)
+      and differs_in_end_number(name, new_name, had, gets)
+  }
+
   if not parents.is_direct { return none }
   end = try end_number_of(name)
   new_digits = (try parents.new_positions.last()).digits()
@@ -71,4 +79,15 @@ pub fn judge(
     is_doubtful: is_outdated and not follows,
     positions: if will_match == is_position { none } else { Int(is_position) },
   }
+}
+
+// All the digits just before the name's first dot spell `had`, and the new name is the same but for
+// having `gets` there.
+spec fn differs_in_end_number(name: [u8], new_name: [u8], had: Prefix, gets: Prefix) -> Bool {
+  end = name.find_or_end('.')
+  start = end - zero_padded(had.number, had.width).size
+  0 < start <= end
+    and not name[start - 1].is_digit()
+    and name[start..end] == zero_padded(had.number, had.width)
+    and new_name == name[..start] + zero_padded(gets.number, gets.width) + name[end..]
 }
