@@ -79,6 +79,31 @@ These are refused:
 - a `<-` that changes a file's extension, or names a companion.
 - with or without `--files`, a line with no `+` that would make a folder, though it's a numbered file's name without the position, anywhere in the course.
 
+## Numbers at the end of a name
+
+Give `--end-numbers` to `plan` and `apply`, and a handout that ends in its lesson's number follows that too. The other commands ignore it.
+
+    $ mkdir -p notes/{01-Hello,02-Types,03-Loops,05-Maps}
+    $ touch notes/02-Types/a.txt notes/03-Loops/{lesson03.md,quiz-3.pdf,slides-03.en.pdf}
+    $ printf '%s\n' Hello Types Input Loops Maps > outline.txt
+    $ makeroom plan notes outline.txt --end-numbers
+    change,old path,new path
+    moved,03-Loops,04-Loops
+    moved,03-Loops/lesson03.md,04-Loops/lesson04.md
+    moved,03-Loops/quiz-3.pdf,04-Loops/quiz-3.pdf
+    moved,03-Loops/slides-03.en.pdf,04-Loops/slides-04.en.pdf
+    added,,03-Input
+
+It covers the files directly in a lesson's folder, at any level. A file's *end number* is all the digits just before its first dot, or at the end of a name with no dot. If that's the lesson's number, written exactly as the lesson's is, it becomes the lesson's new number, at the new width. So in `03-Loops`, `quiz-3.pdf`, `sheet-103.pdf`, `talk.03.pdf` and `code/main-03.py` keep their names. The option does nothing to folders, or to files whose names start with a digit.
+
+These keep their names too. All but the first get a warning, if they would otherwise have been renamed.
+- a file whose end number follows another number, with only dashes, underscores or spaces between them, as in `notes-2024-02-03.txt`.
+- a file in a series, where a file beside it has the same text before a different end number, as with `fig-02.png` and `fig-03.png`.
+- a file whose end number is part of the title of a lesson that holds it, as in `3-Python 3/python3.md`.
+- a file whose end number only came to match through an earlier change, as `python3.md` does when `2-Setup` becomes `3-Setup`.
+
+The limit is that names can't always tell. A lone `python3.md` in a hand-made `3-Setup` is renamed, and so is one that came to match under an older version of makeroom, so read the plan first. And a handout that an earlier change left with an old number isn't mended.
+
 ## Where names can mislead it
 
 **Counts.** `outline` leaves out a folder whose number may be part of its title, and says so in a comment. But where no number in a folder has a leading zero, three or more consecutive numbers are all positions if one of them is, as in `8-A`, `9-B`, `10-C`. What the latest change settled still comes first. The limit is that names can't always tell. `10-Tips` after `8-A` and `9-B` is taken for a lesson even if 10 is part of its title, so write `10-Tips` in the outline. And a real lesson outside such a row, as `9-A` is beside `10-B` and `20-C`, is left out until you write `A <- 9-A`.
@@ -94,6 +119,7 @@ These are refused:
 - Each line of an outline is planned a path inside its chapter's, made of a number and that line's title. Each chapter's paths sort as plain text in the outline's order, whatever the titles are.
 - In each chapter, no other rising numbers, at any one width of up to 18 digits, leave more lessons with the names that they already have there. With `--keep-numbers`, none leave more lessons with their numbers.
 - A name made from a position and a title splits back into the same two, whatever digits the title has.
+- When an end number follows, the new name is the old one with the lesson's new number in place of its old one, which was all the digits just before the first dot. Nothing else in it changes. Which files follow, finding their lesson's numbers and putting the name in the plan are only tested.
 - `outline` and `plan` only read files and take a lock.
 - `apply` carries out no plan that removes a lesson unless it's given `--remove`.
 - The program asks for each rename, save and removal to be on the disk before the next, and starts by syncing after any run that was killed. Which folders that takes is only tested.
@@ -110,11 +136,13 @@ The first two cover lesson files as well as folders, but not companions. They st
 - Reading outlines, and matching lines to folders and files. In generated courses whose names can be confused, a lesson's line stays with its folder wherever it's moved, and a folder stays in doubt until a line gives its path or its whole name.
 - That an outline which is printed afresh is followed, and that applying it twice changes nothing more.
 - Telling a position from a title in a name that someone else made, and finding the files that repeat their parents' numbers. These are rules of thumb, which NOTES.md lists, so read the plan first. A file's own number is kept through generated runs of changes, and the rule for counts is tried on generated folders.
-- On generated courses, with several widths and separators, videos and companions, retitled lessons and `--keep-numbers`:
+- On generated courses, with several widths and separators, videos and companions, retitled lessons, `--keep-numbers` and `--end-numbers`:
   - The course ends up as planned, and the table has every changed path.
   - The names on the disk keep as much as the best of all numberings. Among those that keep the most names, the one that's chosen keeps the most numbers, and then the most paths in the whole course.
   - `outline` reads back the lessons that were placed, and no others.
+  - Every lesson gets the same number with `--end-numbers` as without it.
 - Which files are lessons and companions, and that a lesson and its companions end up side by side with one stem, or are set aside together. This is tried on generated names with stems that are alike, through runs of changes, and with the faults below.
+- Which end numbers follow, and which are warned of. Generated names are compared with a plain model, through runs of changes with and without the option.
 - The warning about a number that a lesson file gives up, on examples.
 - That a generated chapter is refused just when a file that changes repeats its number.
 - That the links which are warned of are just those that would stop leading to the same thing. Generated links are followed on a simulated disk, before and after the change.
