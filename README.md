@@ -116,20 +116,28 @@ The limit is that names can't always tell. A lone `python3.md` in a hand-made `3
 
 ## What's proved
 
-- Each line of an outline is planned a path inside its chapter's, made of a number and that line's title. Each chapter's paths sort as plain text in the outline's order, whatever the titles are.
-- In each chapter, no other rising numbers, at any one width of up to 18 digits, leave more lessons with the names that they already have there. With `--keep-numbers`, none leave more lessons with their numbers.
+**Numbers and names**
+
+- Each line of an outline is given a path inside its chapter's, made of a number and that line's title. A chapter's lessons sort as plain text in the outline's order, whatever the titles are.
+- Without `--keep-numbers`, as many lessons as possible keep their names in each chapter. No other numbers in the outline's order, at any one width of up to 18 digits, would keep more.
+- With `--keep-numbers`, as many as possible keep their numbers. Deciding whether an old name's number was a position is only tested, and a lesson whose number is taken for part of its title has none to keep.
 - A name made from a position and a title splits back into the same two, whatever digits the title has.
-- When an end number follows, the new name is the old one with the lesson's new number in place of its old one, which was all the digits just before the first dot. Nothing else in it changes. Which files follow, finding their lesson's numbers and putting the name in the plan are only tested.
+- When a file's end number follows its lesson's, nothing else in its name changes. Which files follow, and finding their lesson's numbers, are only tested.
+
+These cover how names are chosen for lessons, whether folders or files, and for end numbers. The steps on either side are only tested: matching the outline's lines to your lessons, and getting the chosen names into the table and onto the disk. So are the names of companions, and of files that repeat their parents' numbers. Nor is it proved that a plan is always made: one folder with about 47,000 lessons crashes the program, before anything moves.
+
+**Your files**
+
 - `outline` and `plan` only read files and take a lock.
 - `apply` carries out no plan that removes a lesson unless it's given `--remove`.
-- The program asks for each rename, save and removal to be on the disk before the next, and starts by syncing after any run that was killed. Which folders that takes is only tested.
-- The program only renames and saves with calls that refuse to replace anything.
-- None of your files is deleted, even while it waits in `.makeroom/pending` or after its lesson is removed. The program only deletes three things:
-  - files directly inside `.makeroom/pending`, where it keeps its journal and never moves anything of yours
-  - a name below there that an interrupted rename left behind, once it has seen the same file in the course, with nothing moved since
+- No rename or save replaces anything.
+- None of your files is deleted, even while a change holds it in `.makeroom/pending` or after its lesson is removed. But put nothing directly in that folder yourself. The program deletes just three things:
+  - any file directly inside `.makeroom/pending`, where it keeps its journal and never moves anything of yours
+  - a file's second name further down in that folder, as an interrupted rename can leave, once it has seen that the same file is in the course
   - that folder and those below it, when they're empty.
+- The program asks for each rename, save and deletion to be on the disk before it goes on. It's only tested that it also does so for the last step of a run that was killed.
 
-The first two cover lesson files as well as folders, but not companions. They start once the outline has been read and its lines matched to lessons, and end at the planned paths. With `--keep-numbers`, the second also takes as given which old numbers were positions. The last three are about the program's own calls. They don't cover another program that changes the course at the same moment, or what a disk loses in a power cut.
+These cover what the program itself asks Linux to do. They don't cover another program that changes the course at the same moment, or what a disk loses in a power cut. That an interrupted change can be rolled back is only tested.
 
 ## What's only tested
 
