@@ -70,3 +70,76 @@ Each of these was seen. They follow the written rules or fall between them, but 
 9. **Should a lesson that's a link to a folder be mentioned?** `outline` has no line or comment for the link `02-B`, and a new lesson beside it gets 02 as well.
 10. **Should an absolute link into the course be checked?** One to `02-B/x` breaks when B is renumbered.
 11. **Is a row of three enough?** `outline` gives `Tips` for `10-Tips` after `8-A` and `9-B`, with no comment, as README.md says it will.
+
+## 2027-01-08, a second look, at e9b969c
+
+Four more bugs were found. None of them deletes a file, but the first sets the wrong lesson aside. The code hasn't changed since the review above, so its three still stand.
+
+### What was tried
+All of it was on the built program, with real folders.
+- 4,000 generated courses with known answers, through about 16,000 changes that add, move, retitle and remove lessons at any depth. Each chapter kept as many names or numbers as a separate search could, and handouts and companions got the right names. About 110,000 links were followed by Linux before and after, and the warnings were as NOTES.md says.
+- One tangled change, with a hard link and a symbolic link, cut short in about 1,100 ways: a disk error at each open, read, write, sync and rename, and a kill at each call that writes. The syncs and renames were tried again with renames that can't refuse to replace, as on NFS. After `recover`, the course was always wholly old or wholly new.
+- By hand: folders that can't be read or written, by a run without root's right to ignore permissions; dates and versions in names; plain folders and folders in doubt that become lessons while something else moves; a run from inside a lesson; paths over 4,096 bytes; a deleted record; and a full standard output.
+- Sizes: 20,000 new lessons, 20,000 reversed with `--keep-numbers`, 10,000 files renamed and 200,000 warnings. None took over 8 seconds.
+
+Real power cuts and a real NFS disk weren't tried.
+
+### Bugs, worst first
+
+**1. The wrong one of two lessons with one title is removed, if the one that's kept is inside a folder that both moves and becomes a lesson.**
+
+    mkdir -p c/{01-Intro,02-Old/01-Quiz,2024-Recap/01-Quiz}
+    touch c/02-Old/01-Quiz/old.txt c/2024-Recap/01-Quiz/keep.txt
+    printf '%s\n' Intro '  2024-Recap' '    Quiz' Old > o
+    makeroom apply c o --remove
+
+- Right: Recap keeps its own Quiz, and Old's is removed. README.md says that a line is first of all "the lesson with this title in this chapter", and that it's refused if several could be meant. The right one is kept if the line is `2024-Recap <- 2024-Recap`, or if Recap stays at the top.
+- Seen: Recap's own Quiz, with `keep.txt`, is set aside in `.makeroom`. Old's Quiz, which the teacher deleted from the outline, takes its place in the course. Only the table shows it, and the exit code is 0.
+- It happens to a plain folder whose chapter moves, too. With `01-Data/Extras/01-Quiz` and `02-Old/01-Quiz`, an outline of just `Part`, `Data`, `Extras` and `Quiz`, each inside the last, removes the Quiz of Extras.
+
+**2. A title's number is renumbered in a file's name if only one of them has punctuation inside a word.** Unlike bug 1 of the review above, this needs only ASCII.
+
+    mkdir -p c/{4-A,5-B} 'c/6-Wi-Fi 6'
+    touch 'c/6-Wi-Fi 6/wifi6.pdf'
+    printf '%s\n' A B New 'Wi-Fi 6' > o
+    makeroom apply c o --end-numbers
+
+- Right: `wifi6.pdf` keeps its name, with a warning, as it does under `WiFi 6`. That's rule 3, and NOTES.md says "whatever the case and the punctuation".
+- Seen: it becomes `wifi7.pdf`, with no warning. `plan` shows the same for `wi-fi-6.pdf` under `WiFi 6`, `nodejs6.md` under `Node.js 6`, and `aspnet6.md` under `ASP.NET 6`.
+- It happens to leading numbers too, with no option. When `10-10 E-Mail Tips` becomes 11, `10-email-tips.pdf` becomes `11-email-tips.pdf`, while `10-e-mail-tips.pdf` keeps its name. So it is for `6-dos-and-donts.pdf` in `6-6 Do's and Don'ts`.
+
+**3. A date in a file's name is changed if a bracket, a comma or a letter touches its year.**
+
+    mkdir -p c/{01-A,02-B,03-Loops}
+    touch c/03-Loops/03-15-2024.pdf 'c/03-Loops/03-15-2024(1).pdf'
+    printf '%s\n' A B New Loops > o
+    makeroom apply c o
+
+- Right: both keep their names, with warnings. NOTES.md says so of numbers that "may be a date", and `(1)` is just what a browser adds to a second download.
+- Seen: the first does, but the second becomes `04-15-2024(1).pdf`, a month later, with no warning. `plan` shows the same for `03-15-2024, notes.txt` and `03-15-2024T10-30.mp4`, and for `recordings/02-03-2024(1).mp4` in lesson 03 of chapter 02.
+
+**4. A file stops following its parents' numbers, with no warning, when the outline makes a lesson of its folder.**
+
+    mkdir -p c/02-Data/{01-X,02-Y,03-Maps/Extras}
+    touch c/02-Data/03-Maps/Extras/02-03-notes.pdf
+    printf '%s\n' Data '  X' '  Y' '  New' '  Maps' '    Extras' > o
+    makeroom apply c o
+
+- Right: the file starts with the numbers of its nearest two lessons, Data and Maps, so it's renumbered with them, or at least warned of. Without the outline's last line, it becomes `02-04-notes.pdf`.
+- Seen: it ends up as `02-Data/04-Maps/01-Extras/02-03-notes.pdf`, with no warning, though 02-03 is now the new lesson.
+- The warning is lost for a folder in doubt, too. If Data becomes 03 in the change that has `Lists <- 02-Data/02-01-Lists`, beside `02-02-Maps`, the result is `03-Data/01-Lists/02-01-slides.pdf`, and nothing is said. Without that line, or if it's applied first, the file is warned of.
+
+### For the owner to decide
+Each of these was seen. They follow the written rules or fall between them, but could hurt. Unless it says otherwise, there's no warning beyond the table. The numbers go on from the list above.
+
+12. **Should other ways of writing a date be protected?** When `03-Loops` becomes 04, `03-15-24.pdf`, `03-2024.csv`, `03-Mar-2024.pdf` and `03 March 2024.pdf` all get 04.
+13. **Should a lesson whose name is a date be in doubt?** `outline` gives `14-2025` for the folder `02-Live/01-14-2025`. Moving that line below those of `11-15-2024` and `12-10-2024` makes it `13-14-2025`. Videos named by date go the same way with `--files`.
+14. **Should two matching numbers be enough, deep in a lesson's materials or in a series?** When `1-A/2-Y` becomes `1-A/5-Y`, `node_modules/x/1.2.0.md` becomes `1.5.0.md`, and `tests/1-2.txt` becomes `1-5.txt`, between `1-1.txt` and `1-3.txt`.
+15. **Should a chapter's title turn an amount into a position?** In `1-Python/3-Y`, `3 Python Tricks.pdf` becomes `4 Python Tricks.pdf`, while `3 Java Tricks.pdf` keeps its name, with a warning.
+16. **Should a second number count if a letter or a bracket touches it?** When `01-A/01-X` becomes `01-A/03-X`, `01-01.pdf` becomes `01-03.pdf`, but `01-01a-s.pdf` and `01-01(1).pdf` become `03-01a-s.pdf` and `03-01(1).pdf`, as if they were in chapter 03.
+17. **Should a failure say that the change was made?** If the disk fails at the very last sync, `apply` prints an error about `.makeroom/pending`, no table, and exits with 1, just as after a rollback. But the course has changed. The table is in `.makeroom`, and applying again says where.
+18. **Should a new lesson get its chapter's group?** In a chapter that's shared through the setgid bit, a folder made by hand gets the group and the bit, and a new lesson gets neither.
+19. **Should a read-only lesson stop a change?** Without root's rights, renumbering a lesson with the mode 555 fails with "access is denied", and is rolled back.
+20. **Should `lost+found` be skipped at any level?** NOTES.md seems to say so, but it's only skipped at the top. One that can't be read in `c/disk`, as where a disk is mounted, stops `outline`.
+21. **Should a folder with another separator be mentioned?** `outline` has no line or comment for `02_Setup` between `01-Intro` and `03-End`, and a new lesson there gets 02 as well.
+22. **Should an accent match however it's stored?** The line `Étude` doesn't match a plain folder whose É is stored as two characters, as a Mac may do. It makes an empty lesson beside it.
