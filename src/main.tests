@@ -112,6 +112,31 @@ test "a course can't be read until an interrupted change is rolled back" with sc
   })
 }
 
+test "a file that's put beside the journal is named and kept, and the lessons are put back"
+    with scenarios {
+  command = each("recover d", "apply d o")
+  with_course(() => {
+    pending = "d/.makeroom/pending"
+    write_course("{pending}/moving/0/a.txt {pending}/lesson.txt", "A\nB\n")
+    write_file("{pending}/gathering.json", `{"moves":[{"old_path":"01-A","new_path":"02-A"}]}`)
+    for _ in 0..2 {
+      stopped = run_command(command)
+      expect read_file("{pending}/lesson.txt") == "x" and read_file("d/01-A/a.txt") == "x"
+      expect stopped.exit_code == 1 and stopped.stdout == ""
+      expect stopped.stderr.contains("{pending}/lesson.txt")
+    }
+
+    var disk = main_host().edit_disk(shared_disk => shared_disk.at_snapshot())
+    with Fs, Disk, FileInfo, FileControl = edit disk {
+      io.rename_new("d/.makeroom/pending/lesson.txt", "d/lesson.txt")
+    }
+
+    main_host().edit_disk(shared_disk => { shared_disk = disk.at_snapshot() })
+    expect run_command(command).exit_code == 0
+    expect run_command("outline d").exit_code == 0
+  })
+}
+
 test "whatever fails, the course is the old one or the new one" with scenarios {
   with_course(() => {
     write_file("o", reordered)
