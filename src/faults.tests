@@ -36,7 +36,7 @@ pub fn interrupt(edit disk: FakeDisk, job: Job, fault: Fault, changes: Int) -> B
   }
 }
 
-fn attempt(edit disk: FakeDisk, job: Job) -> Bool {
+pub fn attempt(edit disk: FakeDisk, job: Job) -> Bool {
   finish(edit disk, job) catch _ { return false }
   true
 }

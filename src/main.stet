@@ -1,6 +1,7 @@
 // The commands of makeroom, which renumbers a course's folders to match an outline.
 import cli
 import error
+import file_trees
 import io
 import sockets
 import ./course { name_of }
@@ -30,8 +31,8 @@ claim never uses journal.carry_out except [apply]
 claim never uses apply except [run]
 claim never uses recover except [run]
 
-// The teacher's files wait in folders below .makeroom/pending during a change. One of them only
-// loses its name there if it has another in the course, and nothing has moved since that was seen.
+// A file of the teacher's only loses a name in .makeroom/pending, and only if it has another in the
+// course, and nothing has moved since that was seen.
 claim before io.Folder.remove(path: removed) {
   is_journal_file(removed)
     or (removed.starts_with(".makeroom/pending/")
@@ -43,7 +44,7 @@ claim before io.Folder.remove(path: removed) {
 claim before io.Folder.rename_new(from: from, to: to) {
   to != ".makeroom"
     and to != ".makeroom/pending"
-    and (is_journal_file(from) or not is_journal_file(to))
+    and (is_journal_file(from) or not is_beside_journal(to))
 }
 
 claim before io.Folder.remove_folder_if_empty(path: removed) {
@@ -60,8 +61,23 @@ claim before io.Folder.remove(durable: is_durable) { is_durable }
 claim before io.Folder.remove_folder_if_empty(durable: is_durable) { is_durable }
 
 // Whether the path is directly inside .makeroom/pending.
-spec fn is_journal_file(path: Str) -> Bool {
+spec fn is_beside_journal(path: Str) -> Bool {
   path.strip_prefix(".makeroom/pending/") is some(name) and not name.has('/')
+}
+
+// Whether the path has one of the names that README.md calls the program's own.
+spec fn is_journal_file(path: Str) -> Bool {
+  name = path.strip_prefix(".makeroom/pending/") else return false
+  not name.has('/')
+    and (is_save_of(name, "paths.csv")
+      or is_save_of(name, "settled.json")
+      or is_save_of(name, "outline.txt")
+      or is_save_of(name, "gathering.json")
+      or name == "placing.json")
+}
+
+spec fn is_save_of(name: Str, saved: Str) -> Bool {
+  name == saved or (name.starts_with(".{saved}.") and file_trees.is_unfinished(name))
 }
 
 // Whether the file at this path was seen to be the same as one that isn't hidden.

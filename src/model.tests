@@ -526,3 +526,56 @@ test "without its journal, a rollback keeps the table for as long as any file is
     faults.finish(edit disk, :rollback)
   }
 }
+
+// Where the teacher may put a file.
+table Place | path: Str {
+  records   | ".makeroom"
+  pending   | ".makeroom/pending"
+  moving    | ".makeroom/pending/moving"
+  rescue    | ".makeroom/pending/rescue"
+}
+
+// Most of these come close to the program's own names.
+table Stray | text: Str {
+  lesson    | "lesson.txt"
+  backup    | "paths.csv.bak"
+  copied    | "old-gathering.json"
+  capital   | "Outline.txt"
+  hidden    | ".settled.json"
+  swap_file | ".outline.txt.swp"
+  unsaved   | ".lesson.txt.0123456789abcdef.saving~"
+}
+
+type Strays = List<(Place, Stray)> where 1 <= it.size <= 3
+
+test "files that are put in .makeroom outlive a rollback, which finishes once they're moved out" (
+  trial: Trial,
+  strays: Strays,
+  seed: u64,
+) {
+  var disk = FakeDisk.new(), plan = Plan {}, rng = random.new(seed)
+  with Fs, Disk, FileInfo, FileControl = edit disk { plan = trial.prepare(trial.make_course()) }
+
+  _ = strike(edit disk, :change(plan), edit rng)
+  var undisturbed = disk.at_snapshot()
+  faults.finish(edit undisturbed, :rollback)
+  recovered = contents(edit undisturbed)
+
+  paths = Set.of(strays.map(((place, stray)) => "{place.path}/{stray.text}")).keys()
+  with Fs, Disk, FileInfo, FileControl = edit disk {
+    folder = io.Folder.open_to_edit("course")
+    for (place, _) in strays { folder.make_folders(place.path) }
+    for path in paths { folder.save_new(path, "mine") }
+  }
+
+  expect faults.attempt(edit disk, :rollback) == strays.all(((place, _)) => place is :records)
+  left = contents(edit disk)
+  for entry in recovered + paths.map(path => "{path}=mine") { expect left.has(entry) }
+
+  with Fs, Disk, FileInfo, FileControl = edit disk {
+    for path in paths { io.Folder.open_to_edit("course").remove(path) }
+  }
+
+  faults.finish(edit disk, :rollback)
+  expect contents(edit disk) == recovered
+}
