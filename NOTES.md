@@ -8,7 +8,7 @@
 1. Sorting the lessons' names as plain text gives exactly my outline's order.
 2. Within each folder, as few entries as possible change their numbers.
 3. A number that is part of a title is never mistaken for a position.
-4. None of my files is ever deleted or overwritten, even if the power fails halfway.
+4. None of my files is ever deleted or overwritten, even if the power fails halfway, and even one that I put in `.makeroom` under a name of my own.
 5. Every path that changes is in the students' table, and leads to the same file as before. But the table leaves out hidden files, and stays safe to open in a spreadsheet: where a path could run as a formula, as `a;=b` could, it has a `'` before the sign (`a;'=b`).
 6. Looking at a plan changes nothing.
 7. After a change, `outline` lists exactly the lessons that it placed.
@@ -56,7 +56,7 @@
 - `recover` accepts `--files`, and has no need of it.
 
 ### Recovering
-- If something is left in `.makeroom/pending` that has no old path, such as a file that was saved into a new lesson after the interruption, `recover` stops and names its folder. So it does if the journal is gone. It keeps the table there, and finishes once that has been moved out by hand.
+- If something is left in a folder below `.makeroom/pending` that has no old path, such as a file that was saved into a new lesson after the interruption, `recover` stops and names its folder. So it does if the journal is gone. It keeps the table there, and finishes once that has been moved out by hand.
 
 ### Files
 - A file repeats its parents' numbers if its name starts with those of its nearest one or more lessons, written exactly as theirs are, with dashes, underscores, dots or spaces between and after them. So `10-minute-timer.mp3` in a hand-made `10-Testing` does. Its contents never change.

@@ -104,6 +104,15 @@ These keep their names too. All but the first get a warning, if they would other
 
 The limit is that names can't always tell. A lone `python3.md` in a hand-made `3-Setup` is renamed, and so is one that came to match under an older version of makeroom, so read the plan first. And a handout that an earlier change left with an old number isn't mended.
 
+## After an interruption
+
+While a change is under way, what it moves waits below `.makeroom/pending`. These names there are the program's own, so don't give one to anything of yours:
+- the files `paths.csv`, `settled.json`, `outline.txt`, `gathering.json` and `placing.json`
+- what an interrupted save of one leaves, such as `.paths.csv.b85b6ea799ab2fed.saving~`
+- the folders `moving` and `removed`, and the numbers directly inside them.
+
+If any other file is directly in `.makeroom/pending`, `recover` and `apply` put the lessons back, name that file and exit with 1. They finish once you've moved it out.
+
 ## Where names can mislead it
 
 **Counts.** `outline` leaves out a folder whose number may be part of its title, and says so in a comment. But where no number in a folder has a leading zero, three or more consecutive numbers are all positions if one of them is, as in `8-A`, `9-B`, `10-C`. What the latest change settled still comes first. The limit is that names can't always tell. `10-Tips` after `8-A` and `9-B` is taken for a lesson even if 10 is part of its title, so write `10-Tips` in the outline. And a real lesson outside such a row, as `9-A` is beside `10-B` and `20-C`, is left out until you write `A <- 9-A`.
@@ -131,8 +140,8 @@ These cover how names are chosen for lessons, whether folders or files, and for 
 - `outline` and `plan` only read files and take a lock.
 - `apply` carries out no plan that removes a lesson unless it's given `--remove`.
 - No rename or save replaces anything.
-- None of your files is deleted, even while a change holds it in `.makeroom/pending` or after its lesson is removed. But put nothing directly in that folder yourself. The program deletes just three things:
-  - any file directly inside `.makeroom/pending`, where it keeps its journal and never moves anything of yours
+- None of your files is deleted, even while a change holds it in `.makeroom/pending` or after its lesson is removed, or if you put it in `.makeroom` under a name of your own. The program deletes just three things:
+  - a file with one of its own names directly inside `.makeroom/pending`, where it never moves anything of yours
   - a file's second name further down in that folder, as an interrupted rename can leave, once it has seen that the same file is in the course
   - that folder and those below it, when they're empty.
 - The program asks for each rename, save and deletion to be on the disk before it goes on. It's only tested that it also does so for the last step of a run that was killed.
@@ -157,6 +166,7 @@ These cover what the program itself asks Linux to do. They don't cover another p
 - That a change is made whole or rolled back after a kill, a power cut or a failing disk, even if the rollback is cut short too, and on a disk that renames as NFS does. This is tried at every step of one tangled plan, and at random steps of generated ones.
 - That a change is rolled back if the disk refuses a new name, or another file in the course can't be read.
 - That an empty lesson is put back before the empty folders in `.makeroom/pending` are deleted. It wouldn't be if you deleted the journal by hand.
+- That a rollback stops at a file of yours in `.makeroom/pending` with the lessons back in place, and finishes once it's moved out.
 - That two runs take turns.
 
 ## What's checked at run time

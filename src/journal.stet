@@ -7,6 +7,7 @@
 // The journal's file name says which half is under way, and that's all that a rollback has to
 // know: whatever isn't in its slot is at its old path in the first half, and at its new path in
 // the second. A new folder starts in its slot, and a removed one stays there.
+import file_trees
 import io
 import json { Json }
 import ./course { Settled, name_of, parent_of }
@@ -209,19 +210,37 @@ fn read_saved<T: Json + Owned>(folder: io.Folder, path: Str) -> T {
   json.decode_saved<T>(contents) catch _ { fail DamagedJournal { path: folder.name_of(path) } }
 }
 
-// Removes empty folders, and then this module's own files. If a slot still holds anything, it fails
-// while the table is still there to say where that belongs.
+// Whether it's the journal, a file that `prepare` saves, or what an interrupted save of one leaves.
+fn is_own_file(name: Str) -> Bool {
+  name == "placing.json"
+    or ["paths.csv", "settled.json", "outline.txt", "gathering.json"].any(saved => {
+      name == saved or (name.starts_with(".{saved}.") and file_trees.is_unfinished(name))
+    })
+}
+
+pub data StrayFiles { paths: List<Text> }
+
+pub StrayFiles is Shown {
+  fn text(self) -> LogLine {
+    "move {@paths} out of that folder, which is only for makeroom's own files, and then run recover"
+  }
+}
+
+// Removes empty folders, and then this module's own files. If anything else is left, it fails while
+// the table is still there to say where that belongs.
 fn clear_pending(folder: io.Folder) {
   entries = folder.walk(pending, below => not below.has('/'))
+  files = entries.filter(entry => entry.stat.kind is not :folder and not entry.name.has('/'))
+  strays = files.filter(file => not is_own_file(file.name))
+  if not strays.is_empty() {
+    fail StrayFiles { paths: strays.map(file => folder.name_of("{pending}/{file.name}")) }
+  }
+
   for entry in reverse entries {
     if entry.stat.kind is :folder { remove_empty(folder, "{pending}/{entry.name}") }
   }
 
-  for entry in entries {
-    if entry.stat.kind is not :folder and not entry.name.has('/') {
-      folder.remove("{pending}/{entry.name}")
-    }
-  }
+  for file in files { folder.remove("{pending}/{file.name}") }
 
   remove_empty(folder, pending)
 }
