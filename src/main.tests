@@ -341,6 +341,51 @@ test "a line with just the rest of a name in doubt is refused" with scenarios {
   })
 }
 
+test "a folder in doubt that moves keeps its own lesson, and a namesake is removed" with scenarios {
+  with_course(() => {
+    write_course(
+      "d/01-Intro/a.txt d/02-Old/01-Quiz/old.txt d/2024-Recap/01-Quiz/keep.txt",
+      "Intro\n  2024-Recap\n    Quiz\nOld\n",
+    )
+
+    applied = run_command("apply d o --remove")
+    expect applied.exit_code == 0
+    expect applied.stdout == """
+      change,old path,new path
+      removed,02-Old/01-Quiz,
+      removed,02-Old/01-Quiz/old.txt,
+      moved,2024-Recap,01-Intro/01-2024-Recap
+      moved,2024-Recap/01-Quiz,01-Intro/01-2024-Recap/01-Quiz
+      moved,2024-Recap/01-Quiz/keep.txt,01-Intro/01-2024-Recap/01-Quiz/keep.txt
+
+      """
+  })
+}
+
+test "so does a plain folder whose chapter moves" with scenarios {
+  with_course(() => {
+    write_course(
+      "d/01-Data/Extras/01-Quiz/keep.txt d/02-Old/01-Quiz/old.txt",
+      "Part\n  Data\n    Extras\n      Quiz\n",
+    )
+
+    expect run_command("plan d o") == CommandResult {
+      stdout: """
+        change,old path,new path
+        moved,01-Data,01-Part/01-Data
+        moved,01-Data/Extras,01-Part/01-Data/01-Extras
+        moved,01-Data/Extras/01-Quiz,01-Part/01-Data/01-Extras/01-Quiz
+        moved,01-Data/Extras/01-Quiz/keep.txt,01-Part/01-Data/01-Extras/01-Quiz/keep.txt
+        removed,02-Old,
+        removed,02-Old/01-Quiz,
+        removed,02-Old/01-Quiz/old.txt,
+        added,,01-Part
+
+        """,
+    }
+  })
+}
+
 test "a lone lesson that's in doubt is named by its path" with scenarios {
   with_course(() => {
     write_course("d/1-Intro/a.md d/2-Data/10-Lists/b.md", "Intro\nData\n  Lists\n")
