@@ -253,3 +253,63 @@ test "an added line takes no lesson, and no other folder without its whole name"
     expect course.nodes[folder].name == added.text
   }
 }
+
+// A chapter has a title of its own, and all the other folders share two.
+table Kind | start: Str | is_chapter: Bool {
+  numbered | "03-"      | true
+  in_doubt | "2024-"    | true
+  plain    | ""         | true
+  quiz     | "01-"      | false
+  tips     | "02-"      | false
+}
+
+data Branch { kind: Kind, parent: Digit, new_parent: Digit?, is_removed: Bool }
+
+type Branches = List<Branch> where it.size <= 12
+
+// A line, and the folder that the teacher means by it.
+data Meant { title: Text, path: Text, above: Text }
+
+fn lines_below(lines: [Meant], above: Str, indent: Str) -> List<(Text, Text)> {
+  lines.filter(line => line.above == above).flat_map(line => {
+    [(indent + line.title, line.path)] + lines_below(lines, line.path, "{indent} ")
+  })
+}
+
+test "a lesson that's left below its own chapter stays there, wherever that chapter moves" (
+  branches: Branches,
+) {
+  // These are all removed, so each shared title has a namesake to be mistaken for.
+  removed = "09-Old 09-Old/01-quiz 09-Old/01-quiz/02-tips"
+  var paths: List<Text> = [""], listed: List<Text> = ["", "new"]
+  var lines: List<Meant> = [Meant { title: "Part", path: "new", above: "" }]
+  for at, branch in branches {
+    kind = branch.kind
+    parent = paths[paths.size - 1 - branch.parent % paths.size]
+    rest: Text = if kind.is_chapter { "C{at}" } else { kind.name }
+    path = join_path(parent, kind.start + rest)
+    if paths.has(path) { continue }
+    paths.push(path)
+    if not listed.has(parent) or (branch.is_removed and not kind.is_chapter) { continue }
+
+    // Only a path could take a plain folder out of its chapter.
+    can_move = kind is :numbered | :in_doubt
+    above = if can_move and branch.new_parent is some(to) {
+      listed[to % listed.size]
+    } else {
+      parent
+    }
+
+    lines.push(Meant {
+      title: if kind is :in_doubt { kind.start + rest } else { rest },
+      path,
+      above,
+    })
+
+    listed.push(path)
+  }
+
+  meant = lines_below(lines, "", "")
+  expect folders("{removed} {paths.join(" ")}", meant.map(line => line.0).join("\n"))
+    == meant.map(line => line.1).join(" ")
+}
