@@ -18,6 +18,7 @@
 11. With the same options, each of these rules holds for lesson files as it does for lesson folders, and for chapters that mix them.
 12. Every lesson gets the same number with `--end-numbers` as without it.
 13. When a file's end number follows its lesson's, nothing else in its name changes.
+14. A lesson that I leave below its own chapter is never swapped for another with its title, wherever that chapter moves.
 
 ## Other rules
 
@@ -38,6 +39,7 @@
 - In a row of three, only the numbers of folders and lesson files count, and a repeated number counts once. One settled lesson is enough to make the rest positions. One that's settled as in doubt, or is in doubt for its two numbers, stays so, but doesn't break the row.
 - An outline that moves nothing, but names a folder or a file in doubt, counts as a change. Its record has an empty table.
 - A line with just the rest of a name in doubt (`Recap` for `2024-Recap`) is refused in any chapter, unless a lesson has that title. So is one with the whole name of a lesson that also has its own line (`10-Tips` beside `Tips`).
+- Once the outline names a plain folder or one in doubt, the lessons in it count as any others do, wherever it moves. So a line in another chapter is refused if it could mean one of those or a namesake.
 - Lessons with the same title in one chapter are matched in order, if there are as many lines as folders.
 - Names that start with a dot, and lost+found, aren't looked into, renamed or listed in the table. Any other folder that can't be read stops the command.
 - Applying the latest outline again changes nothing while the course has its titles in its order, even if it has `<-` or `+`. It has to be the very same text. `outline` starts with a comment that numbers the latest change, so an outline that's printed afresh is always followed.

@@ -150,7 +150,7 @@ These cover what the program itself asks Linux to do. They don't cover another p
 
 ## What's only tested
 
-- Reading outlines, and matching lines to folders and files. In generated courses whose names can be confused, a lesson's line stays with its folder wherever it's moved, and a folder stays in doubt until a line gives its path or its whole name.
+- Reading outlines, and matching lines to folders and files. In generated courses whose names can be confused, a lesson's line stays with its folder wherever it's moved, and a folder stays in doubt until a line gives its path or its whole name. A lesson that's left below its own chapter isn't swapped for a namesake, wherever that chapter moves.
 - That an outline which is printed afresh is followed, and that applying it twice changes nothing more.
 - Telling a position from a title in a name that someone else made, and finding the files that repeat their parents' numbers. These are rules of thumb, which NOTES.md lists, so read the plan first. A file's own number is kept through generated runs of changes, and the rule for counts is tried on generated folders.
 - On generated courses, with several widths and separators, videos and companions, retitled lessons, `--keep-numbers` and `--end-numbers`:

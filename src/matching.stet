@@ -41,8 +41,29 @@ pub Mismatch is Shown {
   }
 }
 
-// Paths decide first, then titles in the same chapter, and then titles anywhere in the course.
 pub fn Matching.new(course: Course, outline: Outline) -> Matching {
+  // The lessons in a plain folder or one in doubt only count once that's paired, and by then one of
+  // their lines may have fetched a namesake. If so, start again, and keep that line in its chapter.
+  var staying = Set<ItemId>(), matching = pair_all(course, outline, staying)
+  loop {
+    swapped = matching.swapped_lines(course, outline)
+    if swapped.is_empty() { break }
+    staying.extend(swapped)
+    matching = pair_all(course, outline, staying)
+  }
+
+  matching.leader_of = course.find_leaders(is_named: id => matching.item_of[id] is not none)
+  matching.check_files(course, outline)
+  matching.check_doubtful_are_named(course, outline)
+  matching.check_rest_are_new(course, outline)
+  matching.check_rest_are_folders(course, outline)
+  matching.check_no_namesake_is_left(course, outline)
+  matching
+}
+
+// Paths decide first, then titles in the same chapter, and then, for all but the lines that are
+// `staying`, titles anywhere in the course.
+fn pair_all(course: Course, outline: Outline, staying: Set<ItemId>) -> Matching {
   var matching = Matching {
     node_of: List.filled(outline.items.size, none),
     item_of: List.filled(course.nodes.size, none),
@@ -51,13 +72,9 @@ pub fn Matching.new(course: Course, outline: Outline) -> Matching {
 
   matching.pair(root, top)
   matching.pair_by_path(course, outline)
-  while matching.pair_in_chapters(course, outline) or matching.pair_moved(course, outline) {}
+  while matching.pair_in_chapters(course, outline)
+    or matching.pair_moved(course, outline, staying) {}
 
-  matching.leader_of = course.find_leaders(is_named: id => matching.item_of[id] is not none)
-  matching.check_files(course, outline)
-  matching.check_doubtful_are_named(course, outline)
-  matching.check_rest_are_new(course, outline)
-  matching.check_rest_are_folders(course, outline)
   matching
 }
 
@@ -124,7 +141,7 @@ fn Matching.candidates_in(
 }
 
 // Pairs each title that only one line and one lesson still have. Returns whether there was any.
-fn Matching.pair_moved(edit self, course: Course, outline: Outline) -> Bool {
+fn Matching.pair_moved(edit self, course: Course, outline: Outline, staying: Set<ItemId>) -> Bool {
   wanted = @unpaired_by_title(outline, outline.ids())
 
   // A folder in doubt is only fetched from another chapter by its whole name.
@@ -135,13 +152,59 @@ fn Matching.pair_moved(edit self, course: Course, outline: Outline) -> Bool {
   found = by_title(course, movable, wanted, @titles_left(course, outline))
   var has_paired = false
   for title, items in wanted {
-    if items is [item] and found.get(title) is some([entry]) {
+    if items is [item] and not staying.has(item) and found.get(title) is some([entry]) {
       @pair(item, entry)
       has_paired = true
     }
   }
 
   has_paired
+}
+
+// Those of these lines that fetched something from another chapter by title, and what each fetched.
+fn Matching.arrivals(
+  self,
+  course: Course,
+  outline: Outline,
+  among: [ItemId],
+) -> List<(ItemId, NodeId)> {
+  among.filter_map(id => {
+    item = outline.items[id]
+    entry = try @node_of[id]
+    has_moved = @node_of[item.parent] != course.nodes[entry].parent
+    if item.origin is :by_title and has_moved { (id, entry) } else { none }
+  })
+}
+
+// The lines that fetched a namesake of what their own chapters have. Those further below them are
+// left out, since their chapters may be the wrong ones.
+fn Matching.swapped_lines(self, course: Course, outline: Outline) -> List<ItemId> {
+  var swapped = List<ItemId>(), unsure = Set<ItemId>()
+  for parent, chapter_line in outline.items {
+    if unsure.has(parent) or unsure.has(chapter_line.parent) {
+      unsure.add(parent)
+      continue
+    }
+
+    chapter = @node_of[parent] else continue
+    arrivals = @arrivals(course, outline, chapter_line.children)
+    if arrivals.is_empty() { continue }
+    own = course.numbered_in(chapter).filter(entry => {
+      @item_of[entry.id].map(line => outline.items[line].origin is :by_title) else true
+    })
+
+    titles = Set.of(own.filter(entry => not entry.is_doubtful).map(entry => entry.title))
+    whole_names = Set.of(@unlisted_in(course, chapter).map(entry => course.nodes[entry.id].name))
+    for (id, entry) in arrivals {
+      title = outline.items[id].title
+      if titles.has(title) or (title == course.nodes[entry].name and whole_names.has(title)) {
+        swapped.push(id)
+        unsure.add(id)
+      }
+    }
+  }
+
+  swapped
 }
 
 // A line can only be about a file that stays a lesson file under its new name.
@@ -216,6 +279,23 @@ fn Matching.check_rest_are_folders(self, course: Course, outline: Outline) {
     if course.file_stem(title) is not none { fail Mismatch.no_such_file(line, title) }
     if numbered.get(title) is some(file) {
       fail Mismatch.needs_files(line, course.nodes[file].path)
+    }
+  }
+}
+
+// A line only fetches a lesson if no other has its title, even in a folder that was paired later.
+// But one inside that very lesson is no rival, since it only counts once the lesson is fetched.
+fn Matching.check_no_namesake_is_left(self, course: Course, outline: Outline) {
+  arrivals = @arrivals(course, outline, outline.ids())
+  if arrivals.is_empty() { return }
+  left = @unlisted(course).filter(entry => not entry.is_doubtful).group_by(entry => entry.title)
+  for (id, entry) in arrivals {
+    item = outline.items[id]
+    namesakes = left.get(item.title) else continue
+    path = course.nodes[entry].path
+    paths = namesakes.map(namesake => course.nodes[namesake.id].path)
+    if not paths.all(other => other.starts_with("{path}/")) {
+      fail Mismatch.ambiguous(item.line_number, [path] + paths)
     }
   }
 }

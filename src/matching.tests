@@ -84,6 +84,27 @@ test "a folder in doubt that a line names has first claim on the lines below it"
     == "4-Quiz 4-Quiz/01-Tips 02-Quiz 02-Quiz/05-4-Quiz"
 }
 
+test "so it has if it moves, whether they give titles or whole names" {
+  listing = "01-A 02-B 02-B/01-Q 02-B/2023-X 2024-R 2024-R/01-Q 2024-R/2023-X"
+  line = each("2024-R", "2024-R <- 2024-R")
+  expect folders(listing, "A\n {line}\n  {each("Q", "01-Q")}\n  2023-X")
+    == "01-A 2024-R 2024-R/01-Q 2024-R/2023-X"
+}
+
+test "a folder that moves can still take a lesson that it doesn't have, or has given up" {
+  listing = "01-A 02-B 02-B/01-Q 02-B/02-T 2024-R 2024-R/01-Q"
+  expect folders(listing, "A\n 2024-R\n  Q\n  T") == "01-A 2024-R 2024-R/01-Q 02-B/02-T"
+  expect folders(listing, "A\n 2024-R\n  Q\nQ <- 2024-R/01-Q")
+    == "01-A 2024-R 02-B/01-Q 2024-R/01-Q"
+}
+
+test "it doesn't guess between namesakes when one is in a folder that moves" {
+  listing = "01-A 02-B 02-B/01-Q 2024-R 2024-R/01-Q"
+  line = each("2024-R", " 2024-R", " 2024-R <- 2024-R")
+  expect folders(listing, "A\n{line}\nQ") fails :ambiguous(3, ["02-B/01-Q", "2024-R/01-Q"])
+  expect folders("01-Q 01-Q/X 01-Q/X/01-Q", "A\n Q\n  X") == "new 01-Q 01-Q/X"
+}
+
 // ## Lesson files
 
 // What each line is about. Here a folder's path ends in a slash.
