@@ -979,6 +979,75 @@ test "the other commands ignore --end-numbers" with scenarios {
   })
 }
 
+// ## Numbers in titles
+
+test "a title's number is kept at the end of a name, however either is punctuated" with scenarios {
+  with_course(() => {
+    write_chapter("0-Y", "a.txt")
+    write_chapter("1-A", "a.txt")
+    write_chapter("2-B", "a.txt")
+    write_chapter("3-Setup—Python 3", "LearnPython3.md lesson3.md python3.md")
+    write_chapter("4-Wi-Fi 4", "wifi4.pdf slides-4.pdf")
+    write_chapter("5-学习HTML5", "html5.md")
+    write_chapter("6-WiFi 6", "wi-fi-6.pdf")
+    write_file("o", "Y\nA\nB\nNew\nSetup—Python 3\nWi-Fi 4\n学习HTML5\nWiFi 6\n")
+    expect run_command("plan d o --end-numbers") == CommandResult {
+      stdout: """
+        change,old path,new path
+        moved,3-Setup—Python 3,4-Setup—Python 3
+        moved,3-Setup—Python 3/LearnPython3.md,4-Setup—Python 3/LearnPython3.md
+        moved,3-Setup—Python 3/lesson3.md,4-Setup—Python 3/lesson4.md
+        moved,3-Setup—Python 3/python3.md,4-Setup—Python 3/python3.md
+        moved,4-Wi-Fi 4,5-Wi-Fi 4
+        moved,4-Wi-Fi 4/slides-4.pdf,5-Wi-Fi 4/slides-5.pdf
+        moved,4-Wi-Fi 4/wifi4.pdf,5-Wi-Fi 4/wifi4.pdf
+        moved,5-学习HTML5,6-学习HTML5
+        moved,5-学习HTML5/html5.md,6-学习HTML5/html5.md
+        moved,6-WiFi 6,7-WiFi 6
+        moved,6-WiFi 6/wi-fi-6.pdf,7-WiFi 6/wi-fi-6.pdf
+        added,,3-New
+
+        """,
+      stderr: kept_warning("4-Setup—Python 3/LearnPython3.md")
+        + kept_warning("4-Setup—Python 3/python3.md")
+        + kept_warning("5-Wi-Fi 4/wifi4.pdf")
+        + kept_warning("6-学习HTML5/html5.md")
+        + kept_warning("7-WiFi 6/wi-fi-6.pdf"),
+    }
+  })
+}
+
+test "a title's number is kept at the start of a name, wherever it stands in the title"
+    with scenarios {
+  with_course(() => {
+    write_chapter("06-A", "a.txt")
+    write_chapter("07-B", "a.txt")
+    write_chapter("08-C", "a.txt")
+    write_chapter("09-D", "a.txt")
+    write_chapter("10-10 E-Mail Tips", "10-email-tips.pdf 10-exercises.pdf")
+    write_chapter("11-11 Tips—Part One", "11-tips.pdf")
+    write_file("d/11-11 Tips—Part One/11-11 Tips.pdf", "")
+    write_chapter("12-The 12-Factor App", "12-factor-app.pdf 12-notes.pdf")
+    write_file("o", "A\nB\nC\nD\nNew\n10 E-Mail Tips\n11 Tips—Part One\nThe 12-Factor App\n")
+    expect run_command("plan d o") == CommandResult {
+      stdout: """
+        change,old path,new path
+        moved,10-10 E-Mail Tips,11-10 E-Mail Tips
+        moved,10-10 E-Mail Tips/10-email-tips.pdf,11-10 E-Mail Tips/10-email-tips.pdf
+        moved,10-10 E-Mail Tips/10-exercises.pdf,11-10 E-Mail Tips/11-exercises.pdf
+        moved,11-11 Tips—Part One,12-11 Tips—Part One
+        moved,11-11 Tips—Part One/11-11 Tips.pdf,12-11 Tips—Part One/12-11 Tips.pdf
+        moved,11-11 Tips—Part One/11-tips.pdf,12-11 Tips—Part One/11-tips.pdf
+        moved,12-The 12-Factor App,13-The 12-Factor App
+        moved,12-The 12-Factor App/12-factor-app.pdf,13-The 12-Factor App/12-factor-app.pdf
+        moved,12-The 12-Factor App/12-notes.pdf,13-The 12-Factor App/13-notes.pdf
+        added,,10-New
+
+        """,
+    }
+  })
+}
+
 // ## Generated chapters
 
 table Number | text: Str {
