@@ -572,3 +572,94 @@ test "end numbers follow as the ticket says through runs of changes, and change 
     settled = plan.settled
   }
 }
+
+// ## Numbers in titles
+
+table Syllable | lower: Str | capitalized: Str | upper: Str {
+  latin        | "wi"       | "Wi"             | "WI"
+  accented     | "éß"       | "Éß"             | "ÉSS"
+  greek        | "ος"       | "Ος"             | "ΟΣ"
+}
+
+// What comes before a syllable.
+table Joint | text: Str {
+  nothing   | ""
+  capital   | ""
+  space     | " "
+  dash      | "-"
+  plus      | "+"
+  long_dash | "—"
+  quote     | "’"
+  sign      | "®"
+  colon     | "："
+  no_break  | "\u{a0}"
+}
+
+type Syllables = List<(Joint, Syllable)> where 1 <= it.size <= 3
+
+data Phrase { syllables: Syllables, is_upper: Bool }
+
+fn Phrase.text(self) -> Text {
+  var text = ""
+  for at, (joint, syllable) in @syllables {
+    if at > 0 { text.add(joint.text) }
+    mixed = if joint is :capital { syllable.capitalized } else { syllable.lower }
+    text.add(if @is_upper { syllable.upper } else { mixed })
+  }
+
+  text
+}
+
+// Each run of syllables that can be the phrase's last word, or else its first.
+fn Phrase.words(self, is_last: Bool) -> List<List<Syllable>> {
+  all = @syllables.map(each => each.1)
+  var words: List<List<Syllable>> = [all]
+  for at in 1..all.size {
+    joint = @syllables[at].0
+    if joint is :nothing or (joint is :capital and @is_upper) { continue }
+    words.push(if is_last { all[at..] } else { all[..at] })
+  }
+
+  words
+}
+
+// Which title has the number.
+type Holder = lesson | old_title | new_title | chapter
+
+test "a file keeps a title's number just when the same word can be read beside both" (
+  in_title: Phrase,
+  in_file: Phrase,
+  joint: Joint,
+  is_in_middle: Bool,
+  holder: Holder,
+) {
+  is_end = each(true, false)
+  rest: Text = if not is_in_middle {
+    ""
+  } else if is_end {
+    "{joint.text}Up"
+  } else {
+    "Top{joint.text}"
+  }
+
+  title: Text = if is_end {
+    "{in_title.text()}{joint.text}3{rest}"
+  } else {
+    "{rest}3{joint.text}{in_title.text()}"
+  }
+
+  (start, end) = if is_end { (in_file.text(), "") } else { ("", "-{in_file.text()}") }
+
+  chapter = if holder is :chapter { title } else { "C" }
+  had = if holder is :lesson | :old_title { title } else { "L" }
+  gets = if holder is :lesson | :new_title { title } else { "L" }
+  inside: List<Text> = ["", "3-{had}/", "3-{had}/{start}3{end}.md", "4-A/", "5-B/"]
+  course = Course.new(inside.map(path => "1-{chapter}/{path}"), "-")
+  wanted = outline.parse("{chapter}\n A\n B\n {gets} <- 1-{chapter}/3-{had}")
+  plan = Plan.new(course, wanted, :paths, follows_end_numbers: true)
+
+  is_kept = in_file.words(is_end).any(word => in_title.words(is_end).has(word))
+  path = "1-{chapter}/6-{gets}/{start}{if is_kept { 3 } else { 6 }}{end}.md"
+  expect plan.changed_paths.last()?.new_path == path
+  expect plan.left_alone.has(path) == (is_kept and is_end)
+}
