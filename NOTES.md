@@ -1,13 +1,12 @@
 # Notes
 
 ## Open questions
-- **Should an end number follow its lesson's if it's also in a title, as in `3-Python 3/python3.md`?** The ticket would rename it, but rule 3 comes first, so it keeps its name, with a warning. So does `3-Week 3/week3.pdf`.
-- **Should one that only came to match through a change?** `2-Setup/python3.md` would become `python4.md` once Setup had been 3 and then 4. By rule 3 it keeps its name, with a warning, as a leading number does.
+- **Should a file follow its lesson if it has the position and then a title that starts with that number twice?** In `20-20-20 Vision`, the file `20-20-20 Vision.pdf` keeps its name, since its first 20 has the same word after it as the title's does.
 
 ## Rules that must always hold
 1. Sorting the lessons' names as plain text gives exactly my outline's order.
 2. Within each folder, as few entries as possible change their numbers.
-3. A number that is part of a title is never mistaken for a position.
+3. A number that is part of a title is never mistaken for a position, however the title is punctuated.
 4. None of my files is ever deleted or overwritten, even if the power fails halfway, and even one that I put in `.makeroom` under a name of my own.
 5. Every path that changes is in the students' table, and leads to the same file as before. But the table leaves out hidden files, and stays safe to open in a spreadsheet: where a path could run as a formula, as `a;=b` could, it has a `'` before the sign (`a;'=b`).
 6. Looking at a plan changes nothing.
@@ -63,7 +62,6 @@
 ### Files
 - A file repeats its parents' numbers if its name starts with those of its nearest one or more lessons, written exactly as theirs are, with dashes, underscores, dots or spaces between and after them. So `10-minute-timer.mp3` in a hand-made `10-Testing` does. Its contents never change.
 - At a new depth, a name that had two or more numbers, one for every level, gets every level's. Any other keeps as many as it had, if there are that many.
-- A number that starts one of those lessons' titles is left alone, going by the title's first two words.
 - Unless the title follows the numbers, a file keeps its name, with a warning, if they may be a date (`02-03-2024`). So does one with a single number that's in a series with its neighbors (`01-video`, `02-quiz`), is in a subfolder (`images/01.png`), or may be an amount (`10 Tips`, `1.5 Volts`).
 - A file's number that only came to match its parents' through a change isn't a position. The file keeps that number, with a warning, for as long as it's at the path where the latest change left it. This is kept in `settled.json` too.
 - COURSE's own name is that of the real folder, even if it's given through a link. If no lesson holds a file that moves, as when the outline names a plain folder, COURSE's number alone among its leading ones is enough for a refusal.
@@ -72,9 +70,16 @@
 
 ### End numbers
 - Two end numbers differ if they're written differently, so `fig-3.png` and `fig-03.png` are a series. The text before them has to be exactly the same, and what comes after doesn't count. Only files make a series.
-- An end number is part of a title if the title of any lesson that holds the file has the same word before the same digits, whatever the case and the punctuation. The titles before the change count, and so do those after it.
+- An end number that's also in a title doesn't follow its lesson's. So `3-Python 3/python3.md` keeps its name, with a warning, and so does `3-Week 3/week3.pdf`.
+- Nor does one that only came to match through a change. `2-Setup/python3.md` keeps its name, with a warning, when Setup has been 3 and becomes 4.
 - A change records which end numbers only came to match, even without `--end-numbers`. One that matched before a change left it behind follows again once its lesson has that number back.
 - A file that the outline makes a lesson keeps its end number, as part of its title, and so do its companions.
+
+### Numbers in titles
+- The title of any lesson that holds a file can protect its number. The titles before the change count, and so do those after it. The digits have to be written alike.
+- Signs such as ® and characters that don't show count as punctuation. One that isn't ASCII can also be the word before an end number, or after a number that starts an old title, as in `5 ★ Hotels` and `5-★.pdf`. An accent matches however it's stored.
+- A leading number that's part of a title gets no warning, and no number after it is a position.
+- An old title that's just a number, such as `1984`, protects that leading number whatever follows it.
 
 ### Links
 - A target is read a name at a time, as Linux reads it. So `../03-C/../02-B` breaks when `03-C` moves, and a target that leaves the course and comes back by the course's name is checked too.

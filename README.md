@@ -121,6 +121,8 @@ If any other file is directly in `.makeroom/pending`, `recover` and `apply` put 
 
 **Two numbers.** A file is in doubt if it starts with two numbers, and the first is that of a lesson that holds it, as in `02-Data/02-01-Lists.mp4`. So are two or more folders side by side that each start with their chapter's number and a second number, even without `--files`. What the latest change settled still comes first. The limit is that a real lesson such as `01-Intro/01-10 Tips.mp4` is left out until you write `10 Tips.mp4 <- 01-Intro/01-10 Tips.mp4`, while a lone folder `02-Data/02-01-Lists` is taken for the lesson `01-Lists`. A folder in doubt keeps its name when its chapter is renumbered.
 
+**Titles.** A file's number is part of the title of a lesson that holds it, wherever it stands there, if both have the same word beside it: before an end number, or after a leading one. Then it doesn't follow the lesson's. Case doesn't count, and a word may be broken, or not, at any space or punctuation, and at a capital that doesn't follow a capital. So `wifi4.pdf` keeps its name in `4-Wi-Fi 4`, and so does `12-factor-app.pdf` in `12-The 12-Factor App`, while `lesson4.md` and `12-notes.pdf` follow. The limit is that a break has to show. In `3-Setup—Python 3`, `LearnPython3.md` keeps its name, but `learnpython3.md` is renamed.
+
 **One chapter.** `plan` and `apply` refuse a COURSE that seems to be a chapter. That's when its own name is a number, the separator and a title, and the plan would move, rename or remove a file whose leading numbers include that number, directly followed by those of all the lessons that hold the file, as `01-Hello/02-01-slides.pdf` does in `02-Data`. A lesson file's own number, as in `02-Maps.mp4`, doesn't count. The limit is that only such a file shows it. Without one, a chapter is changed as if it were a course, with a `.makeroom` of its own. And a real top folder, such as `101-Python`, is refused if a file has its number in that way, until you take the number off the folder's name.
 
 ## What's proved
@@ -153,6 +155,7 @@ These cover what the program itself asks Linux to do. They don't cover another p
 - Reading outlines, and matching lines to folders and files. In generated courses whose names can be confused, a lesson's line stays with its folder wherever it's moved, and a folder stays in doubt until a line gives its path or its whole name. A lesson that's left below its own chapter isn't swapped for a namesake, wherever that chapter moves.
 - That an outline which is printed afresh is followed, and that applying it twice changes nothing more.
 - Telling a position from a title in a name that someone else made, and finding the files that repeat their parents' numbers. These are rules of thumb, which NOTES.md lists, so read the plan first. A file's own number is kept through generated runs of changes, and the rule for counts is tried on generated folders.
+- Whether a file's number is part of a title. This is tried on generated titles and names, with mixed case, scripts and punctuation.
 - On generated courses, with several widths and separators, videos and companions, retitled lessons, `--keep-numbers` and `--end-numbers`:
   - The course ends up as planned, and the table has every changed path.
   - The names on the disk keep as much as the best of all numberings. Among those that keep the most names, the one that's chosen keeps the most numbers, and then the most paths in the whole course.

@@ -1,6 +1,7 @@
 // Renames a file that has its lesson's number at the end, such as 03-Loops/slides-03.en.pdf.
 import ./names { Prefix, decimal_digits }
-import ./repeats { Parents, Verdict, words_of }
+import ./repeats { Parents, Verdict }
+import ./titles
 
 // All the digits just before a name's first dot, or at its end, and the text on each side of them.
 data EndNumber { before: Str, digits: Str, after: Str }
@@ -16,15 +17,6 @@ fn end_number_of(name: Str) -> EndNumber? {
   // It may be the end of a date, as in notes-2024-02-03.
   if before.trim_end_chars(joiners).bytes is [.., '0'..='9'] { return none }
   EndNumber { before, digits: name[before.size..end], after: name[end..] }
-}
-
-// Whether the title has the same word before the same digits, as Python 3 Basics has for python3.
-fn EndNumber.is_in_title(self, title: Str) -> Bool {
-  words = words_of(@before)
-  word = words.last() else return false
-  title.bytes.find_all_bytes(@digits).any(at => {
-    names.leading_digits(title[at..]) == @digits and words_of(title[..at]).last() == word
-  })
 }
 
 // The end numbers of the files in one folder, by the text that comes before them.
@@ -71,7 +63,7 @@ pub fn judge(
   follows = is_outdated
     and is_position
     and not series.has(end)
-    and not (parents.titles + parents.new_titles).any(title => end.is_in_title(title))
+    and not parents.any_title(title => titles.has_end_number(title, end.before, end.digits))
 
   will_match = follows or new_digits == end.digits
   Verdict {

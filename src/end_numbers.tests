@@ -59,6 +59,19 @@ test "a number that's part of a title is doubted, even if it equals the position
   expect after("3-Python 3/python3.md", "3") == "unchanged"
 }
 
+test "so it is however the title is punctuated" {
+  title = each("“Python 3”", "Python® 3", "入门：Python 3", "学习Python3", "Python\u{a0}3")
+  expect after("3-{title}/python3.md", "4") == "doubtful"
+  expect after("6-ASP.NET 6/{each("aspnet6", "AspNet6", "net6", "dotNET6")}.md", "7") == "doubtful"
+  expect after("3-E\u{301}TE\u{301} 3/été3.md", "4") == "doubtful"
+  expect after("3-Level ★ 3/★3.md", "4") == "doubtful"
+}
+
+test "a word isn't broken where nothing shows a break" {
+  expect after("3-Setup—Python 3/learnpython3.md", "4") == "learnpython4.md"
+  expect after("5-XHTML5/html5.md", "6") == "html6.md"
+}
+
 test "but a title's number doesn't hold back any other" {
   expect after("3-Python 3/slides-3.pdf", "4") == "slides-4.pdf"
   expect after("3-Python 3/python-3-slides-3.pdf", "4") == "python-3-slides-4.pdf"

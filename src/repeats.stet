@@ -1,6 +1,6 @@
 // Renames a file that repeats its parents' numbers, such as 02-Data/03-Maps/02-03-slides.pdf.
-import unicode
 import ./names { Prefix, punctuation }
+import ./titles { plain_words }
 
 // The numbered folders above a file, from the top down.
 pub data Parents {
@@ -9,6 +9,11 @@ pub data Parents {
   titles: List<Text>,
   new_titles: List<Text> = [],
   is_direct: Bool,  // False if another folder, such as images/, comes between them and the file.
+}
+
+// The titles before the change count, and so do those after it.
+pub fn Parents.any_title(self, passes: fn(Str) -> Bool) -> Bool {
+  @titles.any(title => passes(title)) or @new_titles.any(title => passes(title))
 }
 
 pub data Verdict {
@@ -96,9 +101,9 @@ pub fn judge(
   separator: Str,
 ) -> Verdict {
   leads = leads_of(name)
-  guess = count_repeated(name, leads, parents, neighbors)
-  count = settled.map(most => count_repeated(name, leads.first_items(most), parents, neighbors))
-    else guess
+  guess = count_repeated(leads, parents, neighbors)
+  count =
+    settled.map(most => count_repeated(leads.first_items(most), parents, neighbors)) else guess
   follows = count > 0
     and (renumber(leads[..count], parents) == name
       or are_positions(leads, count, parents, neighbors, separator))
@@ -142,12 +147,15 @@ fn Lead.may_be_amount(self, separator: Str) -> Bool {
   not @prefix.is_padded() and (is_fraction or is_before_word)
 }
 
-// How many of the leading numbers are taken to be positions.
-fn count_repeated(name: Str, leads: [Lead], parents: Parents, neighbors: Neighbors) -> Int {
-  before_title = leads.find_last_where(lead => {
-    parents.titles.any(title => starts_like(name[lead.before.size..], title))
-  }) else leads.size
+fn Lead.is_in_title(self, parents: Parents) -> Bool {
+  digits = @prefix.digits()
+  parents.any_title(title => titles.has_leading_number(title, digits, @after))
+    or parents.titles.any(title => titles.has_opening_number(title, digits, @after))
+}
 
+// How many of the leading numbers are taken to be positions.
+fn count_repeated(leads: [Lead], parents: Parents, neighbors: Neighbors) -> Int {
+  before_title = leads.find_where(lead => lead.is_in_title(parents)) else leads.size
   counts = repeated_counts(leads[..before_title], parents.old_positions)
 
   // In lesson 01 of chapter 01, the file 01-01 is the lesson's first part if 01-02 is beside it.
@@ -156,15 +164,9 @@ fn count_repeated(name: Str, leads: [Lead], parents: Parents, neighbors: Neighbo
 
 // Compares the first two words, so that 10_minute_answers starts like 10-Minute Drills.
 fn starts_like(text: Str, title: Str) -> Bool {
-  title_words = words_of(title)
+  title_words = plain_words(title)
   start = title_words.first_items(2)
-  not start.is_empty() and words_of(text).first_items(start.size) == start
-}
-
-const word_breaks = ascii_set_where(byte => not byte.is_letter() and not byte.is_digit())
-
-pub fn words_of(text: Str) -> List<Text> {
-  text.split_in(word_breaks).filter(word => not word.is_empty()).map(word => unicode.lower(word))
+  not start.is_empty() and plain_words(text).first_items(start.size) == start
 }
 
 // What takes the place of `count` repeated numbers. A name that had every level's number gets every

@@ -47,6 +47,25 @@ test "a title's number is left alone, even if it equals the position" {
   expect after("02-Novels/03-1984/02-03-1984.pdf", "02 04") == "02-04-1984.pdf"
 }
 
+test "so it is wherever it stands in the title, and however that's punctuated" {
+  title = each("10 Tips…", "“10 Tips”", "Top10Tips", "Top 10 ❤️ Tips", "10 Days, 10 Tips")
+  expect after("10-{title}/10-tips.pdf", "11") == "unchanged"
+  expect after("10-{title}/10-tipsy.pdf", "11") == "11-tipsy.pdf"
+  expect after("6-6 Do's and Don'ts/6-dos-and-donts.pdf", "7") == "unchanged"
+  expect after("12-The 12-Factor App/12-12-factor.pdf", "13") == "13-12-factor.pdf"
+}
+
+test "the title has to have the whole number, as it's written" {
+  expect after("10-{each("110", "100", "010")} Tips/10-tips.pdf", "11") == "11-tips.pdf"
+}
+
+test "at a title's start, a sign or a number can be the word, and a lone number needs none" {
+  expect after("5-5 ★ Hotels/5-★.pdf", "6") == "unchanged"
+  expect after("01-Day 01 — Loops/01 — notes.pdf", "02") == "02 — notes.pdf"
+  expect after("20-20-20 Vision/20-20-20 Vision.pdf", "21") == "unchanged"
+  expect after("42-{each("42", "42!", "“42”")}/42-notes.pdf", "43") == "unchanged"
+}
+
 test "a number that may be a coincidence is doubted" {
   expect after("03-B/03-quiz", "04", beside: "02-video") == "doubtful"
   expect after("20-B/20-quiz", "21", beside: "10-video,30-end") == "doubtful"
