@@ -1048,6 +1048,38 @@ test "a title's number is kept at the start of a name, wherever it stands in the
   })
 }
 
+test "a retitled lesson keeps its number though its title starts with it, and its files follow"
+    with scenarios {
+  with_course(() => {
+    write_chapter("1-One/1-Intro", "a.txt")
+    write_chapter("1-One/3-Graphics", "3-notes.pdf")
+    write_chapter("1-One/9-End", "a.txt")
+    write_chapter("2-Two/05-Start", "a.txt")
+    write_chapter("2-Two/10-Review", "10-notes.pdf")
+    write_chapter("2-Two/20-Finish", "a.txt")
+    write_file(
+      "o",
+      "One\n  Intro\n  3D Graphics <- 1-One/3-Graphics\n  End\nTwo\n  Start\n  10 Common Mistakes <- 2-Two/10-Review\n  Finish\n",
+    )
+    expect run_command("plan d o") == CommandResult {
+      stdout: """
+        change,old path,new path
+        moved,1-One/3-Graphics,1-One/3-3D Graphics
+        moved,1-One/3-Graphics/3-notes.pdf,1-One/3-3D Graphics/3-notes.pdf
+        moved,2-Two/10-Review,2-Two/10-10 Common Mistakes
+        moved,2-Two/10-Review/10-notes.pdf,2-Two/10-10 Common Mistakes/10-notes.pdf
+
+        """,
+    }
+
+    expect run_command("apply d o").exit_code == 0
+    write_file("o", "One\n Intro\n End\n 10 Common Mistakes\nTwo\n Start\n Finish\n 3D Graphics\n")
+    expect run_command("apply d o").exit_code == 0
+    expect read_file("d/2-Two/21-3D Graphics/21-notes.pdf") == "3-notes.pdf"
+    expect read_file("d/1-One/3-10 Common Mistakes/3-notes.pdf") == "10-notes.pdf"
+  })
+}
+
 // ## Generated chapters
 
 table Number | text: Str {
