@@ -663,3 +663,26 @@ test "a file keeps a title's number just when the same word can be read beside b
   expect plan.changed_paths.last()?.new_path == path
   expect plan.left_alone.has(path) == (is_kept and is_end)
 }
+
+test "a retitled lesson keeps its number, unless its old title's first word comes after that" (
+  had: Phrase,
+  gets: Phrase,
+  joint: Joint,
+  is_quoted: Bool,
+  is_file: Bool,
+) {
+  bare = "3{joint.text}{gets.text()}"
+  ending = if is_file { ".mp4" } else { "" }
+  title = (if is_quoted { "“{bare}”" } else { bare }) + ending
+  path = "3-{had.text()}{ending}"
+  listing: List<Text> = ["1-A/", if is_file { path } else { "{path}/" }, "9-B/"]
+  course = Course.new(listing, "-", extensions: extensions)
+  plan = Plan.new(course, outline.parse("A\n{title} <- {path}\nB"), :paths)
+
+  word_size =
+    1 + (had.syllables[1..].find_where(each => each.0.text != "") else had.syllables.size - 1)
+  is_in_title = gets.syllables.first_items(word_size).map(each => each.1)
+    == had.syllables[..word_size].map(each => each.1)
+  expect plan.moves
+    == [Move { old_path: path, new_path: "{if is_in_title { 5 } else { 3 }}-{title}" }]
+}
