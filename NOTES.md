@@ -2,6 +2,7 @@
 
 ## Open questions
 - **Should a file follow its lesson if it has the position and then a title that starts with that number twice?** In `20-20-20 Vision`, the file `20-20-20 Vision.pdf` keeps its name, since its first 20 has the same word after it as the title's does.
+- **Should a very short first word cost a retitled lesson its number?** `12-Factors` counts as starting with 12 and `Factor`, so `10 Exercises <- 10-E-Mail Tips` counts as starting with 10 and `E`, and has no number to keep.
 
 ## Rules that must always hold
 1. Sorting the lessons' names as plain text gives exactly my outline's order.
@@ -80,6 +81,7 @@
 - Signs such as ® and characters that don't show count as punctuation. One that isn't ASCII can also be the word before an end number, or after a number that starts an old title, as in `5 ★ Hotels` and `5-★.pdf`. An accent matches however it's stored.
 - A leading number that's part of a title gets no warning, and no number after it is a position.
 - An old title that's just a number, such as `1984`, protects that leading number whatever follows it.
+- A lesson's old number is only part of its new title if that starts with the number and then the old title's first word, whatever the case and the punctuation, as in `12-Factors <- 12-Factor`. That word ends at the first space or punctuation, and may go on in the new title. A lesson whose old title starts with that number too keeps its position, as in `2.2 Sets <- 2-2.1 Sets`.
 
 ### Links
 - A target is read a name at a time, as Linux reads it. So `../03-C/../02-B` breaks when `03-C` moves, and a target that leaves the course and comes back by the course's name is checked too.

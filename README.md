@@ -49,6 +49,8 @@ Write a title on each line, without its position, and indent it below its chapte
 | `"#1 Tip"` | A JSON string, for a title that would otherwise be read as something else. |
 | `# A comment` | Nothing. |
 
+A retitled lesson can keep its number, as in `3D Graphics <- 3-Graphics`. But if the new title starts with that number and then the old title's first word, as in `12-Factors <- 12-Factor`, the number was part of the title, and the lesson gets a position in front.
+
 ## Lessons that are files
 
 Give `--files` with their extensions to `outline`, `plan` and `apply`, the same each time. An extension is ASCII letters and digits, and its case counts.

@@ -5,6 +5,7 @@ import ./matching { Matching }
 import ./names { Prefix, Width }
 import ./numbering { Entry, Numbering, Priority, fits, unchanged }
 import ./outline { ItemId, Outline }
+import ./titles
 
 pub data Place {
   path: Text,
@@ -335,8 +336,6 @@ fn find_positions(course: Course, outline: Outline, matching: Matching) -> List<
 // The outline's title shows whether a number is a position. In `12 Factors <- 12-Factor`, it isn't.
 fn position_under_title(entry: NumberedNode, name: Str, title: Str) -> Prefix? {
   if title == entry.title { return entry.prefix }
-  digits = entry.prefix.digits()
-  is_in_title =
-    names.leading_digits(title) == digits and names.leading_digits(entry.title) != digits
+  is_in_title = titles.takes_in_number(title, entry.prefix.digits(), entry.title)
   if entry.is_doubtful or title == name or is_in_title { none } else { entry.prefix }
 }

@@ -35,10 +35,14 @@ test "lessons that arrive don't change the padding when that saves no number" {
 test "a new title keeps the position" {
   expect new_paths("07-A", "B <- 07-A") == "07-B"
   expect new_paths("10-10-Tips", "10-Hints <- 10-10-Tips") == "10-10-Hints"
+  expect new_paths("2-2.1-Sets", "2.2-Sets <- 2-2.1-Sets") == "2-2.2-Sets"
+  expect new_paths("10-iPhone", "10-Ideas <- 10-iPhone") == "10-10-Ideas"
+  expect new_paths("5-★", "5-Stars <- 5-★") == "5-5-Stars"
 }
 
 test "a title's number isn't a position" {
   expect new_paths("01-A 12-Factor 1984", "A\n12-Factor\n1984") == "01-A 02-12-Factor 03-1984"
   expect new_paths("01-A 12-Factor", "A\n12-Factors <- 12-Factor") == "01-A 02-12-Factors"
   expect new_paths("01-A 2024-Recap", "A\nReview <- 2024-Recap") == "01-A 02-Review"
+  expect new_paths("01-A 2024-Recap", "A\n2024-Plans <- 2024-Recap") == "01-A 02-2024-Plans"
 }

@@ -24,10 +24,22 @@ pub fn has_leading_number(title: Str, digits: Str, after: Str) -> Bool {
 // title such as 1984 needs none.
 pub fn has_opening_number(title: Str, digits: Str, after: Str) -> Bool {
   if not title.contains(digits) { return false }
-  unicode.trim_where(title, char => is_break(char)) == digits
+  trim_breaks(title) == digits
     or (plain_words(title) is [number, word, ..]
       and number == digits
       and plain_words(after).first() == word)
+}
+
+// Whether a lesson's new title starts with its old number and then its old title's first word, as
+// 12-Factors does for 12-Factor. The word may go on there.
+pub fn takes_in_number(new_title: Str, digits: Str, old_title: Str) -> Bool {
+  gets = trim_breaks(new_title)
+  had = trim_breaks(old_title)
+
+  // In 10-Hints <- 10-10-Tips, the new title has the old title's number, and not the position.
+  if leading_digits(gets) != digits or leading_digits(had) == digits { return false }
+  word = pieces_of(unicode.split_where(had, char => is_break(char))[0]).join("")
+  not word.is_empty() and pieces_of(gets[digits.size..]).join("").starts_with(word)
 }
 
 // Every way to read the text's first word. For E-Mail Tips, those are e, email and emailtips.
@@ -71,6 +83,8 @@ fn pieces_of(text: Str) -> List<Text> {
 
   spaced.words().map(piece => unicode.name_key(piece))
 }
+
+fn trim_breaks(text: Str) -> Str { unicode.trim_where(text, char => is_break(char)) }
 
 // Spaces and punctuation in any script, along with signs and characters that don't show.
 fn is_break(char: Char) -> Bool {
