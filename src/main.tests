@@ -871,6 +871,36 @@ test "other files keep their end numbers, and one in a series is warned of" with
   })
 }
 
+test "a version keeps its name, with a warning" with scenarios {
+  with_course(() => {
+    write_chapter("0-Y", "a.txt")
+    write_chapter("1-A", "a.txt")
+    write_chapter("2-B", "a.txt")
+    write_chapter(
+      "3-Setup",
+      "code-3.7z jquery-3.7.1.min.js python3.11-setup.md python3.11.md slides-3.pdf talk-3.720p.mp4",
+    )
+    write_file("o", "Y\nA\nB\nNew\nSetup\n")
+    expect run_command("plan d o --end-numbers") == CommandResult {
+      stdout: """
+        change,old path,new path
+        moved,3-Setup,4-Setup
+        moved,3-Setup/code-3.7z,4-Setup/code-4.7z
+        moved,3-Setup/jquery-3.7.1.min.js,4-Setup/jquery-3.7.1.min.js
+        moved,3-Setup/python3.11-setup.md,4-Setup/python3.11-setup.md
+        moved,3-Setup/python3.11.md,4-Setup/python3.11.md
+        moved,3-Setup/slides-3.pdf,4-Setup/slides-4.pdf
+        moved,3-Setup/talk-3.720p.mp4,4-Setup/talk-4.720p.mp4
+        added,,3-New
+
+        """,
+      stderr: kept_warning("4-Setup/jquery-3.7.1.min.js")
+        + kept_warning("4-Setup/python3.11-setup.md")
+        + kept_warning("4-Setup/python3.11.md"),
+    }
+  })
+}
+
 test "an end number widens with its lesson's" with scenarios {
   with_course(() => {
     write_course(
