@@ -54,6 +54,8 @@ pub fn judge(
       and differs_in_end_number(name, new_name, had, gets)
   }
 
+  claim if has_version(name) { result?.new_name is none }
+
   if not parents.is_direct { return none }
   end = try end_number_of(name)
   new_digits = (try parents.new_positions.last()).digits()
@@ -82,4 +84,14 @@ spec fn differs_in_end_number(name: [u8], new_name: [u8], had: Prefix, gets: Pre
     and not name[start - 1].is_digit()
     and name[start..end] == zero_padded(had.number, had.width)
     and new_name == name[..start] + zero_padded(gets.number, gets.width) + name[end..]
+}
+
+// Digits follow the name's first dot, up to its end or to anything in ASCII but a letter.
+spec fn has_version(name: [u8]) -> Bool {
+  start = name.find_or_end('.') + 1
+  any end in start + 1..=name.size {
+    (end == name.size
+        or (name[end] < 128 and not name[end].is_letter() and not name[end].is_digit()))
+      and every at in start..end { name[at].is_digit() }
+  }
 }

@@ -481,10 +481,17 @@ table Before | text: Str   | may_follow: Bool {
   in_folder  | "code/fig-" | false
 }
 
-table After | text: Str {
-  nothing   | ""
-  one       | ".pdf"
-  two       | ".1.txt"
+table After | text: Str   | is_version: Bool {
+  nothing   | ""          | false
+  one       | ".pdf"      | false
+  two       | ".1.txt"    | true
+  last      | ".11"       | true
+  dashed    | ".11-a.md"  | true
+  long_dash | ".11—a.md"  | true
+  archive   | ".7z"       | false
+  size      | ".720p.mp4" | false
+  accented  | ".2ème.md"  | false
+  later     | ".en.1.txt" | false
 }
 
 data Sheet { lesson: Number, before: Before, number: Number, is_padded: Bool, after: After }
@@ -555,7 +562,8 @@ test "end numbers follow as the ticket says through runs of changes, and change 
         other.lesson == file.lesson and other.before == file.before and other.digits != had
       })
 
-      if is_in_series or not file.is_own or (file.before is :in_title and had == "2") {
+      is_in_title = file.before is :in_title and had == "2"
+      if is_in_series or is_in_title or file.after.is_version or not file.is_own {
         warned.push(file.path(placed))
       } else {
         file.digits = gets
