@@ -74,6 +74,7 @@
 - An end number that's also in a title doesn't follow its lesson's. So `3-Python 3/python3.md` keeps its name, with a warning, and so does `3-Week 3/week3.pdf`.
 - Nor does one that only came to match through a change. `2-Setup/python3.md` keeps its name, with a warning, when Setup has been 3 and becomes 4.
 - A change records which end numbers only came to match, even without `--end-numbers`. One that matched before a change left it behind follows again once its lesson has that number back.
+- A version still counts in a series, so `python3.md` keeps its name beside `python2.7.md`.
 - A file that the outline makes a lesson keeps its end number, as part of its title, and so do its companions.
 
 ### Numbers in titles

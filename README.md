@@ -102,6 +102,7 @@ These keep their names too. All but the first get a warning, if they would other
 - a file whose end number follows another number, with only dashes, underscores or spaces between them, as in `notes-2024-02-03.txt`.
 - a file in a series, where a file beside it has the same text before a different end number, as with `fig-02.png` and `fig-03.png`.
 - a file whose end number is part of the title of a lesson that holds it, as in `3-Python 3/python3.md`.
+- a file whose end number starts a version, as in `jquery-3.7.1.min.js` and `python3.11.md`. That's when a dot and digits follow it, unless a letter comes straight after those digits. So `code-3.7z` and `talk-3.720p.mp4` do follow.
 - a file whose end number only came to match through an earlier change, as `python3.md` does when `2-Setup` becomes `3-Setup`.
 
 The limit is that names can't always tell. A lone `python3.md` in a hand-made `3-Setup` is renamed, and so is one that came to match under an older version of makeroom, so read the plan first. And a handout that an earlier change left with an old number isn't mended.
@@ -135,7 +136,7 @@ If any other file is directly in `.makeroom/pending`, `recover` and `apply` put 
 - Without `--keep-numbers`, as many lessons as possible keep their names in each chapter. No other numbers in the outline's order, at any one width of up to 18 digits, would keep more.
 - With `--keep-numbers`, as many as possible keep their numbers. Deciding whether an old name's number was a position is only tested, and a lesson whose number is taken for part of its title has none to keep.
 - A name made from a position and a title splits back into the same two, whatever digits the title has.
-- When a file's end number follows its lesson's, nothing else in its name changes. Which files follow, and finding their lesson's numbers, are only tested.
+- When a file's end number follows its lesson's, nothing else in its name changes. One that starts a version never follows, though that's only tested where a character that isn't ASCII comes straight after the dot and its digits. Which other files follow, and finding their lesson's numbers, are only tested.
 
 These cover how names are chosen for lessons, whether folders or files, and for end numbers. The steps on either side are only tested: matching the outline's lines to your lessons, and getting the chosen names into the table and onto the disk. So are the names of companions, and of files that repeat their parents' numbers. Nor is it proved that a plan is always made: one folder with about 47,000 lessons crashes the program, before anything moves.
 

@@ -1,4 +1,5 @@
 // Renames a file that has its lesson's number at the end, such as 03-Loops/slides-03.en.pdf.
+import unicode
 import ./names { Prefix, decimal_digits }
 import ./repeats { Parents, Verdict }
 import ./titles
@@ -17,6 +18,13 @@ fn end_number_of(name: Str) -> EndNumber? {
   // It may be the end of a date, as in notes-2024-02-03.
   if before.trim_end_chars(joiners).bytes is [.., '0'..='9'] { return none }
   EndNumber { before, digits: name[before.size..end], after: name[end..] }
+}
+
+// Whether a dot and digits come next, as in python3.11.md. In code-3.7z, those start a word.
+fn EndNumber.is_version(self) -> Bool {
+  if @after.bytes is not ['.', '0'..='9', ..] { return false }
+  (next, _) = @after.bytes.decode_char(@after.skip(1, decimal_digits)) else return true
+  not unicode.is_letter(next)
 }
 
 // The end numbers of the files in one folder, by the text that comes before them.
@@ -64,6 +72,7 @@ pub fn judge(
   is_outdated = is_wanted and matches and new_digits != end.digits
   follows = is_outdated
     and is_position
+    and not end.is_version()
     and not series.has(end)
     and not parents.any_title(title => titles.has_end_number(title, end.before, end.digits))
 

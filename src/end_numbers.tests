@@ -20,7 +20,7 @@ test "an end number follows its lesson's, at the new width" {
   expect after("03-A/slides-03.en.pdf", "04") == "slides-04.en.pdf"
   expect after("02-A/03-B/lesson03.md", "010") == "lesson010.md"
   expect after("003-A/Quiz 003", "4") == "Quiz 4"
-  expect after("03-A/v03-été03.03.tar", "04") == "v03-été04.03.tar"
+  expect after("03-A/v03-été03.03b.tar", "04") == "v03-été04.03b.tar"
   expect after("03-A/-03.", "04") == "-04."
 }
 
@@ -44,6 +44,13 @@ test "a file in a series is doubted, if it would have been renamed" {
   expect after("03-A/fig-03.png", "04", beside: other) == "doubtful"
   expect after("03-A/fig-03.png", "03", beside: other) == "unchanged"
   expect after("03-A/{other}", "05", beside: "fig-03.png") == "unchanged"
+}
+
+test "a version is doubted, if it would have been renamed" {
+  name = each("v03-été03.03.tar", "x-03.1", "x-03.1 (1).md", "x-03.7.1a.js")
+  expect after("03-A/{name}", "04") == "doubtful"
+  expect after("03-A/{name}", "03") == "unchanged"
+  expect after("02-A/{name}", "04") == "unchanged"
 }
 
 test "a series needs the same text before another end number" {
