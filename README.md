@@ -116,6 +116,8 @@ While a change is under way, what it moves waits below `.makeroom/pending`. Thes
 
 If any other file is directly in `.makeroom/pending`, `recover` and `apply` put the lessons back, name that file and exit with 1. They finish once you've moved it out.
 
+The limit is that `recover` expects each lesson to be where the change left it. If you've deleted a new, empty lesson since, it stops with a message such as `"course/01-New": no such file or folder`, and other lessons stay hidden. Make that folder again, and then run `recover`.
+
 ## Where names can mislead it
 
 **Counts.** `outline` leaves out a folder whose number may be part of its title, and says so in a comment. But where no number in a folder has a leading zero, three or more consecutive numbers are all positions if one of them is, as in `8-A`, `9-B`, `10-C`. What the latest change settled still comes first. The limit is that names can't always tell. `10-Tips` after `8-A` and `9-B` is taken for a lesson even if 10 is part of its title, so write `10-Tips` in the outline. And a real lesson outside such a row, as `9-A` is beside `10-B` and `20-C`, is left out until you write `A <- 9-A`.
@@ -125,6 +127,10 @@ If any other file is directly in `.makeroom/pending`, `recover` and `apply` put 
 **Two numbers.** A file is in doubt if it starts with two numbers, and the first is that of a lesson that holds it, as in `02-Data/02-01-Lists.mp4`. So are two or more folders side by side that each start with their chapter's number and a second number, even without `--files`. What the latest change settled still comes first. The limit is that a real lesson such as `01-Intro/01-10 Tips.mp4` is left out until you write `10 Tips.mp4 <- 01-Intro/01-10 Tips.mp4`, while a lone folder `02-Data/02-01-Lists` is taken for the lesson `01-Lists`. A folder in doubt keeps its name when its chapter is renumbered.
 
 **Titles.** A file's number is part of the title of a lesson that holds it, wherever it stands there, if both have the same word beside it: before an end number, or after a leading one. Then it doesn't follow the lesson's. Case doesn't count, and a word may be broken, or not, at any space or punctuation, and at a capital that doesn't follow a capital. So `wifi4.pdf` keeps its name in `4-Wi-Fi 4`, and so does `12-factor-app.pdf` in `12-The 12-Factor App`, while `lesson4.md` and `12-notes.pdf` follow. The limit is that a break has to show. In `3-Setup—Python 3`, `LearnPython3.md` keeps its name, but `learnpython3.md` is renamed.
+
+**Dates.** In `03-Loops`, `03-15-2024.pdf` keeps its name, with a warning. The limit is that other dates which start with the lesson's number are renumbered, with no warning. Those are the ones where a bracket, a comma or a letter touches the year, as in `03-15-2024(1).pdf`, and other forms such as `03-15-24.pdf`, `03-2024.csv`, `03-Mar-2024.pdf` and `03 March 2024.pdf`. A lesson that's named by date, such as `01-14-2025`, has its first number taken for a position too.
+
+**A folder that becomes a lesson.** A file repeats the numbers of its nearest lessons, so it stops following those above once the outline makes a lesson of its own folder. If `Extras` gets a line as `03-Maps` becomes 04, `02-Data/03-Maps/Extras/02-03-notes.pdf` keeps its `02-03`, with no warning. Rename such a file by hand.
 
 **One chapter.** `plan` and `apply` refuse a COURSE that seems to be a chapter. That's when its own name is a number, the separator and a title, and the plan would move, rename or remove a file whose leading numbers include that number, directly followed by those of all the lessons that hold the file, as `01-Hello/02-01-slides.pdf` does in `02-Data`. A lesson file's own number, as in `02-Maps.mp4`, doesn't count. The limit is that only such a file shows it. Without one, a chapter is changed as if it were a course, with a `.makeroom` of its own. And a real top folder, such as `101-Python`, is refused if a file has its number in that way, until you take the number off the folder's name.
 
