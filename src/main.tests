@@ -41,7 +41,58 @@ test "a course may have another separator" with scenarios {
   })
 }
 
+test "outline gives paths for namesakes, quotes odd titles, and looks only in lessons"
+    with scenarios {
+  with_course(() => {
+    for name in ["01-Quiz", "02-#1 Tip", "05-Quiz"] { write_chapter("01-Basics/{name}", "a.txt") }
+    write_chapter(".git/01-Hidden", "a.txt")
+    write_chapter("3D Models/01-Cube", "a.txt")
+    expect run_command("outline d") == CommandResult {
+      stdout: "Basics\n  Quiz <- 01-Basics/01-Quiz\n  \"#1 Tip\"\n  Quiz <- 01-Basics/05-Quiz\n",
+    }
+  })
+}
+
 const header = "change,old path,new path\n"
+
+test "new lessons get the course's separator, and go on counting in tens" with scenarios {
+  with_course(() => {
+    write_chapter("10. Intro", "a.txt")
+    write_chapter("20. 1.5 Volts", "a.txt")
+    write_file("o", "# Spring\nIntro\n\"#1 Tip\"\n1.5 Volts\n+ Intro\n")
+    expect run_command("plan d o -s '. '")
+      == CommandResult { stdout: "{header}added,,15. #1 Tip\nadded,,30. Intro\n" }
+  })
+}
+
+test "a file follows its lesson's number, but not in a date or a subfolder" with scenarios {
+  with_course(() => {
+    write_chapter("03-Loops", "03-15-2024.pdf 03-notes.pdf images/03.png")
+    write_course("d/04-A/a.txt d/05-B/a.txt", "A\nB\nLoops\n")
+    expect run_command("plan d o") == CommandResult {
+      stdout: """
+        change,old path,new path
+        moved,03-Loops,06-Loops
+        moved,03-Loops/03-15-2024.pdf,06-Loops/03-15-2024.pdf
+        moved,03-Loops/03-notes.pdf,06-Loops/06-notes.pdf
+        moved,03-Loops/images,06-Loops/images
+        moved,03-Loops/images/03.png,06-Loops/images/03.png
+
+        """,
+      stderr: kept_warning("06-Loops/03-15-2024.pdf") + kept_warning("06-Loops/images/03.png"),
+    }
+  })
+}
+
+test "apply refuses to give two files one path" with scenarios {
+  with_course(() => {
+    write_course("d/01-A/01-x.txt d/01-A/06-x.txt d/04-B/a.txt d/05-C/a.txt", "B\nC\nA\n")
+    expect run_command("apply d o") == CommandResult {
+      exit_code: 1,
+      stderr: "makeroom: two things would have the path 06-A/06-x.txt\n",
+    }
+  })
+}
 
 test "plan prints the table, and changes nothing" with scenarios {
   with_course(() => {
@@ -169,6 +220,29 @@ test "applying an outline again changes nothing, though its paths now mean other
     }
 
     expect read_file("d/01-A/01-Quiz/q") == "from B"
+  })
+}
+
+test "an outline that removes, retitles and adds is only carried out once" with scenarios {
+  with_course(() => {
+    write_course("d/01-A/a.txt d/02-B/b.txt d/03-C/c.txt", "A\nD <- 03-C\n+ Quiz\n")
+    refused = run_command("apply d o")
+    expect refused.exit_code == 1 and refused.stdout == "" and refused.stderr.contains("--remove")
+
+    applied = run_command("apply d o --remove")
+    expect applied.exit_code == 0
+    expect applied.stdout == """
+      change,old path,new path
+      removed,02-B,
+      removed,02-B/b.txt,
+      moved,03-C,03-D
+      moved,03-C/c.txt,03-D/c.txt
+      added,,04-Quiz
+
+      """
+
+    again = run_command("apply d o --remove")
+    expect again.exit_code == 0 and again.stdout == header and again.stderr.contains("already")
   })
 }
 
@@ -1107,6 +1181,29 @@ test "a retitled lesson keeps its number though its title starts with it, and it
     expect run_command("apply d o").exit_code == 0
     expect read_file("d/2-Two/21-3D Graphics/21-notes.pdf") == "3-notes.pdf"
     expect read_file("d/1-One/3-10 Common Mistakes/3-notes.pdf") == "10-notes.pdf"
+  })
+}
+
+test "a number or a single letter can be the word that ties a number to a title" with scenarios {
+  with_course(() => {
+    write_file("d/1-One/20-20-20 Vision/20-20-20 Vision.pdf", "")
+    write_chapter("1-One/20-20-20 Vision", "20-notes.pdf")
+    write_chapter("2-Two/10-E-Mail Tips", "a.txt")
+    write_course(
+      "d/1-One/21-A/a.txt d/1-One/22-B/a.txt d/2-Two/05-C/a.txt d/2-Two/20-D/a.txt",
+      "One\n  A\n  B\n  20-20 Vision\nTwo\n  C\n  10 Exercises <- 2-Two/10-E-Mail Tips\n  D\n",
+    )
+    expect run_command("plan d o") == CommandResult {
+      stdout: """
+        change,old path,new path
+        moved,1-One/20-20-20 Vision,1-One/23-20-20 Vision
+        moved,1-One/20-20-20 Vision/20-20-20 Vision.pdf,1-One/23-20-20 Vision/20-20-20 Vision.pdf
+        moved,1-One/20-20-20 Vision/20-notes.pdf,1-One/23-20-20 Vision/23-notes.pdf
+        moved,2-Two/10-E-Mail Tips,2-Two/12-10 Exercises
+        moved,2-Two/10-E-Mail Tips/a.txt,2-Two/12-10 Exercises/a.txt
+
+        """,
+    }
   })
 }
 
