@@ -1,4 +1,4 @@
-// Gives each item of an outline its new number and path.
+// Gives each item of an outline its new number and path, and says what becomes of everything else.
 import ./course { Course, NodeId, NumberedNode, join_path, path_inside }
 import ./keeping { Natural }
 import ./matching { Matching }
@@ -12,8 +12,15 @@ pub data Place {
   positions: List<Prefix>,  // its chapters', from the top down, and then its own
 }
 
+// What an outline does with a file or a folder. A companion shares its lesson's fate.
+pub type Fate =
+  | placed(ItemId)  // It goes where this line says.
+  | removed         // It's a lesson that has no line, though its chapter has.
+  | with_folder     // It stays in its folder, whether that's kept, moved or removed.
+
 pub data Layout {
   old_positions: List<Prefix?>,  // by node
+  fates: List<Fate>,             // by node
   numberings: List<Numbering>,   // by item, for the lessons inside it
   places: List<Place>,           // by item
 }
@@ -36,7 +43,8 @@ pub fn Layout.new(
 
   old_positions = find_positions(course, outline, matching)
   source = Source { course, outline, matching, old_positions }
-  numberings = source.number_chapters(priority)
+  fates = List.filled_by(course.nodes.size, id => source.fate_of(id))
+  numberings = source.number_chapters(fates, priority)
   var places = List.filled(outline.items.size, Place { path: "", positions: [] })
   for parent in 0..outline.items.size {
     // A chapter comes before its lessons, so placing later ones leaves its own as they are.
@@ -47,18 +55,25 @@ pub fn Layout.new(
     place_lessons(edit places, outline, course.separator, parent, numberings[parent])
   }
 
-  Layout { old_positions, numberings, places }
+  Layout { old_positions, fates, numberings, places }
 }
 
-// ## Keeping names
-
-// What the numbers are chosen from.
+// What a layout is made from.
 data Source {
   course: read Course,
   outline: read Outline,
   matching: read Matching,
   old_positions: [Prefix?],
 } where old_positions.size == course.nodes.size
+
+fn Source.fate_of(self, id: NodeId) -> Fate {
+  leader = @matching.leader_of[id]
+  if @matching.item_of[leader] is some(item) { return :placed(item) }
+  is_in_listed_folder = @matching.item_of[@course.nodes[id].parent] is not none
+  if is_in_listed_folder and @old_positions[leader] is not none { :removed } else { :with_folder }
+}
+
+// ## Keeping names
 
 // No other rising numbers, at any width, let more of this chapter's lessons keep what they had.
 spec fn Source.keeps_most(self, parent: ItemId, priority: Priority, chosen: Numbering) -> Bool {
@@ -112,11 +127,11 @@ spec fn Source.keeps(
 
 // Lessons are numbered before their chapters, since a chapter's name is only worth the paths inside
 // it that would stay.
-fn Source.number_chapters(self, priority: Priority) -> List<Numbering> {
+fn Source.number_chapters(self, fates: [Fate], priority: Priority) -> List<Numbering> {
   claim result.size == @outline.items.size
   claim every parent in 0..result.size { @is_numbered(parent, priority, result[parent]) }
 
-  var sizes = @count_materials()
+  var sizes = @count_materials(fates)
   var numberings = List.filled(@outline.items.size, Numbering { width: 1, numbers: [] })
   for parent in reverse 0..@outline.items.size {
     chosen = @number_lessons(sizes, parent, priority)
@@ -137,16 +152,14 @@ spec fn Source.is_numbered(self, parent: ItemId, priority: Priority, chosen: Num
 
 // For each node, how many paths there are at or below it and among its companions, apart from
 // those of the lessons inside it.
-fn Source.count_materials(self) -> List<Int> {
+fn Source.count_materials(self, fates: [Fate]) -> List<Int> {
   claim every size in result { size >= 1 }
 
   var sizes = List.filled(@course.nodes.size, 1)
   for id in reverse 1..@course.nodes.size {
-    parent = @course.nodes[id].parent
     leader = @matching.leader_of[id]
-    is_removed = @matching.item_of[parent] is not none and @old_positions[leader] is not none
-    if @matching.item_of[leader] is none and not is_removed {
-      sizes[parent] += sizes[id]
+    if fates[id] is :with_folder {
+      sizes[@course.nodes[id].parent] += sizes[id]
     } else if leader != id {
       sizes[leader] += 1
     }

@@ -67,8 +67,8 @@ pub fn Plan.new(
   for id in 1..course.nodes.size {
     node = course.nodes[id]
     is_in_listed_folder = matching.item_of[node.parent] is not none
-    leader = matching.leader_of[id]  // A companion shares its lesson's fate.
-    if matching.item_of[leader] is some(item) {
+    leader = matching.leader_of[id]
+    if layout.fates[id] is :placed(item) {
       place = layout.places[item].path
       path: Text = if leader == id { place } else { course.companion_path(id, leader, place) }
       chapter = outline.items[item].parent
@@ -79,7 +79,7 @@ pub fn Plan.new(
 
       new_paths.push(path)
       plan.add(node.path, path, is_taken_along: has_same_parent and name_of(path) == node.name)
-    } else if is_in_listed_folder and layout.old_positions[leader] is not none {
+    } else if layout.fates[id] is :removed {
       new_paths.push(none)
       lesson: Text? = if leader == id { none } else { course.nodes[leader].path }
       plan.add(node.path, none, is_taken_along: false, lesson: lesson)
@@ -218,14 +218,11 @@ fn find_left_behind(
   var given_up = Set<(NodeId, Int)>(), others = List<NodeId>()
   for id, node in course.nodes {
     if node.is_folder { continue }
-    leader = matching.leader_of[id]
-    position = layout.old_positions[leader]
-    item = matching.item_of[leader]
-    is_removed = position is not none and matching.item_of[node.parent] is not none
-    if item is none and not is_removed {
+    fate = layout.fates[id]
+    if fate is :with_folder {
       others.push(id)
-    } else if leader == id and position is some(had) {
-      stays = item is some(line)
+    } else if matching.leader_of[id] == id and layout.old_positions[id] is some(had) {
+      stays = fate is :placed(line)
         and matching.node_of[outline.items[line].parent] == node.parent
         and layout.places[line].positions.last() == had
       if not stays { given_up.add((node.parent, had.number)) }
