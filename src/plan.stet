@@ -7,7 +7,7 @@ import ./layout { Layout }
 import ./matching { Matching }
 import ./names { Prefix }
 import ./numbering { Priority }
-import ./outline { Outline, root }
+import ./outline { ItemId, Outline, root }
 import ./repeats { Neighbors, Parents, Verdict }
 
 const max_name_bytes = 255  // This is Linux's limit.
@@ -63,68 +63,30 @@ pub fn Plan.new(
   matching = Matching.new(course, outline)
   layout = Layout.new(course, outline, matching, priority)
   verdicts = judge_files(course, outline, matching, layout, follows_end_numbers)
-  var plan = Plan {}, new_paths: List<Text?> = [""]
-  for id in 1..course.nodes.size {
-    node = course.nodes[id]
-    is_in_listed_folder = matching.item_of[node.parent] is not none
-    leader = matching.leader_of[id]
-    if layout.fates[id] is :placed(item) {
-      place = layout.places[item].path
-      path: Text = if leader == id { place } else { course.companion_path(id, leader, place) }
-      chapter = outline.items[item].parent
-      has_same_parent = matching.node_of[chapter] == node.parent
-      if not node.is_folder {
-        plan.settle_lesson_file(path, layout.places[chapter].positions)
-      }
-
-      new_paths.push(path)
-      plan.add(node.path, path, is_taken_along: has_same_parent and name_of(path) == node.name)
-    } else if layout.fates[id] is :removed {
-      new_paths.push(none)
-      lesson: Text? = if leader == id { none } else { course.nodes[leader].path }
-      plan.add(node.path, none, is_taken_along: false, lesson: lesson)
-    } else if new_paths[node.parent] is some(folder) {
-      name = verdicts[id].new_name else node.name
-      path = join_path(folder, name)
-      numbered = if node.is_folder { course.numbered(id) } else { course.numbered_file(name) }
-      is_doubtful = numbered is not none and layout.old_positions[leader] is none
-      if is_doubtful {
-        plan.settled.is_lesson[path] = false
-      } else if not node.is_folder and course.was_lesson(id) is some(was) {
-        plan.settled.is_lesson[path] = was  // A later run may list its extension again.
-      }
-
-      if verdicts[id].positions is some(count) { plan.settled.positions[path] = count }
-      is_left_out = is_doubtful and is_in_listed_folder and leader == id
-      if (is_left_out and name == node.name) or verdicts[id].is_doubtful {
-        plan.left_alone.push(path)
-      }
-
-      new_paths.push(path)
-      plan.add(node.path, path, is_taken_along: name == node.name)
-    } else {
-      new_paths.push(none)
-      plan.add(node.path, none, is_taken_along: true)
-    }
+  outcome = Outcome {
+    course,
+    outline,
+    matching,
+    layout,
+    new_paths: find_new_paths(course, matching, layout, verdicts),
+    new_folders: find_new_folders(outline, matching, layout),
+    verdicts,
   }
 
-  plan.left_behind = find_left_behind(course, outline, matching, layout)
-  if names.split(top_name, course.separator) is some(name) {
-    check_is_top(course, matching, layout, name.prefix, new_paths)
+  settled = outcome.settled()
+  if names.split(top_name, course.separator) is some(name) { outcome.check_is_top(name.prefix) }
+  outcome.check_names()
+  outcome.check_stems(settled)
+
+  (moves, changed_paths) = outcome.changes()
+  Plan {
+    is_needed: not moves.is_empty() or not matching.doubtful_pairs(course).is_empty(),
+    moves,
+    changed_paths,
+    left_alone: outcome.left_alone(),
+    left_behind: outcome.left_behind(),
+    settled,
   }
-
-  for item, place in layout.places {
-    if matching.node_of[item] is not none { continue }
-    new_paths.push(place.path)
-    plan.add(none, place.path, is_taken_along: false)
-  }
-
-  for place in layout.places[1..] { plan.settled.is_lesson[place.path] = true }
-
-  plan.is_needed = not plan.moves.is_empty() or not matching.doubtful_pairs(course).is_empty()
-  check_names(new_paths.filter_map(path => path))
-  check_stems(course, matching, new_paths, plan.settled)
-  plan
 }
 
 // Whether the course has just these titles, in this order, with nothing to rename.
@@ -132,23 +94,60 @@ pub fn already_matches(course: Course, outline: Outline) -> Bool {
   Plan.new(course, outline.titles_only(), :paths).moves.is_empty() catch _ { false }
 }
 
-fn Plan.add(
-  edit self,
-  take old_path: Text?,
-  take new_path: Text?,
-  is_taken_along: Bool,
-  take lesson: Text? = none,
-) {
-  change = Move { old_path, new_path, lesson }
-  if not is_taken_along { @moves.push(change) }
-  if change.old_path != change.new_path { @changed_paths.push(change) }
+// The students' table, as CSV.
+pub fn Plan.path_table(self) -> List<u8> {
+  var writer = csv.Writer.for_people(',', line_ending: :lf)
+  writer.write_row(["change", "old path", "new path"])
+  for change in @changed_paths {
+    writer.write_row([change.verb(), change.old_path else "", change.new_path else ""])
+  }
+
+  system.raw_name_bytes(writer.take_text())
 }
 
-// The number of a lesson file or a companion is its own. Even a run that doesn't list its extension
-// mustn't take it for its chapter's.
-fn Plan.settle_lesson_file(edit self, path: Str, parents: [Prefix]) {
-  @settled.is_lesson[path] = true
-  if repeats.may_repeat(name_of(path), parents) { @settled.positions[path] = 0 }
+fn Move.verb(self) -> Text {
+  if @old_path is none { "added" } else if @new_path is none { "removed" } else { "moved" }
+}
+
+// ## Where everything ends up
+
+// A course, and what an outline makes of it. Each part of a plan is read from this.
+data Outcome {
+  course: read Course,
+  outline: read Outline,
+  matching: read Matching,
+  layout: read Layout,
+  verdicts: List<Verdict>,  // by node
+  new_paths: List<Text?>,   // by node, and none for what's removed
+  new_folders: List<Text>,
+}
+
+fn find_new_paths(
+  course: Course,
+  matching: Matching,
+  layout: Layout,
+  verdicts: [Verdict],
+) -> List<Text?> {
+  var paths: List<Text?> = [""]
+  for id in 1..course.nodes.size {
+    node = course.nodes[id]
+    leader = matching.leader_of[id]
+    path: Text? = match layout.fates[id] {
+      :placed(item) if leader == id => layout.places[item].path
+      :placed(item) => course.companion_path(id, leader, layout.places[item].path)
+      :removed => none
+      :with_folder =>
+        paths[node.parent].map(folder => join_path(folder, verdicts[id].new_name else node.name))
+    }
+
+    paths.push(path)
+  }
+
+  paths
+}
+
+fn find_new_folders(outline: Outline, matching: Matching, layout: Layout) -> List<Text> {
+  outline.ids().filter(item => matching.node_of[item] is none).map(item => layout.places[item].path)
 }
 
 // Says, for each node, whether it's a file that has to follow its parents' numbers.
@@ -208,62 +207,149 @@ fn parents_of_files(
   parents
 }
 
+// ## Moves
+
+// A plan's `moves`, and then its `changed_paths`.
+fn Outcome.changes(self) -> (List<Move>, List<Move>) {
+  var moves = List<Move>(), changed_paths = List<Move>()
+  for id in 1..@course.nodes.size {
+    if not @is_taken_along(id) { moves.push(@move_of(id)) }
+    if @new_paths[id] != @course.nodes[id].path { changed_paths.push(@move_of(id)) }
+  }
+
+  added = @new_folders.map(path => Move { old_path: none, new_path: path })
+  moves.extend(added)
+  changed_paths.extend(added)
+  (moves, changed_paths)
+}
+
+fn Outcome.move_of(self, id: NodeId) -> Move {
+  leader = @matching.leader_of[id]
+  is_removed_companion = @layout.fates[id] is :removed and leader != id
+  Move {
+    old_path: @course.nodes[id].path,
+    new_path: @new_paths[id],
+    lesson: if is_removed_companion { @course.nodes[leader].path } else { none },
+  }
+}
+
+// Whether it ends up where it should just by going with its folder.
+fn Outcome.is_taken_along(self, id: NodeId) -> Bool {
+  match @layout.fates[id] {
+    :placed(item) => @keeps_chapter(id, item) and not @is_renamed(id)
+    :removed => false
+    :with_folder => not @is_renamed(id)
+  }
+}
+
+fn Outcome.keeps_chapter(self, id: NodeId, item: ItemId) -> Bool {
+  @matching.node_of[@outline.items[item].parent] == @course.nodes[id].parent
+}
+
+fn Outcome.is_renamed(self, id: NodeId) -> Bool {
+  @new_paths[id] is some(path) and name_of(path) != @course.nodes[id].name
+}
+
+// ## What's settled for the next change
+
+fn Outcome.settled(self) -> Settled {
+  var settled = Settled {}
+  for id, node in @course.nodes {
+    path = @new_paths[id] else continue
+    if @layout.fates[id] is :placed(item) {
+      if node.is_folder { continue }
+
+      // The number of a lesson file or a companion is its own. Even a run that doesn't list its
+      // extension mustn't take it for its chapter's.
+      settled.is_lesson[path] = true
+      chapter = @layout.places[@outline.items[item].parent]
+      if repeats.may_repeat(name_of(path), chapter.positions) { settled.positions[path] = 0 }
+    } else {
+      if @stays_in_doubt(id, path) {
+        settled.is_lesson[path] = false
+      } else if not node.is_folder and @course.was_lesson(id) is some(was) {
+        settled.is_lesson[path] = was  // A later run may list its extension again.
+      }
+
+      if @verdicts[id].positions is some(count) { settled.positions[path] = count }
+    }
+  }
+
+  for place in @layout.places[1..] { settled.is_lesson[place.path] = true }
+
+  settled
+}
+
+// Whether something that goes with its folder looks like a lesson at its new path, and wasn't one.
+fn Outcome.stays_in_doubt(self, id: NodeId, new_path: Str) -> Bool {
+  if @layout.old_positions[@matching.leader_of[id]] is not none { return false }
+  if @course.nodes[id].is_folder { return @course.numbered(id) is not none }
+  @course.numbered_file(name_of(new_path)) is not none
+}
+
+// ## Warnings
+
+// The new paths of the names that keep a number, though it may be a position.
+fn Outcome.left_alone(self) -> List<Text> {
+  var paths = List<Text>()
+  for id, node in @course.nodes {
+    if @layout.fates[id] is not :with_folder { continue }
+    path = @new_paths[id] else continue
+    could_have_line = @matching.item_of[node.parent] is not none and @matching.leader_of[id] == id
+    is_left_out = could_have_line and @stays_in_doubt(id, path) and not @is_renamed(id)
+    if is_left_out or @verdicts[id].is_doubtful { paths.push(path) }
+  }
+
+  paths
+}
+
 // The other files that have a number which a lesson file beside them gives up.
-fn find_left_behind(
-  course: Course,
-  outline: Outline,
-  matching: Matching,
-  layout: Layout,
-) -> List<Text> {
+fn Outcome.left_behind(self) -> List<Text> {
   var given_up = Set<(NodeId, Int)>(), others = List<NodeId>()
-  for id, node in course.nodes {
+  for id, node in @course.nodes {
     if node.is_folder { continue }
-    fate = layout.fates[id]
+    fate = @layout.fates[id]
     if fate is :with_folder {
       others.push(id)
-    } else if matching.leader_of[id] == id and layout.old_positions[id] is some(had) {
-      stays = fate is :placed(line)
-        and matching.node_of[outline.items[line].parent] == node.parent
-        and layout.places[line].positions.last() == had
+    } else if @matching.leader_of[id] == id and @layout.old_positions[id] is some(had) {
+      stays = fate is :placed(item)
+        and @keeps_chapter(id, item)
+        and @layout.places[item].positions.last() == had
       if not stays { given_up.add((node.parent, had.number)) }
     }
   }
 
   if given_up.is_empty() { return [] }
   others.filter_map(id => {
-    node = course.nodes[id]
+    node = @course.nodes[id]
     first = try repeats.first_number(node.name)
     if given_up.has((node.parent, first.number)) { node.path } else { none }
   })
 }
 
+// ## Refusals
+
 // A file that repeats the number of the course's own folder shows that to be a chapter. It could
 // only be renamed rightly from the top.
-fn check_is_top(
-  course: Course,
-  matching: Matching,
-  layout: Layout,
-  number: Prefix,
-  new_paths: [Text?],
-) {
+fn Outcome.check_is_top(self, number: Prefix) {
   // For each node, that number and then those of the lessons down to it.
   var numbers: List<List<Prefix>> = [[number]], is_lesson: List<Bool> = [true]
-  for id in 1..course.nodes.size {
-    node = course.nodes[id]
-    position = layout.old_positions[id]
+  for id in 1..@course.nodes.size {
+    node = @course.nodes[id]
+    position = @layout.old_positions[id]
     is_lesson.push(
-      matching.item_of[id] is not none or (is_lesson[node.parent] and position is not none)
+      @matching.item_of[id] is not none or (is_lesson[node.parent] and position is not none)
     )
 
     numbers.push(numbers[node.parent])
     if is_lesson[id] and position is some(own) { numbers[id].push(own) }
 
-    if node.is_folder or new_paths[id] == node.path { continue }
+    if node.is_folder or @new_paths[id] == node.path { continue }
 
     // The one number of a lesson file or its companion is its own position.
-    leader = matching.leader_of[id]
-    has_position = layout.old_positions[leader] is not none
-      and (is_lesson[node.parent] or matching.item_of[leader] is not none)
+    leader = @matching.leader_of[id]
+    has_position = @layout.old_positions[leader] is not none
+      and (is_lesson[node.parent] or @layout.fates[id] is :placed(_))
     if has_position and repeats.first_of_two(node.name) is none { continue }
     if repeats.has_in_a_row(node.name, numbers[node.parent]) {
       fail GivenChapter { file: node.path }
@@ -271,9 +357,10 @@ fn check_is_top(
   }
 }
 
-fn check_names(paths: [Text]) {
-  var seen = Set<Text>()
-  for path in paths {
+fn Outcome.check_names(self) {
+  var paths = @new_paths.filter_map(path => path), seen = Set<Text>()
+  paths.extend(@new_folders)
+  for path in take paths {
     if seen.has(path) { fail BadName.taken(path) }
     if system.raw_name_bytes(name_of(path)).size > max_name_bytes { fail BadName.too_long(path) }
     seen.add(path)
@@ -281,24 +368,16 @@ fn check_names(paths: [Text]) {
 }
 
 // Under the new names, each lesson file and companion has to keep its leader, and no lesson may
-// gain a file that was left in doubt. `new_paths` has those of the nodes, and then the new
-// folders'.
-fn check_stems(course: Course, matching: Matching, new_paths: [Text?], settled: Settled) {
-  if course.extensions.is_empty() { return }
-  var listing = List<Text>()
-  for id in 1..new_paths.size {
-    path = new_paths[id] else continue
-    is_file = id < course.nodes.size and not course.nodes[id].is_folder
-    listing.push(if is_file { path } else { "{path}/" })
-  }
-
-  after = Course.new(listing.sorted(), course.separator, extensions: course.extensions)
-  for id, node in course.nodes {
-    file = new_paths[id] else continue
+// gain a file that was left in doubt.
+fn Outcome.check_stems(self, settled: Settled) {
+  if @course.extensions.is_empty() { return }
+  after = @course_after()
+  for id, node in @course.nodes {
+    file = @new_paths[id] else continue
     if node.is_folder { continue }
     leader = after.nodes[after.leaders[after.node_at(file) else panic("it was listed")]].path
-    is_sound = if matching.item_of[matching.leader_of[id]] is not none {
-      new_paths[matching.leader_of[id]] == leader
+    is_sound = if @layout.fates[id] is :placed(_) {
+      @new_paths[@matching.leader_of[id]] == leader
     } else {
       settled.is_lesson.get(file) != false or settled.is_lesson.get(leader) != true
     }
@@ -307,17 +386,12 @@ fn check_stems(course: Course, matching: Matching, new_paths: [Text?], settled: 
   }
 }
 
-// The students' table, as CSV.
-pub fn Plan.path_table(self) -> List<u8> {
-  var writer = csv.Writer.for_people(',', line_ending: :lf)
-  writer.write_row(["change", "old path", "new path"])
-  for change in @changed_paths {
-    writer.write_row([change.verb(), change.old_path else "", change.new_path else ""])
+fn Outcome.course_after(self) -> Course {
+  var listing: List<Text> = @new_folders.map(path => "{path}/")
+  for id in 1..@course.nodes.size {
+    path = @new_paths[id] else continue
+    listing.push(if @course.nodes[id].is_folder { "{path}/" } else { path })
   }
 
-  system.raw_name_bytes(writer.take_text())
-}
-
-fn Move.verb(self) -> Text {
-  if @old_path is none { "added" } else if @new_path is none { "removed" } else { "moved" }
+  Course.new(listing.sorted(), @course.separator, extensions: @course.extensions)
 }
