@@ -20,12 +20,26 @@ pub data Node {
 // neighbors or their parents could come out differently, now that those have changed.
 pub data Settled {
   is_lesson: Map<Text, Bool> = Map(),  // for each numbered folder, lesson file and companion
-  // How many of a file's leading numbers are positions, if more of them than that match by chance.
-  // For an end number, it's 0 if that matches by chance, and 1 if its lesson has left it behind.
-  positions: Map<Text, Size> = Map(),
+  positions: Map<Text, Size> = Map(),  // for each file that needs a `Reminder`
 }
 
 pub Settled is Json { is_saved = true }
+
+// What the next change has to be told about a file, since its name would mislead.
+pub type Reminder =
+  | leading_positions(Size)  // More of its leading numbers match, but only this many are positions.
+  | end_by_chance            // Its end number matches its lesson's, but isn't a position.
+  | end_left_behind          // Its end number is a position, but no longer matches its lesson's.
+
+// Each is saved as how many of the file's numbers are positions. A name with leading numbers has no
+// end number to judge, so the name shows which are counted.
+pub fn Settled.remember(edit self, path: Str, reminder: Reminder) {
+  @positions[path] = match reminder {
+    :leading_positions(count) => count
+    :end_by_chance => 0
+    :end_left_behind => 1
+  }
+}
 
 pub type Course {
   pub readonly nodes: List<Node>,
@@ -97,6 +111,7 @@ pub fn Course.node_at(self, path: Str) -> NodeId? {
 // Whether the latest change took this name's first number for a position, if it settled that.
 pub fn Course.was_lesson(self, id: NodeId) -> Bool? { @settled.is_lesson.get(@nodes[id].path) }
 
+// How many of the file's numbers are positions, if the latest change left a reminder of that.
 pub fn Course.settled_positions(self, file: NodeId) -> Size? {
   @settled.positions.get(@nodes[file].path)
 }

@@ -1,8 +1,9 @@
 // Renames a file that has its lesson's number at the end, such as 03-Loops/slides-03.en.pdf.
 import unicode
+import ./course { Reminder }
 import ./names { Prefix, decimal_digits }
-import ./repeats { Parents, Verdict }
 import ./titles
+import ./verdicts { Neighbors, Parents, Verdict }
 
 // All the digits just before a name's first dot, or at its end, and the text on each side of them.
 data EndNumber { before: Str, digits: Str, after: Str }
@@ -27,31 +28,27 @@ fn EndNumber.is_version(self) -> Bool {
   not unicode.is_letter(next)
 }
 
-// The end numbers of the files in one folder, by the text that comes before them.
-pub type Series { numbers: Map<Text, Set<Text>> }
-
-pub fn Series.new(file_names: [Text]) -> Series {
-  var numbers = Map<Text, Set<Text>>()
+pub fn neighbors_of(file_names: [Text]) -> Neighbors<Text> {
+  var neighbors = Neighbors<Text> {}
   for name in file_names {
-    end = end_number_of(name) else continue
-    numbers.get_or_insert(end.before, Set()).add(end.digits)
+    if end_number_of(name) is some(end) { neighbors.add(end.before, end.digits) }
   }
 
-  Series { numbers }
+  neighbors
 }
 
 // Whether the number seems to count the files themselves, as in fig-02 and fig-03.
-fn Series.has(self, end: EndNumber) -> Bool {
-  @numbers.get(end.before) is some(numbers) and numbers.size > 1
+fn EndNumber.is_in_series(self, neighbors: Neighbors<Text>) -> Bool {
+  neighbors.numbers.get(@before) is some(numbers) and numbers.size > 1
 }
 
 // Returns none if the file has no end number to judge. It only follows if that `is_wanted`.
-// `settled` is 1 if the latest change took it for a position, and 0 if it matched by chance.
+// `settled` is how many of the name's numbers the latest change took for positions.
 pub fn judge(
   name: Str,
   settled: Size?,
   parents: Parents,
-  series: Series,
+  neighbors: Neighbors<Text>,
   is_wanted: Bool,
 ) -> Verdict? {
   claim if result?.new_name is some(new_name) {
@@ -73,15 +70,22 @@ pub fn judge(
   follows = is_outdated
     and is_position
     and not end.is_version()
-    and not series.has(end)
+    and not end.is_in_series(neighbors)
     and not parents.any_title(title => titles.has_end_number(title, end.before, end.digits))
 
   will_match = follows or new_digits == end.digits
   Verdict {
     new_name: if follows { end.before + new_digits + end.after } else { none },
     is_doubtful: is_outdated and not follows,
-    positions: if will_match == is_position { none } else { Int(is_position) },
+    reminder: reminder_for(is_position, will_match),
   }
+}
+
+// Unless it's reminded, the next change takes an end number for a position just when it matches.
+table reminder_for(is_position: Bool, will_match: Bool) -> Reminder? {
+  false | true  => :end_by_chance
+  true  | false => :end_left_behind
+  _     | _     => none
 }
 
 // All the digits just before the name's first dot spell `had`, and the new name is the same but for

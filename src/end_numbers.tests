@@ -7,12 +7,12 @@ fn after(path: Str, number: Str, beside: Str = "") -> Text {
   parents = Parents {
     old_positions: numbered.map(folder => folder.prefix),
     new_positions: [Prefix.parse(number) else panic("it's a number")],
-    titles: numbered.map(folder => folder.title),
+    old_titles: numbered.map(folder => folder.title),
     is_direct: numbered.size == folders.split('/').count(),
   }
 
-  series = Series.new("{name},{beside}".split(',').map(each => "{each}"))
-  verdict = judge(name, none, parents, series, is_wanted: true) else Verdict {}
+  neighbors = neighbors_of("{name},{beside}".split(',').map(each => "{each}"))
+  verdict = judge(name, none, parents, neighbors, is_wanted: true) else Verdict {}
   verdict.new_name else if verdict.is_doubtful { "doubtful" } else { "unchanged" }
 }
 

@@ -2,13 +2,14 @@
 import csv
 import system
 import ./course { Course, NodeId, Settled, join_path, name_of }
-import ./end_numbers { Series }
+import ./end_numbers
 import ./layout { Layout }
 import ./matching { Matching }
 import ./names { Prefix }
 import ./numbering { Priority }
 import ./outline { ItemId, Outline, root }
-import ./repeats { Neighbors, Parents, Verdict }
+import ./repeats
+import ./verdicts { Parents, Verdict }
 
 const max_name_bytes = 255  // This is Linux's limit.
 
@@ -164,13 +165,13 @@ fn judge_files(
     if files.is_empty() { continue }
     parents = parents_of_files(course, outline, matching, layout, folder)
     file_names = files.map(id => course.nodes[id].name)
-    neighbors = Neighbors.new(file_names, parents)
-    series = Series.new(if follows_end_numbers { file_names } else { [] })
+    starts = repeats.neighbors_of(file_names, parents)
+    ends = end_numbers.neighbors_of(if follows_end_numbers { file_names } else { [] })
     for id in files {
       name = course.nodes[id].name
       settled = course.settled_positions(id)
-      verdicts[id] = end_numbers.judge(name, settled, parents, series, follows_end_numbers)
-        else repeats.judge(name, settled, parents, neighbors, course.separator)
+      verdicts[id] = end_numbers.judge(name, settled, parents, ends, follows_end_numbers)
+        else repeats.judge(name, settled, parents, starts, course.separator)
     }
   }
 
@@ -190,11 +191,11 @@ fn parents_of_files(
   }
 
   new_positions = layout.places[item].positions
-  var parents = Parents { old_positions: [], new_positions, titles: [], is_direct: true }
+  var parents = Parents { old_positions: [], new_positions, old_titles: [], is_direct: true }
   var id = folder
   while layout.old_positions[id] is some(position) and course.numbered(id) is some(name) {
     parents.old_positions.insert(0, position)
-    parents.titles.insert(0, name.title)
+    parents.old_titles.insert(0, name.title)
     id = course.nodes[id].parent
   }
 
@@ -263,7 +264,9 @@ fn Outcome.settled(self) -> Settled {
       // extension mustn't take it for its chapter's.
       settled.is_lesson[path] = true
       chapter = @layout.places[@outline.items[item].parent]
-      if repeats.may_repeat(name_of(path), chapter.positions) { settled.positions[path] = 0 }
+      if repeats.may_repeat(name_of(path), chapter.positions) {
+        settled.remember(path, :leading_positions(0))
+      }
     } else {
       if @stays_in_doubt(id, path) {
         settled.is_lesson[path] = false
@@ -271,7 +274,7 @@ fn Outcome.settled(self) -> Settled {
         settled.is_lesson[path] = was  // A later run may list its extension again.
       }
 
-      if @verdicts[id].positions is some(count) { settled.positions[path] = count }
+      if @verdicts[id].reminder is some(reminder) { settled.remember(path, reminder) }
     }
   }
 

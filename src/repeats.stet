@@ -1,26 +1,7 @@
 // Renames a file that repeats its parents' numbers, such as 02-Data/03-Maps/02-03-slides.pdf.
 import ./names { Prefix, punctuation }
 import ./titles { plain_words }
-
-// The numbered folders above a file, from the top down.
-pub data Parents {
-  old_positions: List<Prefix>,
-  new_positions: List<Prefix>,
-  titles: List<Text>,
-  new_titles: List<Text> = [],
-  is_direct: Bool,  // False if another folder, such as images/, comes between them and the file.
-}
-
-// The titles before the change count, and so do those after it.
-pub fn Parents.any_title(self, passes: fn(Str) -> Bool) -> Bool {
-  @titles.any(title => passes(title)) or @new_titles.any(title => passes(title))
-}
-
-pub data Verdict {
-  new_name: Text? = none,
-  is_doubtful: Bool = false,  // If so, it keeps a number that may be a position.
-  positions: Size? = none,    // what the next change has to be told, in `Settled`
-}
+import ./verdicts { Neighbors, Parents, Verdict }
 
 // One of the numbers that a name starts with, and the text on each side of it.
 data Lead { before: Str, prefix: Prefix, after: Str }
@@ -69,27 +50,24 @@ pub fn first_of_two(name: Str) -> Prefix? {
   first.prefix
 }
 
-// The leading numbers of the files in one folder, by the text that comes before them.
-pub type Neighbors { numbers: Map<Text, Set<Prefix>> }
-
-pub fn Neighbors.new(file_names: [Text], parents: Parents) -> Neighbors {
-  var numbers = Map<Text, Set<Prefix>>()
+pub fn neighbors_of(file_names: [Text], parents: Parents) -> Neighbors<Prefix> {
+  var neighbors = Neighbors<Prefix> {}
   for name in file_names {
     leads = leads_of(name)
 
     // The chapter's number in 01-02-slides doesn't make a series with the lesson's in 02-notes.
     if repeated_counts(leads, parents.old_positions).any(count => count >= 2) { continue }
-    for lead in leads { numbers.get_or_insert(lead.before, Set()).add(lead.prefix) }
+    for lead in leads { neighbors.add(lead.before, lead.prefix) }
   }
 
-  Neighbors { numbers }
+  neighbors
 }
 
 // Whether the number seems to count the files themselves, as in 01-video, 02-reading, 03-quiz.
-fn Neighbors.is_in_series(self, lead: Lead) -> Bool {
-  numbers = @numbers.get(lead.before) else return false
-  alike = numbers.keys().filter(other => other.width == lead.prefix.width and other != lead.prefix)
-  alike.size >= 2 or alike.any(other => (other.number - lead.prefix.number).abs() == 1)
+fn Lead.is_in_series(self, neighbors: Neighbors<Prefix>) -> Bool {
+  numbers = neighbors.numbers.get(@before) else return false
+  alike = numbers.keys().filter(other => other.width == @prefix.width and other != @prefix)
+  alike.size >= 2 or alike.any(other => (other.number - @prefix.number).abs() == 1)
 }
 
 // `settled` is how many of the name's leading numbers the latest change took for positions.
@@ -97,7 +75,7 @@ pub fn judge(
   name: Str,
   settled: Size?,
   parents: Parents,
-  neighbors: Neighbors,
+  neighbors: Neighbors<Prefix>,
   separator: Str,
 ) -> Verdict {
   leads = leads_of(name)
@@ -108,14 +86,14 @@ pub fn judge(
     and (renumber(leads[..count], parents) == name
       or are_positions(leads, count, parents, neighbors, separator))
   new_name: Text = if follows { renumber(leads[..count], parents) } else { name }
-  positions = if follows { parents.new_repeated(count).size } else { 0 }
+  positions = if follows { new_repeated(count, parents).size } else { 0 }
 
   has_chance_match =
     repeated_counts(leads_of(new_name), parents.new_positions).any(each => each > positions)
   Verdict {
     new_name: if new_name == name { none } else { new_name },
     is_doubtful: new_name == name and guess > 0 and renumber(leads[..guess], parents) != name,
-    positions: if has_chance_match { positions } else { none },
+    reminder: if has_chance_match { :leading_positions(positions) } else { none },
   }
 }
 
@@ -124,18 +102,18 @@ fn are_positions(
   leads: [Lead],
   count: Int,
   parents: Parents,
-  neighbors: Neighbors,
+  neighbors: Neighbors<Prefix>,
   separator: Str,
 ) -> Bool {
   last = leads[count - 1]
-  if parents.titles.any(title => starts_like(last.after, title)) {
+  if parents.old_titles.any(title => starts_like(last.after, title)) {
     true
   } else if count < 3 and leads.get(2) is some(third) and third.prefix.is_year() {
     false  // It may be a date, as in 02-03-2024.
   } else {
     count >= 2
       or (parents.is_direct
-        and not neighbors.is_in_series(last)
+        and not last.is_in_series(neighbors)
         and not last.may_be_amount(separator))
   }
 }
@@ -150,16 +128,16 @@ fn Lead.may_be_amount(self, separator: Str) -> Bool {
 fn Lead.is_in_title(self, parents: Parents) -> Bool {
   digits = @prefix.digits()
   parents.any_title(title => titles.has_leading_number(title, digits, @after))
-    or parents.titles.any(title => titles.has_opening_number(title, digits, @after))
+    or parents.old_titles.any(title => titles.has_opening_number(title, digits, @after))
 }
 
 // How many of the leading numbers are taken to be positions.
-fn count_repeated(leads: [Lead], parents: Parents, neighbors: Neighbors) -> Int {
+fn count_repeated(leads: [Lead], parents: Parents, neighbors: Neighbors<Prefix>) -> Int {
   before_title = leads.find_where(lead => lead.is_in_title(parents)) else leads.size
   counts = repeated_counts(leads[..before_title], parents.old_positions)
 
   // In lesson 01 of chapter 01, the file 01-01 is the lesson's first part if 01-02 is beside it.
-  counts.last_where(count => not neighbors.is_in_series(leads[count - 1])) else counts.last() else 0
+  counts.last_where(count => not leads[count - 1].is_in_series(neighbors)) else counts.last() else 0
 }
 
 // Compares the first two words, so that 10_minute_answers starts like 10-Minute Drills.
@@ -171,14 +149,14 @@ fn starts_like(text: Str, title: Str) -> Bool {
 
 // What takes the place of `count` repeated numbers. A name that had every level's number gets every
 // level's again, even at another depth.
-fn Parents.new_repeated(self, count: Int) -> [Prefix] {
-  has_every_level = count >= 2 and count == @old_positions.size
-  if has_every_level { @new_positions } else { @new_positions.last_items(count) }
+fn new_repeated(count: Int, parents: Parents) -> [Prefix] {
+  has_every_level = count >= 2 and count == parents.old_positions.size
+  if has_every_level { parents.new_positions } else { parents.new_positions.last_items(count) }
 }
 
 fn renumber(leads: [Lead], parents: Parents) -> Text {
   var name = ""
-  for at, position in parents.new_repeated(leads.size) {
+  for at, position in new_repeated(leads.size, parents) {
     if at > 0 { name.add(leads[min(at - 1, leads.size - 2)].joiner()) }
     name.add(position.digits())
   }

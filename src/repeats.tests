@@ -5,11 +5,11 @@ fn after(path: Str, numbers: Str, beside: Str = "") -> Text {
   parents = Parents {
     old_positions: numbered.map(folder => folder.prefix),
     new_positions: numbers.words().filter_map(digits => Prefix.parse(digits)),
-    titles: numbered.map(folder => folder.title),
+    old_titles: numbered.map(folder => folder.title),
     is_direct: numbered.size == folders.split('/').count(),
   }
 
-  neighbors = Neighbors.new("{name},{beside}".split(',').map(each => "{each}"), parents)
+  neighbors = neighbors_of("{name},{beside}".split(',').map(each => "{each}"), parents)
   verdict = judge(name, none, parents, neighbors, "-")
   verdict.new_name else if verdict.is_doubtful { "doubtful" } else { "unchanged" }
 }
