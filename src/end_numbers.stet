@@ -71,7 +71,7 @@ pub fn judge(
     and is_position
     and not end.is_version()
     and not end.is_in_series(neighbors)
-    and not parents.any_title(title => titles.has_end_number(title, end.before, end.digits))
+    and not titles.has_end_number(parents, end.before, end.digits)
 
   will_match = follows or new_digits == end.digits
   Verdict {

@@ -349,6 +349,6 @@ fn find_positions(course: Course, outline: Outline, matching: Matching) -> List<
 // The outline's title shows whether a number is a position. In `12 Factors <- 12-Factor`, it isn't.
 fn position_under_title(entry: NumberedNode, name: Str, title: Str) -> Prefix? {
   if title == entry.title { return entry.prefix }
-  is_in_title = titles.takes_in_number(title, entry.prefix.digits(), entry.title)
+  is_in_title = titles.was_number_in_title(title, entry.prefix.digits(), entry.title)
   if entry.is_doubtful or title == name or is_in_title { none } else { entry.prefix }
 }

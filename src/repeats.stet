@@ -1,6 +1,6 @@
 // Renames a file that repeats its parents' numbers, such as 02-Data/03-Maps/02-03-slides.pdf.
 import ./names { Prefix, punctuation }
-import ./titles { plain_words }
+import ./titles
 import ./verdicts { Neighbors, Parents, Verdict }
 
 // One of the numbers that a name starts with, and the text on each side of it.
@@ -106,7 +106,7 @@ fn are_positions(
   separator: Str,
 ) -> Bool {
   last = leads[count - 1]
-  if parents.old_titles.any(title => starts_like(last.after, title)) {
+  if titles.comes_after_number(parents, last.after) {
     true
   } else if count < 3 and leads.get(2) is some(third) and third.prefix.is_year() {
     false  // It may be a date, as in 02-03-2024.
@@ -126,9 +126,7 @@ fn Lead.may_be_amount(self, separator: Str) -> Bool {
 }
 
 fn Lead.is_in_title(self, parents: Parents) -> Bool {
-  digits = @prefix.digits()
-  parents.any_title(title => titles.has_leading_number(title, digits, @after))
-    or parents.old_titles.any(title => titles.has_opening_number(title, digits, @after))
+  titles.has_leading_number(parents, @prefix.digits(), @after)
 }
 
 // How many of the leading numbers are taken to be positions.
@@ -138,13 +136,6 @@ fn count_repeated(leads: [Lead], parents: Parents, neighbors: Neighbors<Prefix>)
 
   // In lesson 01 of chapter 01, the file 01-01 is the lesson's first part if 01-02 is beside it.
   counts.last_where(count => not leads[count - 1].is_in_series(neighbors)) else counts.last() else 0
-}
-
-// Compares the first two words, so that 10_minute_answers starts like 10-Minute Drills.
-fn starts_like(text: Str, title: Str) -> Bool {
-  title_words = plain_words(title)
-  start = title_words.first_items(2)
-  not start.is_empty() and plain_words(text).first_items(start.size) == start
 }
 
 // What takes the place of `count` repeated numbers. A name that had every level's number gets every
