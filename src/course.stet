@@ -220,6 +220,16 @@ pub fn Course.numbered_in(self, folder: NodeId) -> List<NumberedNode> {
   found
 }
 
+// Those of them that aren't in doubt.
+pub fn Course.lessons_in(self, folder: NodeId) -> List<NumberedNode> {
+  without_doubtful(@numbered_in(folder))
+}
+
+pub fn without_doubtful(take numbered: List<NumberedNode>) -> List<NumberedNode> {
+  numbered.retain(each => not each.is_doubtful)
+  numbered
+}
+
 // The folders in this one whose first number seems to be its own, as in 02-Data/02-01-Lists. One
 // alone may be a lesson whose title starts with a number.
 fn Course.repeating_in(self, folder: NodeId) -> Set<NodeId> {

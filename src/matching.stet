@@ -1,5 +1,5 @@
 // Works out which folder or file each line of an outline is about.
-import ./course { Course, NodeId, NumberedNode, join_path, top }
+import ./course { Course, NodeId, NumberedNode, join_path, top, without_doubtful }
 import ./names { Prefix }
 import ./outline { ItemId, Outline, root }
 
@@ -78,23 +78,23 @@ fn pair_all(course: Course, outline: Outline, staying: Set<ItemId>) -> Matching 
   matching
 }
 
-fn Matching.pair(edit self, item: ItemId, entry: NodeId) {
-  require @node_of[item] is none, @item_of[entry] is none
+fn Matching.pair(edit self, item: ItemId, node_id: NodeId) {
+  require @node_of[item] is none, @item_of[node_id] is none
 
-  @node_of[item] = entry
-  @item_of[entry] = item
+  @node_of[item] = node_id
+  @item_of[node_id] = item
 }
 
 fn Matching.pair_by_path(edit self, course: Course, outline: Outline) {
   for id, item in outline.items {
     :path(path) = item.origin else continue
-    entry = course.node_at(path) else {
+    node_id = course.node_at(path) else {
       if course.extensions.is_empty() { fail Mismatch.no_such_folder(item.line_number, path) }
       fail Mismatch.no_such_lesson(item.line_number, path)
     }
 
-    if @item_of[entry] is not none { fail Mismatch.used_twice(item.line_number, path) }
-    @pair(id, entry)
+    if @item_of[node_id] is not none { fail Mismatch.used_twice(item.line_number, path) }
+    @pair(id, node_id)
   }
 }
 
@@ -110,8 +110,8 @@ fn Matching.pair_in_chapters(edit self, course: Course, outline: Outline) -> Boo
 
     // Namesakes are paired in order, but only if there are as many lines as folders.
     for title, items in wanted {
-      if found.get(title) is some(entries) and entries.size == items.size {
-        for at, item in items { @pair(item, entries[at]) }
+      if found.get(title) is some(node_ids) and node_ids.size == items.size {
+        for at, item in items { @pair(item, node_ids[at]) }
         has_paired = true
       }
     }
@@ -128,7 +128,7 @@ fn Matching.candidates_in(
   wanted: Map<Text, List<ItemId>>,
   left: TitlesLeft,
 ) -> Map<Text, List<NodeId>> {
-  var found = by_title(course, @unlisted_in(course, chapter), wanted, left)
+  var found = candidates_among(course, @unlisted_in(course, chapter), wanted, left)
   for id in course.nodes[chapter].children {
     node = course.nodes[id]
     is_free = course.stem(id) is not none and course.numbered(id) is none and @item_of[id] is none
@@ -145,15 +145,15 @@ fn Matching.pair_moved(edit self, course: Course, outline: Outline, staying: Set
   wanted = @unpaired_by_title(outline, outline.ids())
 
   // A folder in doubt is only fetched from another chapter by its whole name.
-  movable = @unlisted(course).filter(entry => {
-    not entry.is_doubtful or wanted.has(course.nodes[entry.id].name)
+  movable = @unlisted(course).filter(numbered => {
+    not numbered.is_doubtful or wanted.has(course.nodes[numbered.id].name)
   })
 
-  found = by_title(course, movable, wanted, @titles_left(course, outline))
+  found = candidates_among(course, movable, wanted, @titles_left(course, outline))
   var has_paired = false
   for title, items in wanted {
-    if items is [item] and not staying.has(item) and found.get(title) is some([entry]) {
-      @pair(item, entry)
+    if items is [item] and not staying.has(item) and found.get(title) is some([node_id]) {
+      @pair(item, node_id)
       has_paired = true
     }
   }
@@ -170,9 +170,9 @@ fn Matching.arrivals(
 ) -> List<(ItemId, NodeId)> {
   among.filter_map(id => {
     item = outline.items[id]
-    entry = try @node_of[id]
-    has_moved = @node_of[item.parent] != course.nodes[entry].parent
-    if item.origin is :by_title and has_moved { (id, entry) } else { none }
+    node_id = try @node_of[id]
+    has_moved = @node_of[item.parent] != course.nodes[node_id].parent
+    if item.origin is :by_title and has_moved { (id, node_id) } else { none }
   })
 }
 
@@ -189,15 +189,16 @@ fn Matching.swapped_lines(self, course: Course, outline: Outline) -> List<ItemId
     chapter = @node_of[parent] else continue
     arrivals = @arrivals(course, outline, chapter_line.children)
     if arrivals.is_empty() { continue }
-    own = course.numbered_in(chapter).filter(entry => {
-      @item_of[entry.id].map(line => outline.items[line].origin is :by_title) else true
+    own = course.lessons_in(chapter).filter(numbered => {
+      @item_of[numbered.id].map(line => outline.items[line].origin is :by_title) else true
     })
 
-    titles = Set.of(own.filter(entry => not entry.is_doubtful).map(entry => entry.title))
-    whole_names = Set.of(@unlisted_in(course, chapter).map(entry => course.nodes[entry.id].name))
-    for (id, entry) in arrivals {
+    titles = Set.of(own.map(numbered => numbered.title))
+    whole_names =
+      Set.of(@unlisted_in(course, chapter).map(numbered => course.nodes[numbered.id].name))
+    for (id, node_id) in arrivals {
       title = outline.items[id].title
-      if titles.has(title) or (title == course.nodes[entry].name and whole_names.has(title)) {
+      if titles.has(title) or (title == course.nodes[node_id].name and whole_names.has(title)) {
         swapped.push(id)
         unsure.add(id)
       }
@@ -233,9 +234,9 @@ fn Matching.check_files(self, course: Course, outline: Outline) {
 // Only its path or its whole name makes a lesson of a folder in doubt. Recap may be about
 // 2024-Recap, but may as well be new.
 fn Matching.check_doubtful_are_named(self, course: Course, outline: Outline) {
-  for (id, entry) in @doubtful_pairs(course) {
+  for (id, node_id) in @doubtful_pairs(course) {
     item = outline.items[id]
-    node = course.nodes[entry]
+    node = course.nodes[node_id]
     if item.origin is :by_title and item.title != node.name {
       fail Mismatch.ambiguous(item.line_number, [node.path])
     }
@@ -244,26 +245,29 @@ fn Matching.check_doubtful_are_named(self, course: Course, outline: Outline) {
 
 fn Matching.check_rest_are_new(self, course: Course, outline: Outline) {
   wanted = @unpaired_by_title(outline, outline.ids())
-  found = by_title(course, @unlisted(course), wanted, @titles_left(course, outline))
+  found = candidates_among(course, @unlisted(course), wanted, @titles_left(course, outline))
   for title, items in wanted {
     for id in items {
       item = outline.items[id]
-      if found.get(title) is some(entries) {
-        fail Mismatch.ambiguous(item.line_number, entries.map(entry => course.nodes[entry].path))
+      if found.get(title) is some(node_ids) {
+        fail Mismatch.ambiguous(
+          item.line_number,
+          node_ids.map(node_id => course.nodes[node_id].path),
+        )
       }
 
       chapter = @node_of[item.parent] else continue
 
       // The folder 10-Tips went to the line Tips, though this line has its whole name.
       path = join_path(course.nodes[chapter].path, title)
-      if course.node_at(path) is some(entry)
-          and @item_of[entry] is some(rival)
+      if course.node_at(path) is some(node_id)
+          and @item_of[node_id] is some(rival)
           and outline.items[rival].origin is :by_title {
         fail Mismatch.ambiguous(item.line_number, [path])
       }
 
-      if @look_alike(course, chapter, title) is some(entry) {
-        fail Mismatch.other_separator(item.line_number, course.nodes[entry].path)
+      if @look_alike(course, chapter, title) is some(node_id) {
+        fail Mismatch.other_separator(item.line_number, course.nodes[node_id].path)
       }
     }
   }
@@ -288,11 +292,11 @@ fn Matching.check_rest_are_folders(self, course: Course, outline: Outline) {
 fn Matching.check_no_namesake_is_left(self, course: Course, outline: Outline) {
   arrivals = @arrivals(course, outline, outline.ids())
   if arrivals.is_empty() { return }
-  left = @unlisted(course).filter(entry => not entry.is_doubtful).group_by(entry => entry.title)
-  for (id, entry) in arrivals {
+  left = @unlisted_lessons(course).group_by(numbered => numbered.title)
+  for (id, node_id) in arrivals {
     item = outline.items[id]
     namesakes = left.get(item.title) else continue
-    path = course.nodes[entry].path
+    path = course.nodes[node_id].path
     paths = namesakes.map(namesake => course.nodes[namesake.id].path)
     if not paths.all(other => other.starts_with("{path}/")) {
       fail Mismatch.ambiguous(item.line_number, [path] + paths)
@@ -333,14 +337,14 @@ fn Matching.unpaired_by_title(self, outline: Outline, among: [ItemId]) -> Map<Te
 // lessons.
 pub fn Matching.doubtful_pairs(self, course: Course) -> List<(ItemId, NodeId)> {
   @node_of
-    .filter_map(entry => entry)
-    .flat_map(parent => course.numbered_in(parent).filter(entry => entry.is_doubtful))
-    .filter_map(entry => @item_of[entry.id].map(item => (item, entry.id)))
+    .filter_map(id => id)
+    .flat_map(parent => course.numbered_in(parent).filter(numbered => numbered.is_doubtful))
+    .filter_map(numbered => @item_of[numbered.id].map(item => (item, numbered.id)))
 }
 
 // The numbered folders and lesson files directly inside this one that no line is about.
 pub fn Matching.unlisted_in(self, course: Course, parent: NodeId) -> List<NumberedNode> {
-  course.numbered_in(parent).filter(entry => @item_of[entry.id] is none)
+  course.numbered_in(parent).filter(numbered => @item_of[numbered.id] is none)
 }
 
 // The same at any depth, apart from those inside a lesson's materials, as in code/01-setup.
@@ -348,43 +352,50 @@ fn Matching.unlisted(self, course: Course) -> List<NumberedNode> {
   var found = List<NumberedNode>(), is_lesson = @item_of.map(item => item is not none)
   for id in 0..course.nodes.size {
     if not is_lesson[id] { continue }
-    for entry in @unlisted_in(course, id) {
-      is_lesson[entry.id] = not entry.is_doubtful
-      found.push(entry)
+    for numbered in @unlisted_in(course, id) {
+      is_lesson[numbered.id] = not numbered.is_doubtful
+      found.push(numbered)
     }
   }
 
   found
 }
 
+fn Matching.unlisted_lessons(self, course: Course) -> List<NumberedNode> {
+  without_doubtful(@unlisted(course))
+}
+
 // The titles that aren't paired yet, anywhere in the course or the outline.
 data TitlesLeft { of_lessons: Set<Text>, of_lines: Set<Text> }
 
 fn Matching.titles_left(self, course: Course, outline: Outline) -> TitlesLeft {
-  lessons = @unlisted(course).filter(entry => not entry.is_doubtful)
+  lessons = @unlisted_lessons(course)
   TitlesLeft {
     of_lessons: Set.of(lessons.map(lesson => lesson.title)),
     of_lines: Set.of(@unpaired_by_title(outline, outline.ids()).keys()),
   }
 }
 
-// If the outline asks for a folder's whole name, as in 12-Factor App, then that's its title. But a
-// lesson and a line with the same title are kept for each other, wherever they are.
-fn by_title(
+// These folders and files, by the title of the line that could take each.
+fn candidates_among(
   course: Course,
-  entries: [NumberedNode],
+  unlisted: [NumberedNode],
   wanted: Map<Text, List<ItemId>>,
   left: TitlesLeft,
 ) -> Map<Text, List<NodeId>> {
   var found = Map<Text, List<NodeId>>()
-  for entry in entries {
-    name = course.nodes[entry.id].name
-    title = if wanted.has(name) { name } else { entry.title }
-    has_own_line = not entry.is_doubtful and left.of_lines.has(entry.title)
-    if not has_own_line and not left.of_lessons.has(title) {
-      found.get_or_insert(title, []).push(entry.id)
-    } else if not entry.is_doubtful {
-      found.get_or_insert(entry.title, []).push(entry.id)
+  for numbered in unlisted {
+    // If the outline asks for a whole name, as in 12-Factor App, then that's its title.
+    name = course.nodes[numbered.id].name
+    asked = if wanted.has(name) { name } else { numbered.title }
+
+    // But a lesson and a line with the same title are kept for each other, wherever they are.
+    is_line_reserved = left.of_lessons.has(asked)
+    if numbered.is_doubtful {
+      if not is_line_reserved { found.get_or_insert(asked, []).push(numbered.id) }
+    } else {
+      keeps_title = is_line_reserved or left.of_lines.has(numbered.title)
+      found.get_or_insert(if keeps_title { numbered.title } else { asked }, []).push(numbered.id)
     }
   }
 
