@@ -1,3 +1,5 @@
+import ./course { NumberedNode, top }
+
 // The folder that each line is about, in a course that has these folders.
 fn folders(listing: Str, text: Str) -> Text {
   course = Course.new(listing.words().map(path => "{path}/"), "-")

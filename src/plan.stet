@@ -81,7 +81,7 @@ pub fn Plan.new(
 
   (moves, changed_paths) = outcome.changes()
   Plan {
-    is_needed: not moves.is_empty() or not matching.doubtful_pairs(course).is_empty(),
+    is_needed: not moves.is_empty() or matching.settles_doubt,
     moves,
     changed_paths,
     left_alone: outcome.left_alone(),
