@@ -16,8 +16,22 @@ import ./plan { Move, Plan }
 
 const records = ".makeroom"
 const pending = ".makeroom/pending"
-const gathering = ".makeroom/pending/gathering.json"
-const placing = ".makeroom/pending/placing.json"
+const gathering = "{pending}/{SavedFile.journal.file_name}"
+const placing = "{pending}/placing.json"
+
+// What a change saves in `pending`, in this order. That folder then becomes the change's record.
+table SavedFile | file_name: Str {
+  path_table    | "paths.csv"
+  settled       | "settled.json"
+  outline       | "outline.txt"
+  journal       | "gathering.json"
+}
+
+fn SavedFile.path_in(self, record: Str) -> Text { "{record}/{@file_name}" }
+
+pub fn table_in(record: Str) -> Text { SavedFile.path_table.path_in(record) }
+
+pub fn removed_in(record: Str) -> Text { "{record}/removed" }
 
 data Journal { moves: List<Move> }
 
@@ -72,7 +86,7 @@ pub fn latest_record(folder: io.Folder) -> Text? {
 
 pub fn was_last_applied(folder: io.Folder, outline_text: Str) -> Bool {
   record = latest_record(folder) else return false
-  saved = folder.read("{record}/outline.txt") catch io.Error { reason: :missing, .. } {
+  saved = folder.read(SavedFile.outline.path_in(record)) catch io.Error { reason: :missing, .. } {
     return false
   }
 
@@ -82,7 +96,7 @@ pub fn was_last_applied(folder: io.Folder, outline_text: Str) -> Bool {
 // A record from an earlier version of this program has settled nothing.
 pub fn last_settled(folder: io.Folder) -> Settled {
   record = latest_record(folder) else return Settled {}
-  path = "{record}/settled.json"
+  path = SavedFile.settled.path_in(record)
   if folder.exists(path) { read_saved<Settled>(folder, path) } else { Settled {} }
 }
 
@@ -100,10 +114,15 @@ fn prepare(folder: io.Folder, journal: Journal, plan: Plan, outline_text: Str) {
     if move.new_path is none { folder.make_folders(parent_of(slots[index])) }
   }
 
-  folder.save_new("{pending}/paths.csv", plan.path_table())
-  folder.save_new("{pending}/settled.json", json.encode(plan.settled))
-  folder.save_new("{pending}/outline.txt", outline_text)
-  folder.save_new(gathering, json.encode(journal))
+  for file in SavedFile.all {
+    path = file.path_in(pending)
+    match file {
+      :path_table => folder.save_new(path, plan.path_table())
+      :settled => folder.save_new(path, json.encode(plan.settled))
+      :outline => folder.save_new(path, outline_text)
+      :journal => folder.save_new(path, json.encode(journal))
+    }
+  }
 }
 
 type Slot = Text where it.starts_with("{pending}/moving/") or it.starts_with("{pending}/removed/")
@@ -114,7 +133,7 @@ fn Journal.slots(self) -> List<Slot> {
   for index, move in @moves {
     if move.removed_path() is some(path) {
       first = firsts.get_or_insert(move.lesson else path, index)
-      slots.push("{pending}/removed/{first}/{name_of(path)}")
+      slots.push("{removed_in(pending)}/{first}/{name_of(path)}")
     } else {
       slots.push("{pending}/moving/{index}")
     }
@@ -212,10 +231,10 @@ fn read_saved<T: Json + Owned>(folder: io.Folder, path: Str) -> T {
 
 // Whether it's the journal, a file that `prepare` saves, or what an interrupted save of one leaves.
 fn is_own_file(name: Str) -> Bool {
-  name == "placing.json"
-    or ["paths.csv", "settled.json", "outline.txt", "gathering.json"].any(saved => {
-      name == saved or (name.starts_with(".{saved}.") and file_trees.is_unfinished(name))
-    })
+  name == "placing.json" or SavedFile.all.any(file => {
+    saved = file.file_name
+    name == saved or (name.starts_with(".{saved}.") and file_trees.is_unfinished(name))
+  })
 }
 
 pub data StrayFiles { paths: List<Text> }

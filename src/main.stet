@@ -175,9 +175,9 @@ fn apply(path: Path, outline_path: Path, consent: Consent, options: Options) -> 
   if plan.is_needed { carry_out_or_roll_back(folder, plan, outline_text) }
 
   if journal.latest_record(folder) is some(record) {
-    tell("the table of the latest change is in {folder.name_of("{record}/paths.csv")}")
+    tell("the table of the latest change is in {folder.name_of(journal.table_in(record))}")
     if not removed.is_empty() {
-      tell("what was removed is in {folder.name_of("{record}/removed")}")
+      tell("what was removed is in {folder.name_of(journal.removed_in(record))}")
     }
   }
 
