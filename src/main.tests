@@ -7,24 +7,23 @@ import server/scenarios {
 }
 import system
 
-// Runs a test's commands on a machine that has a small course in c/.
-fn with_course(scene: fn()) {
-  scenarios.run(
-    main,
-    autostart: false,
-    files: [
-      ("c/01-Basics/01-Hello/01-01-slides.pdf", "hello"),
-      ("c/01-Basics/02-Loops/01-02-slides.pdf", "loops"),
-      ("c/02-Data/01-Lists/notes.txt", "lists"),
-      ("c/02-Data/05-Maps/notes.txt", "maps"),
-      ("c/.git/01-Hidden/HEAD", "hidden"),
-    ],
-    scene,
-  )
+// Runs a test's commands on a machine whose disk starts empty.
+fn on_machine(scene: fn()) { scenarios.run(main, autostart: false, scene) }
+
+// Makes these files, whose paths have spaces between them, in the folder. Each holds that path.
+fn write_files(folder: Str, paths: Str) {
+  for path in paths.words() { write_file("{folder}/{path}", path) }
+}
+
+fn write_small_course() {
+  write_files("c/01-Basics", "01-Hello/01-01-slides.pdf 02-Loops/01-02-slides.pdf")
+  write_files("c/02-Data", "01-Lists/notes.txt 05-Maps/notes.txt")
+  write_files("c/.git", "01-Hidden/HEAD")
 }
 
 test "outline prints the course" with scenarios {
-  with_course(() => {
+  on_machine(() => {
+    write_small_course()
     expect run_command("outline c")
       == CommandResult { stdout: "Basics\n  Hello\n  Loops\nData\n  Lists\n  Maps\n" }
     expect run_command("outline x")
@@ -33,7 +32,7 @@ test "outline prints the course" with scenarios {
 }
 
 test "a course may have another separator" with scenarios {
-  with_course(() => {
+  on_machine(() => {
     write_file("d/1. 1.5 Volts/a", "")
     expect run_command("outline d -s '. '") == CommandResult { stdout: "1.5 Volts\n" }
     expect run_command("outline d").stderr.contains("no folder is numbered with --separator")
@@ -43,10 +42,11 @@ test "a course may have another separator" with scenarios {
 
 test "outline gives paths for namesakes, quotes odd titles, and looks only in lessons"
     with scenarios {
-  with_course(() => {
-    for name in ["01-Quiz", "02-#1 Tip", "05-Quiz"] { write_chapter("01-Basics/{name}", "a.txt") }
-    write_chapter(".git/01-Hidden", "a.txt")
-    write_chapter("3D Models/01-Cube", "a.txt")
+  on_machine(() => {
+    write_files("d/01-Basics", "01-Quiz/a.txt 05-Quiz/a.txt")
+    write_files("d/01-Basics/02-#1 Tip", "a.txt")
+    write_files("d/.git", "01-Hidden/a.txt")
+    write_files("d/3D Models", "01-Cube/a.txt")
     expect run_command("outline d") == CommandResult {
       stdout: "Basics\n  Quiz <- 01-Basics/01-Quiz\n  \"#1 Tip\"\n  Quiz <- 01-Basics/05-Quiz\n",
     }
@@ -56,9 +56,9 @@ test "outline gives paths for namesakes, quotes odd titles, and looks only in le
 const header = "change,old path,new path\n"
 
 test "new lessons get the course's separator, and go on counting in tens" with scenarios {
-  with_course(() => {
-    write_chapter("10. Intro", "a.txt")
-    write_chapter("20. 1.5 Volts", "a.txt")
+  on_machine(() => {
+    write_files("d/10. Intro", "a.txt")
+    write_files("d/20. 1.5 Volts", "a.txt")
     write_file("o", "# Spring\nIntro\n\"#1 Tip\"\n1.5 Volts\n+ Intro\n")
     expect run_command("plan d o -s '. '")
       == CommandResult { stdout: "{header}added,,15. #1 Tip\nadded,,30. Intro\n" }
@@ -66,9 +66,10 @@ test "new lessons get the course's separator, and go on counting in tens" with s
 }
 
 test "a file follows its lesson's number, but not in a date or a subfolder" with scenarios {
-  with_course(() => {
-    write_chapter("03-Loops", "03-15-2024.pdf 03-notes.pdf images/03.png")
-    write_course("d/04-A/a.txt d/05-B/a.txt", "A\nB\nLoops\n")
+  on_machine(() => {
+    write_files("d/03-Loops", "03-15-2024.pdf 03-notes.pdf images/03.png")
+    write_files("d", "04-A/a.txt 05-B/a.txt")
+    write_file("o", "A\nB\nLoops\n")
     expect run_command("plan d o") == CommandResult {
       stdout: """
         change,old path,new path
@@ -85,8 +86,9 @@ test "a file follows its lesson's number, but not in a date or a subfolder" with
 }
 
 test "apply refuses to give two files one path" with scenarios {
-  with_course(() => {
-    write_course("d/01-A/01-x.txt d/01-A/06-x.txt d/04-B/a.txt d/05-C/a.txt", "B\nC\nA\n")
+  on_machine(() => {
+    write_files("d", "01-A/01-x.txt 01-A/06-x.txt 04-B/a.txt 05-C/a.txt")
+    write_file("o", "B\nC\nA\n")
     expect run_command("apply d o") == CommandResult {
       exit_code: 1,
       stderr: "makeroom: two things would have the path 06-A/06-x.txt\n",
@@ -95,7 +97,8 @@ test "apply refuses to give two files one path" with scenarios {
 }
 
 test "plan prints the table, and changes nothing" with scenarios {
-  with_course(() => {
+  on_machine(() => {
+    write_small_course()
     before = run_command("outline c")
     write_file("o", "Basics\n  Hello\n  Loops\nData\n  Lists\n  Sets\n  Maps\n")
     expect run_command("plan c o") == CommandResult { stdout: "{header}added,,02-Data/03-Sets\n" }
@@ -104,7 +107,8 @@ test "plan prints the table, and changes nothing" with scenarios {
 }
 
 test "a mistake in the outline is reported with its line" with scenarios {
-  with_course(() => {
+  on_machine(() => {
+    write_small_course()
     write_file("o", "Basics\nText <- 03-Text\n")
     expect run_command("plan c o") == CommandResult {
       exit_code: 1,
@@ -114,7 +118,7 @@ test "a mistake in the outline is reported with its line" with scenarios {
 }
 
 test "padding widens to save a number only on request" with scenarios {
-  with_course(() => {
+  on_machine(() => {
     write_file("d/5-A/.keep", "")
     write_file("d/9-B/.keep", "")
     write_file("o", "A\nB\nC")
@@ -127,7 +131,8 @@ test "padding widens to save a number only on request" with scenarios {
 const reordered = "Basics\n  Hello\nData\n  Lists\n  Loops\n  Sets\n"
 
 test "apply inserts, moves and removes, but only removes on request" with scenarios {
-  with_course(() => {
+  on_machine(() => {
+    write_small_course()
     write_file("o", reordered)
     expect run_command("apply c o") == CommandResult {
       exit_code: 1,
@@ -147,14 +152,15 @@ test "apply inserts, moves and removes, but only removes on request" with scenar
 
       """
     expect run_command("outline c").stdout == "# The course after change 1.\n{reordered}"
-    expect read_file("c/02-Data/02-Loops/02-02-slides.pdf") == "loops"
-    expect read_file("c/.makeroom/1/removed/2/05-Maps/notes.txt") == "maps"
+    expect read_file("c/02-Data/02-Loops/02-02-slides.pdf") == "02-Loops/01-02-slides.pdf"
+    expect read_file("c/.makeroom/1/removed/2/05-Maps/notes.txt") == "05-Maps/notes.txt"
     expect read_file("c/.makeroom/1/paths.csv") == applied.stdout
   })
 }
 
 test "a course can't be read until an interrupted change is rolled back" with scenarios {
-  with_course(() => {
+  on_machine(() => {
+    write_small_course()
     before = run_command("outline c")
     write_file("c/.makeroom/pending/paths.csv", "")
     expect run_command("outline c").stderr.contains("Run recover")
@@ -166,13 +172,15 @@ test "a course can't be read until an interrupted change is rolled back" with sc
 test "a file that's put beside the journal is named and kept, and the lessons are put back"
     with scenarios {
   command = each("recover d", "apply d o")
-  with_course(() => {
+  on_machine(() => {
     pending = "d/.makeroom/pending"
-    write_course("{pending}/moving/0/a.txt {pending}/lesson.txt", "A\nB\n")
+    write_files(pending, "moving/0/a.txt lesson.txt")
+    write_file("o", "A\nB\n")
     write_file("{pending}/gathering.json", `{"moves":[{"old_path":"01-A","new_path":"02-A"}]}`)
     for _ in 0..2 {
       stopped = run_command(command)
-      expect read_file("{pending}/lesson.txt") == "x" and read_file("d/01-A/a.txt") == "x"
+      expect read_file("{pending}/lesson.txt") == "lesson.txt"
+      expect read_file("d/01-A/a.txt") == "moving/0/a.txt"
       expect stopped.exit_code == 1 and stopped.stdout == ""
       expect stopped.stderr.contains("{pending}/lesson.txt")
     }
@@ -189,7 +197,8 @@ test "a file that's put beside the journal is named and kept, and the lessons ar
 }
 
 test "whatever fails, the course is the old one or the new one" with scenarios {
-  with_course(() => {
+  on_machine(() => {
+    write_small_course()
     write_file("o", reordered)
     write_file("empty", "")  // Its plan lists every path.
     check_all_or_nothing("apply c o --remove", reads: ["recover c", "plan c empty"])
@@ -199,7 +208,8 @@ test "whatever fails, the course is the old one or the new one" with scenarios {
 test "two commands at once act as if one ran after the other" with scenarios {
   set_time_limit(120s)
   second = each("apply c other --remove", "outline c", "recover c")
-  with_course(() => {
+  on_machine(() => {
+    write_small_course()
     write_file("o", reordered)
     write_file("other", "Data\n  Maps\n  Hello\n")
     check_concurrent("apply c o --remove", second)
@@ -208,7 +218,7 @@ test "two commands at once act as if one ran after the other" with scenarios {
 
 test "applying an outline again changes nothing, though its paths now mean other folders"
     with scenarios {
-  with_course(() => {
+  on_machine(() => {
     write_file("d/01-A/01-Quiz/q", "from A")
     write_file("d/02-B/01-Quiz/q", "from B")
     write_file("o", "A\n Quiz <- 02-B/01-Quiz\nB\n Quiz <- 01-A/01-Quiz\n+ C\n")
@@ -224,8 +234,9 @@ test "applying an outline again changes nothing, though its paths now mean other
 }
 
 test "an outline that removes, retitles and adds is only carried out once" with scenarios {
-  with_course(() => {
-    write_course("d/01-A/a.txt d/02-B/b.txt d/03-C/c.txt", "A\nD <- 03-C\n+ Quiz\n")
+  on_machine(() => {
+    write_files("d", "01-A/a.txt 02-B/b.txt 03-C/c.txt")
+    write_file("o", "A\nD <- 03-C\n+ Quiz\n")
     refused = run_command("apply d o")
     expect refused.exit_code == 1 and refused.stdout == "" and refused.stderr.contains("--remove")
 
@@ -256,13 +267,13 @@ fn trade_lines(first: Int, second: Int) {
 }
 
 test "namesakes that have traded places can trade back" with scenarios {
-  with_course(() => {
-    for name in ["00-A", "01-Quiz", "02-Quiz", "03-B"] { write_file("d/{name}/f", name) }
+  on_machine(() => {
+    write_files("d", "00-A/f 01-Quiz/f 02-Quiz/f 03-B/f")
     write_file("d/03-B/g", "This makes B the one that keeps its number.")
     trade_lines(1, 2)
-    expect read_file("d/01-Quiz/f") == "02-Quiz"
+    expect read_file("d/01-Quiz/f") == "02-Quiz/f"
     trade_lines(1, 2)
-    expect read_file("d/01-Quiz/f") == "01-Quiz"
+    expect read_file("d/01-Quiz/f") == "01-Quiz/f"
   })
 }
 
@@ -278,8 +289,8 @@ fn lessons_titled(titles: [Text]) -> List<Text> {
 test "each outline that's printed and edited is followed, and only once" with scenarios {
   titles: List<Text> = if each(true, false) { ["Quiz", "Quiz"] } else { ["Quiz", "Test"] }
   trades = [each(true, false), each(true, false), true]
-  with_course(() => {
-    for name in ["00-A/f", "03-B/f", "03-B/g"] { write_file("d/{name}", "") }
+  on_machine(() => {
+    write_files("d", "00-A/f 03-B/f 03-B/g")
     var files: List<Text> = ["one", "two"]
     for at, title in titles { write_file("d/0{at + 1}-{title}/f", files[at]) }
 
@@ -302,22 +313,29 @@ test "each outline that's printed and edited is followed, and only once" with sc
 }
 
 test "an outline is applied again if the course was restored from a backup" with scenarios {
-  with_course(() => {
+  on_machine(() => {
     write_file("d/07-A/a", "")
     for path in ["o", "d/.makeroom/1/outline.txt"] { write_file(path, "B <- 07-A") }
     expect run_command("apply d o").stdout == "{header}moved,07-A,07-B\nmoved,07-A/a,07-B/a\n"
   })
 }
 
-// Makes a course of these folders in d/, applies the outline, and returns what `outline` lists.
-fn outline_after(folders: Str, wanted: Str) -> Text {
-  for folder in folders.words() { write_file("d/{folder}/.keep", "") }
+fn apply_outline(wanted: Str, options: Str) {
   write_file("o", wanted)
-  expect run_command("apply d o --remove").exit_code == 0
-  printed = run_command("outline d").stdout
+  expect run_command("apply d o --remove {options}").exit_code == 0
+}
+
+// What `outline` lists for d/ once it has been changed.
+fn printed_outline(options: Str) -> Text {
+  printed = run_command("outline d {options}").stdout
   (heading, some(rest)) = printed.cut('\n') else panic("there's a heading")
   expect heading.starts_with("# The course after change ")
   rest
+}
+
+fn outline_after(wanted: Str, options: Str = "") -> Text {
+  apply_outline(wanted, options)
+  printed_outline(options)
 }
 
 fn left_out(name: Str) -> Text {
@@ -325,10 +343,11 @@ fn left_out(name: Str) -> Text {
 }
 
 test "a lesson that's left alone in its chapter is still a lesson" with scenarios {
-  with_course(() => {
-    folders = "1-Basics/10-Hello 1-Basics/20-Loops 2-Data/10-Lists 2-Data/20-Maps"
+  on_machine(() => {
+    write_files("d/1-Basics", "10-Hello/.keep 20-Loops/.keep")
+    write_files("d/2-Data", "10-Lists/.keep 20-Maps/.keep")
     wanted = "Basics\n  Hello\n  Loops\n  Maps\nData\n  Lists\n"
-    expect outline_after(folders, wanted) == wanted
+    expect outline_after(wanted) == wanted
     expect read_file("d/.makeroom/1/paths.csv") == "{header}moved,2-Data/20-Maps,1-Basics/30-Maps\n"
 
     // It can be left out of an outline too, which a folder that's in doubt can't.
@@ -338,39 +357,46 @@ test "a lesson that's left alone in its chapter is still a lesson" with scenario
 }
 
 test "a lesson whose number looks like a year is still a lesson" with scenarios {
-  with_course(() => { expect outline_after("0010-A 2020-B", "B") == "B\n" })
+  on_machine(() => {
+    write_files("d", "0010-A/.keep 2020-B/.keep")
+    expect outline_after("B") == "B\n"
+  })
 }
 
 test "an outline that names a folder in doubt settles it, though nothing moves" with scenarios {
-  with_course(() => {
-    expect outline_after("1-A/10-X", "A\n  X <- 1-A/10-X") == "A\n  X\n"
+  on_machine(() => {
+    write_files("d", "1-A/10-X/.keep")
+    expect outline_after("A\n  X <- 1-A/10-X") == "A\n  X\n"
     expect read_file("d/.makeroom/1/paths.csv") == header
 
     // Now there's nothing to record.
-    expect outline_after("", "A\n X") == "A\n  X\n"
+    expect outline_after("A\n X") == "A\n  X\n"
     expect read_file("d/.makeroom/2/paths.csv") is none
   })
 }
 
 test "a title's number doesn't become a position when the count reaches it" with scenarios {
-  with_course(() => {
-    expect outline_after("10-A 20-B 4-Way", "A\nB\nC") == "A\nB\nC\n" + left_out("4-Way")
+  on_machine(() => {
+    write_files("d", "10-A/.keep 20-B/.keep 4-Way/.keep")
+    expect outline_after("A\nB\nC") == "A\nB\nC\n" + left_out("4-Way")
   })
 }
 
 test "a title's number doesn't become a position when the padded lessons go" with scenarios {
-  with_course(() => {
-    expect outline_after("01-A 02-B 50-C 007-Films", "C") == "C\n" + left_out("007-Films")
+  on_machine(() => {
+    write_files("d", "01-A/.keep 02-B/.keep 50-C/.keep 007-Films/.keep")
+    expect outline_after("C") == "C\n" + left_out("007-Films")
 
     // The next change hands that on.
-    expect outline_after("", "C\nD") == "C\nD\n" + left_out("007-Films")
+    expect outline_after("C\nD") == "C\nD\n" + left_out("007-Films")
   })
 }
 
 test "a file's number doesn't become a position when its lesson passes through it" with scenarios {
-  with_course(() => {
+  on_machine(() => {
     write_file("d/1-Testing/2-minute-timer.mp3", "")
-    _ = outline_after("0-A", "A\nB\nTesting")
+    write_files("d", "0-A/.keep")
+    _ = outline_after("A\nB\nTesting")
     expect read_file("d/2-Testing/2-minute-timer.mp3") == ""
 
     write_file("o", "A\nB\nC\nTesting")
@@ -381,7 +407,7 @@ test "a file's number doesn't become a position when its lesson passes through i
 }
 
 test "a damaged record is reported, and the folders are guessed at without one" with scenarios {
-  with_course(() => {
+  on_machine(() => {
     write_file("d/01-A/.keep", "")
     write_file("d/.makeroom/1/settled.json", "oops")
     expect run_command("outline d") == CommandResult {
@@ -394,16 +420,11 @@ test "a damaged record is reported, and the folders are guessed at without one" 
   })
 }
 
-// Makes these files, whose paths have spaces between them, and the outline o.
-fn write_course(paths: Str, wanted: Str) {
-  for path in paths.words() { write_file(path, "x") }
-  write_file("o", wanted)
-}
-
 test "a line with just the rest of a name in doubt is refused" with scenarios {
   command = each("plan d o", "apply d o")
-  with_course(() => {
-    write_course("d/01-Intro/a.md d/02-Loops/a.md d/2024-Recap/b.md", "Intro\nLoops\nRecap\n")
+  on_machine(() => {
+    write_files("d", "01-Intro/a.md 02-Loops/a.md 2024-Recap/b.md")
+    write_file("o", "Intro\nLoops\nRecap\n")
     expect run_command(command) == CommandResult {
       exit_code: 1,
       stderr: "makeroom: line 3: can't tell which lines with this title are about [\"2024-Recap\"]. "
@@ -416,11 +437,9 @@ test "a line with just the rest of a name in doubt is refused" with scenarios {
 }
 
 test "a folder in doubt that moves keeps its own lesson, and a namesake is removed" with scenarios {
-  with_course(() => {
-    write_course(
-      "d/01-Intro/a.txt d/02-Old/01-Quiz/old.txt d/2024-Recap/01-Quiz/keep.txt",
-      "Intro\n  2024-Recap\n    Quiz\nOld\n",
-    )
+  on_machine(() => {
+    write_files("d", "01-Intro/a.txt 02-Old/01-Quiz/old.txt 2024-Recap/01-Quiz/keep.txt")
+    write_file("o", "Intro\n  2024-Recap\n    Quiz\nOld\n")
 
     applied = run_command("apply d o --remove")
     expect applied.exit_code == 0
@@ -437,11 +456,9 @@ test "a folder in doubt that moves keeps its own lesson, and a namesake is remov
 }
 
 test "so does a plain folder whose chapter moves" with scenarios {
-  with_course(() => {
-    write_course(
-      "d/01-Data/Extras/01-Quiz/keep.txt d/02-Old/01-Quiz/old.txt",
-      "Part\n  Data\n    Extras\n      Quiz\n",
-    )
+  on_machine(() => {
+    write_files("d", "01-Data/Extras/01-Quiz/keep.txt 02-Old/01-Quiz/old.txt")
+    write_file("o", "Part\n  Data\n    Extras\n      Quiz\n")
 
     expect run_command("plan d o") == CommandResult {
       stdout: """
@@ -461,8 +478,9 @@ test "so does a plain folder whose chapter moves" with scenarios {
 }
 
 test "a lone lesson that's in doubt is named by its path" with scenarios {
-  with_course(() => {
-    write_course("d/1-Intro/a.md d/2-Data/10-Lists/b.md", "Intro\nData\n  Lists\n")
+  on_machine(() => {
+    write_files("d", "1-Intro/a.md 2-Data/10-Lists/b.md")
+    write_file("o", "Intro\nData\n  Lists\n")
     expect run_command("plan d o").exit_code == 1
     write_file("o", "Intro\nData\n  Lists <- 2-Data/10-Lists\n")
     expect run_command("plan d o") == CommandResult { stdout: header }
@@ -470,19 +488,17 @@ test "a lone lesson that's in doubt is named by its path" with scenarios {
 }
 
 test "a plain count with a gap keeps all of its lessons" with scenarios {
-  with_course(() => {
-    for name in "1-A 2-B 3-C 4-D 5-E 7-F 8-G 9-H 10-I 11-J 12-K".words() {
-      write_file("d/{name}/a.md", "x")
-    }
-
+  on_machine(() => {
+    write_files("d", "1-A/a.md 2-B/a.md 3-C/a.md 4-D/a.md 5-E/a.md")
+    write_files("d", "7-F/a.md 8-G/a.md 9-H/a.md 10-I/a.md 11-J/a.md 12-K/a.md")
     expect run_command("outline d") == CommandResult { stdout: "A\nB\nC\nD\nE\nF\nG\nH\nI\nJ\nK\n" }
   })
 }
 
 test "a count may widen, but two numbers in a row aren't a count" with scenarios {
-  with_course(() => {
-    for name in "8-A 9-B 10-C 11-D 404-page".words() { write_file("d/1-One/{name}/a.md", "x") }
-    for name in "9-Lives 10-E 20-F 30-G".words() { write_file("d/2-Two/{name}/a.md", "x") }
+  on_machine(() => {
+    write_files("d/1-One", "8-A/a.md 9-B/a.md 10-C/a.md 11-D/a.md 404-page/a.md")
+    write_files("d/2-Two", "9-Lives/a.md 10-E/a.md 20-F/a.md 30-G/a.md")
     expect run_command("outline d") == CommandResult {
       stdout: "One\n  A\n  B\n  C\n  D\n  {left_out("404-page")}Two\n  E\n  F\n  G\n  {left_out("9-Lives")}",
     }
@@ -490,10 +506,10 @@ test "a count may widen, but two numbers in a row aren't a count" with scenarios
 }
 
 test "folders that repeat their chapter's number are left as they are" with scenarios {
-  with_course(() => {
-    write_file("d/01-Intro/01-10 Tips/a.md", "x")
-    write_course("d/01-Intro/02-Setup/a.md d/01-Intro/03-Video.mp4", "")
-    write_course("d/02-Data/02-01-Lists/a.md d/02-Data/02-02-Maps/a.md", "")
+  on_machine(() => {
+    write_files("d/01-Intro/01-10 Tips", "a.md")
+    write_files("d/01-Intro", "02-Setup/a.md 03-Video.mp4")
+    write_files("d/02-Data", "02-01-Lists/a.md 02-02-Maps/a.md")
     stdout =
       "Intro\n  10 Tips\n  Setup\nData\n  {left_out("02-01-Lists")}  {left_out("02-02-Maps")}"
     expect run_command("outline d") == CommandResult { stdout }
@@ -513,11 +529,11 @@ fn needs_top_folder(file: Str) -> CommandResult {
 test "one chapter is refused if a file that moves repeats its number" with scenarios {
   command = each("plan", "apply")
   given = each("d/01-Basics", "d/01-Basics/", "d/01-Basics/.", "d/01-Basics/01-Hello/..")
-  with_course(() => {
-    for name in ["01-Hello/01-01", "02-Loops/01-02", "03-Functions/01-03"] {
-      write_file("d/01-Basics/{name}-slides.pdf", "x")
-    }
-
+  on_machine(() => {
+    write_files(
+      "d/01-Basics",
+      "01-Hello/01-01-slides.pdf 02-Loops/01-02-slides.pdf 03-Functions/01-03-slides.pdf",
+    )
     write_file("o", "Loops\nFunctions\nHello\n")
     expect run_command("{command} {given} o") == needs_top_folder("01-Hello/01-01-slides.pdf")
     expect run_command("outline {given}") == CommandResult { stdout: "Hello\nLoops\nFunctions\n" }
@@ -525,11 +541,9 @@ test "one chapter is refused if a file that moves repeats its number" with scena
 }
 
 test "so it is if that file would keep a name that's out of date" with scenarios {
-  with_course(() => {
-    write_course(
-      "d/02-Data/01-Lists/02-01-slides.pdf d/02-Data/02-Maps/a.md d/02-Data/03-Sets/a.md",
-      "Maps\nSets\nLists\n",
-    )
+  on_machine(() => {
+    write_files("d", "02-Data/01-Lists/02-01-slides.pdf 02-Data/02-Maps/a.md 02-Data/03-Sets/a.md")
+    write_file("o", "Maps\nSets\nLists\n")
 
     expect run_command("plan d/02-Data/ o") == needs_top_folder("01-Lists/02-01-slides.pdf")
     write_file("o", "Lists\nSets\nMaps\n")
@@ -538,11 +552,8 @@ test "so it is if that file would keep a name that's out of date" with scenarios
 }
 
 test "a course's top folder may have a number" with scenarios {
-  with_course(() => {
-    for path in ["01-Hello/01-01-slides.pdf", "02-Loops/a.md", "03-Functions/a.md"] {
-      write_file("101-Python/01-Basics/{path}", "x")
-    }
-
+  on_machine(() => {
+    write_files("101-Python/01-Basics", "01-Hello/01-01-slides.pdf 02-Loops/a.md 03-Functions/a.md")
     write_file("o", "Basics\n  Loops\n  Functions\n  Hello\n")
     expect run_command("plan 101-Python o") == CommandResult {
       stdout: header
@@ -565,8 +576,9 @@ fn link_warning(path: Str) -> Text {
 }
 
 test "a link is warned of if its target moves without it" with scenarios {
-  with_course(() => {
-    write_course("d/01-A/.keep d/02-B/.keep d/03-C/data.csv", "C\nA\nB\n")
+  on_machine(() => {
+    write_files("d", "01-A/.keep 02-B/.keep 03-C/data.csv")
+    write_file("o", "C\nA\nB\n")
     make_link("d/01-A/data", "../03-C/data.csv")
     make_link("d/03-C/latest", "data.csv")
     stdout = "{header}moved,03-C,00-C\nmoved,03-C/data.csv,00-C/data.csv\n"
@@ -584,7 +596,8 @@ test "a link is warned of if its target moves without it" with scenarios {
 
 // The links that `plan` warns of, among these, when C moves to the front and X into it.
 fn warned_links(links: [(Str, Str)]) -> Text {
-  write_course("d/01-A/01-X/f d/01-A/02-Y/f d/02-B/f d/03-C/f", "C\n X\nA\nB\n")
+  write_files("d", "01-A/01-X/f 01-A/02-Y/f 02-B/f 03-C/f")
+  write_file("o", "C\n X\nA\nB\n")
   for (path, target) in links { make_link("d/{path}", target) }
   planned = run_command("plan d o")
   expect planned.exit_code == 0
@@ -592,7 +605,7 @@ fn warned_links(links: [(Str, Str)]) -> Text {
 }
 
 test "a link's text is all that counts, so other links aren't followed" with scenarios {
-  with_course(() => {
+  on_machine(() => {
     links = [
       ("shared", "03-C"),
       ("02-B/through", "../shared/f"),
@@ -606,13 +619,13 @@ test "a link's text is all that counts, so other links aren't followed" with sce
 }
 
 test "a link that's renamed only breaks those that lead to it" with scenarios {
-  with_course(() => {
+  on_machine(() => {
     expect warned_links([("03-C/03-link", "f"), ("03-C/other", "03-link")]) == "03-C/other"
   })
 }
 
 test "a link out of the course only breaks at another depth" with scenarios {
-  with_course(() => {
+  on_machine(() => {
     links = [("01-A/01-X/out", "../../../x"), ("03-C/out", "../../x")]
     expect warned_links(links) == ""
     write_file("o", "A\nB\nC\nX\n")
@@ -621,15 +634,16 @@ test "a link out of the course only breaks at another depth" with scenarios {
 }
 
 test "a link that keeps its path in a new chapter doesn't keep the old one's files" with scenarios {
-  with_course(() => {
-    write_course("d/01-A/data d/01-A/01-X/f", "+ A\n X\n")
+  on_machine(() => {
+    write_files("d", "01-A/data 01-A/01-X/f")
+    write_file("o", "+ A\n X\n")
     make_link("d/01-A/01-X/up", "../data")
     expect run_command("plan d o").stderr == link_warning("01-A/01-X/up")
   })
 }
 
 test "absolute, hidden, removed and broken links get no warning" with scenarios {
-  with_course(() => {
+  on_machine(() => {
     links = [
       ("02-B/absolute", "/here/d/03-C/f"),
       ("02-B/.hidden", "../03-C/f"),
@@ -642,17 +656,14 @@ test "absolute, hidden, removed and broken links get no warning" with scenarios 
 
 // ## Lesson files
 
-// Makes these files, whose names have spaces between them, in a folder of d/.
-fn write_chapter(folder: Str, files: Str) {
-  for name in files.words() { write_file("d/{folder}/{name}", name) }
-}
+const with_files = "--files mp4,pdf"
 
 test "outline lists lesson files, but not their companions" with scenarios {
-  with_course(() => {
-    write_chapter("01-Basics", "01-Welcome.mp4 02-Install.mp4 02-Install.en.srt 02-Install.pdf")
-    write_chapter("01-Basics", "03-Lab/main.py 03-Lab.mp4 04-Quiz.pdf 2024-Recap.mp4 cover.pdf")
-    write_chapter("02-Data", "01-Lists.mp4 02-Maps.mp4")
-    write_chapter("03-Web", "03-01-Html.mp4")
+  on_machine(() => {
+    write_files("d/01-Basics", "01-Welcome.mp4 02-Install.mp4 02-Install.en.srt 02-Install.pdf")
+    write_files("d/01-Basics", "03-Lab/main.py 03-Lab.mp4 04-Quiz.pdf 2024-Recap.mp4 cover.pdf")
+    write_files("d/02-Data", "01-Lists.mp4 02-Maps.mp4")
+    write_files("d/03-Web", "03-01-Html.mp4")
     expect run_command("outline d --files mp4,pdf") == CommandResult {
       stdout: "Basics\n  Welcome.mp4\n  Install.mp4\n  Lab\n  Quiz.pdf\n  {left_out("2024-Recap.mp4")}"
         + "Data\n  Lists.mp4\n  Maps.mp4\nWeb\n  {left_out("03-01-Html.mp4")}",
@@ -664,7 +675,8 @@ test "outline lists lesson files, but not their companions" with scenarios {
 
 test "an extension is ASCII letters and digits" with scenarios {
   command = each("outline c", "plan c o", "apply c o")
-  with_course(() => {
+  on_machine(() => {
+    write_small_course()
     write_file("o", "Basics\n Hello\n Loops\nData\n Lists\n Maps\n")
     expect run_command("{command} --files 7z,MP4,7z").exit_code == 0
     for listed in ["", ",", "mp4,", ",mp4", "a,,b", ".mp4", "tar.gz", "a, b", "*", "é"] {
@@ -674,9 +686,9 @@ test "an extension is ASCII letters and digits" with scenarios {
 }
 
 test "a video that's added gets a number, and so do its companions" with scenarios {
-  with_course(() => {
-    write_chapter("01-Basics", "01-Welcome.mp4 02-Install.mp4 02-Install.en.srt 05-Quiz.pdf")
-    write_chapter("01-Basics", "03-Lab/01-03-notes.md 03-Lab.zip Vars.mp4 Vars.srt")
+  on_machine(() => {
+    write_files("d/01-Basics", "01-Welcome.mp4 02-Install.mp4 02-Install.en.srt 05-Quiz.pdf")
+    write_files("d/01-Basics", "03-Lab/01-03-notes.md 03-Lab.zip Vars.mp4 Vars.srt")
     wanted = "Basics\n  Welcome.mp4\n  Install.mp4\n  Vars.mp4\n  Lab\n  Quiz.pdf\n"
     write_file("o", wanted)
     expect run_command("apply d o --files mp4,pdf") == CommandResult {
@@ -698,9 +710,9 @@ test "a video that's added gets a number, and so do its companions" with scenari
 }
 
 test "in a tie, the lesson with more companions keeps its number" with scenarios {
-  with_course(() => {
-    write_chapter("01-One", "10-A.mp4 20-B.mp4 20-B.srt 30-C.mp4")
-    write_chapter("02-Two", "10-D.mp4 20-E.mp4 30-F.mp4 30-F.de.srt 30-F.en.srt 30-F.pdf")
+  on_machine(() => {
+    write_files("d/01-One", "10-A.mp4 20-B.mp4 20-B.srt 30-C.mp4")
+    write_files("d/02-Two", "10-D.mp4 20-E.mp4 30-F.mp4 30-F.de.srt 30-F.en.srt 30-F.pdf")
     write_file("o", "One\n  B.mp4\n  A.mp4\n  C.mp4\nTwo\n  F.mp4\n  D.mp4\n  E.mp4\n")
     stdout = """
       change,old path,new path
@@ -724,8 +736,8 @@ test "a line that misuses a file is refused by name, and nothing changes" with s
     ("Text.srt <- 01-Basics/02-Install.srt", "--files mp4,srt", "02-Install.srt"),
     ("Install.mp4", "", "02-Install.mp4. Give --files"),
   )
-  with_course(() => {
-    write_chapter("01-Basics", "01-Welcome.mp4 02-Install.mp4 02-Install.srt")
+  on_machine(() => {
+    write_files("d/01-Basics", "01-Welcome.mp4 02-Install.mp4 02-Install.srt")
     before = run_command("outline d --files mp4")
     write_file("o", "Basics\n  {line}\n  Welcome.mp4\n")
     refused = run_command("{command} d o {options}")
@@ -736,8 +748,9 @@ test "a line that misuses a file is refused by name, and nothing changes" with s
 
 test "a numbered file's line is refused alike, whatever other extensions are listed"
     with scenarios {
-  with_course(() => {
-    write_course("d/01-Intro.mp4 d/04-Quiz.pdf", "Intro.mp4\nQuiz.pdf\n")
+  on_machine(() => {
+    write_files("d", "01-Intro.mp4 04-Quiz.pdf")
+    write_file("o", "Intro.mp4\nQuiz.pdf\n")
     expect run_command("plan d o --files mp4") == CommandResult {
       exit_code: 1,
       stderr: "makeroom: line 2: this seems to be about the file 04-Quiz.pdf. Give --files with its "
@@ -748,10 +761,10 @@ test "a numbered file's line is refused alike, whatever other extensions are lis
 
 test "lesson files move between chapters, and a file that's left behind is warned of"
     with scenarios {
-  with_course(() => {
-    write_chapter("01-Basics", "01-Welcome.mp4 02-Install.mp4 02-Install.en.srt 02-exercise.zip")
-    write_chapter("01-Basics", "03-Old.mp4 03-Old.srt notes.md")
-    write_chapter("02-Data", "02-Maps.mp4")
+  on_machine(() => {
+    write_files("d/01-Basics", "01-Welcome.mp4 02-Install.mp4 02-Install.en.srt 02-exercise.zip")
+    write_files("d/01-Basics", "03-Old.mp4 03-Old.srt notes.md")
+    write_files("d/02-Data", "02-Maps.mp4")
     write_file(
       "o",
       "Basics\n  Welcome.mp4\nTools\n  Setup.mp4 <- 01-Basics/02-Install.mp4\nData\n  Maps.mp4\n",
@@ -779,8 +792,8 @@ test "lesson files move between chapters, and a file that's left behind is warne
 }
 
 test "a lesson and its companions are set aside in one folder, on request" with scenarios {
-  with_course(() => {
-    write_chapter("01-A", "01-X.en.srt 01-X.mp4 01-X.pdf 02-Lab/main.py 02-Lab.zip")
+  on_machine(() => {
+    write_files("d/01-A", "01-X.en.srt 01-X.mp4 01-X.pdf 02-Lab/main.py 02-Lab.zip")
     write_file("o", "A\n")
     expect run_command("apply d o --files mp4").exit_code == 1
     expect run_command("apply d o --files mp4 --remove").exit_code == 0
@@ -791,8 +804,8 @@ test "a lesson and its companions are set aside in one folder, on request" with 
 }
 
 test "whatever fails, no lesson is parted from its companions" with scenarios {
-  with_course(() => {
-    write_chapter("01-A", "01-X.mp4 01-X.srt 02-Y.mp4 02-Y.srt")
+  on_machine(() => {
+    write_files("d/01-A", "01-X.mp4 01-X.srt 02-Y.mp4 02-Y.srt")
     write_file("o", "A\nZ.mp4 <- 01-A/02-Y.mp4\n")
     write_file("empty", "")  // Its plan lists every path.
     check_all_or_nothing("apply d o --remove --files mp4", reads: [
@@ -802,60 +815,55 @@ test "whatever fails, no lesson is parted from its companions" with scenarios {
   })
 }
 
-// Applies the outline to d/ with these options, and returns what `outline --files mp4,pdf` lists.
-fn lessons_after(wanted: Str, options: Str = "--files mp4,pdf") -> Text {
-  write_file("o", wanted)
-  expect run_command("apply d o --remove {options}").exit_code == 0
-  run_command("outline d --files mp4,pdf").stdout.cut('\n').1 else panic("there's a heading")
-}
-
 test "a lesson file stays a lesson, and one in doubt stays so, whatever its neighbors do"
     with scenarios {
   options = each("--files mp4,pdf", "--files zip", "")
-  with_course(() => {
-    write_chapter("1-A", "10-X.mp4 20-Y.mp4 404-page.mp4")
-    write_chapter("2-B", "01-Y/f 2-Way.mp4")
+  on_machine(() => {
+    write_files("d/1-A", "10-X.mp4 20-Y.mp4 404-page.mp4")
+    write_files("d/2-B", "01-Y/f 2-Way.mp4")
     rest = "A\n  X.mp4\n  {left_out("404-page.mp4")}B\n  {left_out("2-Way.mp4")}"
-    expect lessons_after("A\n X.mp4\nB\n") == rest
+    expect outline_after("A\n X.mp4\nB\n", with_files) == rest
 
     // The next change hands that on, even if it has other options.
     kept = if options.contains("mp4") { " X.mp4\n" } else { "" }
-    expect lessons_after("A\n{kept}B\nC\n", options) == "{rest}C\n"
+    apply_outline("A\n{kept}B\nC\n", options)
+    expect printed_outline(with_files) == "{rest}C\n"
   })
 }
 
 test "naming a file in doubt settles it, and a lesson that's put beside it" with scenarios {
-  with_course(() => {
-    write_chapter("02-A", "02-10-Tips.pdf")
+  on_machine(() => {
+    write_files("d/02-A", "02-10-Tips.pdf")
     write_file("o", "A\n")
     expect run_command("plan d o --files pdf") == CommandResult {
       stdout: header,
       stderr: "makeroom: \"02-A/02-10-Tips.pdf\" keeps its name, since its number may not be a position\n",
     }
 
-    expect lessons_after("A\n 10-Tips.pdf <- 02-A/02-10-Tips.pdf") == "A\n  10-Tips.pdf\n"
+    expect outline_after("A\n 10-Tips.pdf <- 02-A/02-10-Tips.pdf", with_files)
+      == "A\n  10-Tips.pdf\n"
     expect read_file("d/.makeroom/1/paths.csv") == header
-    write_chapter("02-A", "02-10-Tips.mp4")
+    write_files("d/02-A", "02-10-Tips.mp4")
     expect run_command("outline d --files mp4,pdf").stdout.ends_with("A\n  10-Tips.mp4\n")
   })
 }
 
 test "a file doesn't become a lesson by following its parents' numbers" with scenarios {
-  with_course(() => {
-    write_chapter("01-A/02-B", "01_02-slides.pdf 01-02-video.mp4")
-    expect lessons_after("A\nB")
+  on_machine(() => {
+    write_files("d/01-A/02-B", "01_02-slides.pdf 01-02-video.mp4")
+    expect outline_after("A\nB", with_files)
       == "A\nB\n  {left_out("02-slides.pdf")}  {left_out("02-video.mp4")}"
   })
 }
 
 test "a lesson file keeps its number when its chapter is renumbered without the option"
     with scenarios {
-  with_course(() => {
-    write_chapter("1-A", "2-X.mp4 2-X.srt")
-    write_chapter("0-B", "f")
-    _ = lessons_after("B\nC\nA\n X.mp4\n")
+  on_machine(() => {
+    write_files("d/1-A", "2-X.mp4 2-X.srt")
+    write_files("d/0-B", "f")
+    _ = outline_after("B\nC\nA\n X.mp4\n", with_files)
     expect read_file("d/2-A/2-X.mp4") is not none
-    _ = lessons_after("B\nC\nD\nA\n", options: "")
+    _ = outline_after("B\nC\nD\nA\n")
     for name in ["2-X.mp4", "2-X.srt"] { expect read_file("d/3-A/{name}") == name }
   })
 }
@@ -864,12 +872,10 @@ test "a lesson file keeps its number when its chapter is renumbered without the 
 
 // Makes a course in d/ whose lesson Loops has these files, and an outline that takes it to 04.
 fn write_loops(files: Str) {
-  write_course(
-    "d/01-Hello/slides-01.pdf d/02-Types/a.txt d/05-Maps/slides-05.pdf",
-    "Hello\nTypes\nInput\nLoops\nMaps\n",
-  )
+  write_files("d", "01-Hello/slides-01.pdf 02-Types/a.txt 05-Maps/slides-05.pdf")
+  write_file("o", "Hello\nTypes\nInput\nLoops\nMaps\n")
 
-  write_chapter("03-Loops", files)
+  write_files("d/03-Loops", files)
 }
 
 fn kept_warning(path: Str) -> Text {
@@ -877,7 +883,7 @@ fn kept_warning(path: Str) -> Text {
 }
 
 test "a handout's end number follows its lesson's on request, change after change" with scenarios {
-  with_course(() => {
+  on_machine(() => {
     write_loops("lesson03.md slides-03.en.pdf")
     write_file("d/03-Loops/Quiz 03", "quiz")
     expect run_command("plan d o") == CommandResult {
@@ -921,9 +927,9 @@ test "a handout's end number follows its lesson's on request, change after chang
 }
 
 test "other files keep their end numbers, and one in a series is warned of" with scenarios {
-  with_course(() => {
+  on_machine(() => {
     write_loops("03-sheet-03.pdf code-03/main-03.py fig-02.png fig-03.png notes-2024-02-03.txt")
-    write_chapter("03-Loops", "quiz-103.pdf slides-3.pdf talk.03.pdf")
+    write_files("d/03-Loops", "quiz-103.pdf slides-3.pdf talk.03.pdf")
     expect run_command("plan d o --end-numbers") == CommandResult {
       stdout: """
         change,old path,new path
@@ -946,12 +952,10 @@ test "other files keep their end numbers, and one in a series is warned of" with
 }
 
 test "a version keeps its name, with a warning" with scenarios {
-  with_course(() => {
-    write_chapter("0-Y", "a.txt")
-    write_chapter("1-A", "a.txt")
-    write_chapter("2-B", "a.txt")
-    write_chapter(
-      "3-Setup",
+  on_machine(() => {
+    write_files("d", "0-Y/a.txt 1-A/a.txt 2-B/a.txt")
+    write_files(
+      "d/3-Setup",
       "code-3.7z jquery-3.7.1.min.js python3.11-setup.md python3.11.md slides-3.pdf talk-3.720p.mp4",
     )
     write_file("o", "Y\nA\nB\nNew\nSetup\n")
@@ -976,11 +980,9 @@ test "a version keeps its name, with a warning" with scenarios {
 }
 
 test "an end number widens with its lesson's" with scenarios {
-  with_course(() => {
-    write_course(
-      "d/7-Sets/a.txt d/8-Maps/slides-8.pdf d/9-Trees/lesson9.md d/index-9.md",
-      "Sets\nMaps\nTrees\nGraphs\n",
-    )
+  on_machine(() => {
+    write_files("d", "7-Sets/a.txt 8-Maps/slides-8.pdf 9-Trees/lesson9.md index-9.md")
+    write_file("o", "Sets\nMaps\nTrees\nGraphs\n")
 
     expect run_command("plan d o --end-numbers --keep-numbers") == CommandResult {
       stdout: """
@@ -999,13 +1001,11 @@ test "an end number widens with its lesson's" with scenarios {
 }
 
 test "an end number only follows the folder that it's directly in" with scenarios {
-  with_course(() => {
-    write_course(
-      "d/00-Setup/a.txt d/01-Basics/a.txt",
-      "Setup\nBasics\nTools\nData\n  Lists.mp4\n  Maps\n",
-    )
+  on_machine(() => {
+    write_files("d", "00-Setup/a.txt 01-Basics/a.txt")
+    write_file("o", "Setup\nBasics\nTools\nData\n  Lists.mp4\n  Maps\n")
 
-    write_chapter("02-Data", "01-Lists.mp4 02-Maps/slides-02.pdf summary-02.pdf")
+    write_files("d/02-Data", "01-Lists.mp4 02-Maps/slides-02.pdf summary-02.pdf")
     expect run_command("plan d o --end-numbers --files mp4") == CommandResult {
       stdout: """
         change,old path,new path
@@ -1028,9 +1028,10 @@ test "a title's number isn't taken for an end number, whether the title is old o
     ("Python 3", "Snakes <- 3-Python 3"),
     ("Snakes", "Python 3 <- 3-Snakes"),
   )
-  with_course(() => {
-    write_chapter("3-{had}", "python3.md slides-3.pdf")
-    write_course("d/4-A/a d/5-B/b", "A\nB\n{line}\n")
+  on_machine(() => {
+    write_files("d/3-{had}", "python3.md slides-3.pdf")
+    write_files("d", "4-A/a 5-B/b")
+    write_file("o", "A\nB\n{line}\n")
     applied = run_command("apply d o --end-numbers")
     lesson = "6-{line.cut_text(" <- ").0}"
     expect applied.stderr.starts_with(kept_warning("{lesson}/python3.md"))
@@ -1041,9 +1042,9 @@ test "a title's number isn't taken for an end number, whether the title is old o
 
 test "an end number doesn't become a position when its lesson passes through it" with scenarios {
   options = each("--end-numbers", "")
-  with_course(() => {
-    write_chapter("0-A", ".keep")
-    write_chapter("1-Setup", "python2.md")
+  on_machine(() => {
+    write_files("d/0-A", ".keep")
+    write_files("d/1-Setup", "python2.md")
 
     // The second change leaves Setup where it is, and hands on what the first one settled.
     for line in ["", "Later\n"] {
@@ -1062,12 +1063,13 @@ test "an end number doesn't become a position when its lesson passes through it"
 }
 
 test "an end number that was left behind follows once its lesson is back" with scenarios {
-  with_course(() => {
-    write_chapter("1-Setup", "slides-1.pdf")
-    _ = outline_after("0-A", "A\nB\nSetup")
+  on_machine(() => {
+    write_files("d/1-Setup", "slides-1.pdf")
+    write_files("d", "0-A/.keep")
+    _ = outline_after("A\nB\nSetup")
     expect read_file("d/2-Setup/slides-1.pdf") is not none
-    write_chapter("2-C", "a b")  // It has more paths, so it's the one that keeps the 2.
-    _ = outline_after("", "A\nSetup\nC")
+    write_files("d/2-C", "a b")  // It has more paths, so it's the one that keeps the 2.
+    _ = outline_after("A\nSetup\nC")
     expect read_file("d/1-Setup/slides-1.pdf") is not none
 
     write_file("o", "A\nB\nSetup\n")
@@ -1078,7 +1080,8 @@ test "an end number that was left behind follows once its lesson is back" with s
 
 test "the other commands ignore --end-numbers" with scenarios {
   command = each("outline c", "recover c")
-  with_course(() => {
+  on_machine(() => {
+    write_small_course()
     expect run_command("{command} --end-numbers") == run_command(command)
   })
 }
@@ -1086,14 +1089,12 @@ test "the other commands ignore --end-numbers" with scenarios {
 // ## Numbers in titles
 
 test "a title's number is kept at the end of a name, however either is punctuated" with scenarios {
-  with_course(() => {
-    write_chapter("0-Y", "a.txt")
-    write_chapter("1-A", "a.txt")
-    write_chapter("2-B", "a.txt")
-    write_chapter("3-Setup—Python 3", "LearnPython3.md lesson3.md python3.md")
-    write_chapter("4-Wi-Fi 4", "wifi4.pdf slides-4.pdf")
-    write_chapter("5-学习HTML5", "html5.md")
-    write_chapter("6-WiFi 6", "wi-fi-6.pdf")
+  on_machine(() => {
+    write_files("d", "0-Y/a.txt 1-A/a.txt 2-B/a.txt")
+    write_files("d/3-Setup—Python 3", "LearnPython3.md lesson3.md python3.md")
+    write_files("d/4-Wi-Fi 4", "wifi4.pdf slides-4.pdf")
+    write_files("d/5-学习HTML5", "html5.md")
+    write_files("d/6-WiFi 6", "wi-fi-6.pdf")
     write_file("o", "Y\nA\nB\nNew\nSetup—Python 3\nWi-Fi 4\n学习HTML5\nWiFi 6\n")
     expect run_command("plan d o --end-numbers") == CommandResult {
       stdout: """
@@ -1123,15 +1124,12 @@ test "a title's number is kept at the end of a name, however either is punctuate
 
 test "a title's number is kept at the start of a name, wherever it stands in the title"
     with scenarios {
-  with_course(() => {
-    write_chapter("06-A", "a.txt")
-    write_chapter("07-B", "a.txt")
-    write_chapter("08-C", "a.txt")
-    write_chapter("09-D", "a.txt")
-    write_chapter("10-10 E-Mail Tips", "10-email-tips.pdf 10-exercises.pdf")
-    write_chapter("11-11 Tips—Part One", "11-tips.pdf")
+  on_machine(() => {
+    write_files("d", "06-A/a.txt 07-B/a.txt 08-C/a.txt 09-D/a.txt")
+    write_files("d/10-10 E-Mail Tips", "10-email-tips.pdf 10-exercises.pdf")
+    write_files("d/11-11 Tips—Part One", "11-tips.pdf")
     write_file("d/11-11 Tips—Part One/11-11 Tips.pdf", "")
-    write_chapter("12-The 12-Factor App", "12-factor-app.pdf 12-notes.pdf")
+    write_files("d/12-The 12-Factor App", "12-factor-app.pdf 12-notes.pdf")
     write_file("o", "A\nB\nC\nD\nNew\n10 E-Mail Tips\n11 Tips—Part One\nThe 12-Factor App\n")
     expect run_command("plan d o") == CommandResult {
       stdout: """
@@ -1154,13 +1152,13 @@ test "a title's number is kept at the start of a name, wherever it stands in the
 
 test "a retitled lesson keeps its number though its title starts with it, and its files follow"
     with scenarios {
-  with_course(() => {
-    write_chapter("1-One/1-Intro", "a.txt")
-    write_chapter("1-One/3-Graphics", "3-notes.pdf")
-    write_chapter("1-One/9-End", "a.txt")
-    write_chapter("2-Two/05-Start", "a.txt")
-    write_chapter("2-Two/10-Review", "10-notes.pdf")
-    write_chapter("2-Two/20-Finish", "a.txt")
+  on_machine(() => {
+    write_files("d/1-One/1-Intro", "a.txt")
+    write_files("d/1-One/3-Graphics", "3-notes.pdf")
+    write_files("d/1-One/9-End", "a.txt")
+    write_files("d/2-Two/05-Start", "a.txt")
+    write_files("d/2-Two/10-Review", "10-notes.pdf")
+    write_files("d/2-Two/20-Finish", "a.txt")
     write_file(
       "o",
       "One\n  Intro\n  3D Graphics <- 1-One/3-Graphics\n  End\nTwo\n  Start\n  10 Common Mistakes <- 2-Two/10-Review\n  Finish\n",
@@ -1185,12 +1183,13 @@ test "a retitled lesson keeps its number though its title starts with it, and it
 }
 
 test "a number or a single letter can be the word that ties a number to a title" with scenarios {
-  with_course(() => {
+  on_machine(() => {
     write_file("d/1-One/20-20-20 Vision/20-20-20 Vision.pdf", "")
-    write_chapter("1-One/20-20-20 Vision", "20-notes.pdf")
-    write_chapter("2-Two/10-E-Mail Tips", "a.txt")
-    write_course(
-      "d/1-One/21-A/a.txt d/1-One/22-B/a.txt d/2-Two/05-C/a.txt d/2-Two/20-D/a.txt",
+    write_files("d/1-One/20-20-20 Vision", "20-notes.pdf")
+    write_files("d/2-Two/10-E-Mail Tips", "a.txt")
+    write_files("d", "1-One/21-A/a.txt 1-One/22-B/a.txt 2-Two/05-C/a.txt 2-Two/20-D/a.txt")
+    write_file(
+      "o",
       "One\n  A\n  B\n  20-20 Vision\nTwo\n  C\n  10 Exercises <- 2-Two/10-E-Mail Tips\n  D\n",
     )
     expect run_command("plan d o") == CommandResult {
@@ -1262,10 +1261,8 @@ test "a chapter is refused just when a changed file repeats its number, or else 
     if "-{start}".contains("-{numbers[id].join("-")}-") { repeating.push(files[id]) }
   }
 
-  with_course(() => {
-    for path in files + [".keep"] {
-      for top in ["d/{chapter}", "unnumbered"] { write_file("{top}/{path}", "") }
-    }
+  on_machine(() => {
+    for top in ["d/{chapter}", "unnumbered"] { write_files(top, "{files.join(" ")} .keep") }
 
     write_file("o", lines_below(lessons, none, ""))
     write_file("whole", "Part\n{lines_below(lessons, none, " ")}")
@@ -1393,11 +1390,9 @@ test "the links that are warned of are those that the disk then follows to somet
   links: Links,
 ) with scenarios {
   paths = namesake_paths(lessons)
-  with_course(() => {
+  on_machine(() => {
     for path in paths {
-      for name in ["data", "01-slides", ".cache/data", "code/data"] {
-        write_file("d/{path.join("/")}/{name}", "")
-      }
+      write_files("d/{path.join("/")}", "data 01-slides .cache/data code/data")
     }
 
     for at, link in links {
