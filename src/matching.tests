@@ -1,10 +1,16 @@
 import ./course { NumberedNode, top }
 
-// The folder that each line is about, in a course that has these folders.
-fn folders(listing: Str, text: Str) -> Text {
-  course = Course.new(listing.words().map(path => "{path}/"), "-")
+// What each line is about. The listing has spaces between its paths, and a folder's ends in a
+// slash.
+fn lessons(listing: Str, text: Str, extensions: [Text] = ["mp4", "pdf"]) -> Text {
+  course = Course.new(listing.words().map(path => "{path}"), "-", extensions: extensions)
   found = Matching.new(course, outline.parse(text)).node_of
-  found[1..].map(folder => folder.map(id => course.nodes[id].path) else "new").join(" ")
+  found[1..].map(node => node.map(id => course.nodes[id].path) else "new").join(" ")
+}
+
+// The same for a course that has only folders, so their slashes are left out.
+fn folders(listing: Str, text: Str) -> Text {
+  lessons(listing.words().map(path => "{path}/").join(" "), text, extensions: [])
 }
 
 const two_chapters = "01-A 01-A/01-Loops 01-A/01-Loops/01-Quiz 01-A/02-Quiz 02-B 02-B/01-Quiz"
@@ -108,13 +114,6 @@ test "it doesn't guess between namesakes when one is in a folder that moves" {
 }
 
 // ## Lesson files
-
-// What each line is about. Here a folder's path ends in a slash.
-fn lessons(listing: Str, text: Str, extensions: [Text] = ["mp4", "pdf"]) -> Text {
-  course = Course.new(listing.words().map(path => "{path}"), "-", extensions: extensions)
-  found = Matching.new(course, outline.parse(text)).node_of
-  found[1..].map(node => node.map(id => course.nodes[id].path) else "new").join(" ")
-}
 
 test "a file's line is matched as a folder's is" {
   listing = "01-A/ 01-A/01-X.mp4 01-A/02-Y.mp4 01-A/Z.mp4 02-B/ 02-B/01-X.mp4"

@@ -1,9 +1,20 @@
-fn plan_for(listing: Str, text: Str) -> Plan {
-  Plan.new(Course.new(listing.words().map(path => "{path}"), "-"), outline.parse(text), :paths)
+const extensions: List<Text> = ["mp4", "pdf"]
+
+// The listing has spaces between its paths, and a folder's ends in a slash.
+fn plan_for(
+  listing: Str,
+  text: Str,
+  files: [Text] = [],
+  top_name: Str = "",
+  follows_end_numbers: Bool = false,
+) -> Plan {
+  course = Course.new(listing.words().map(path => "{path}"), "-", extensions: files)
+  Plan.new(course, outline.parse(text), :paths, top_name, follows_end_numbers)
 }
 
-fn moves(listing: Str, text: Str) -> List<Text> {
-  plan_for(listing, text).moves.map(each => "{each.old_path else ""}>{each.new_path else ""}")
+fn moves(listing: Str, text: Str, files: [Text] = []) -> List<Text> {
+  plan_for(listing, text, files).moves
+    .map(each => "{each.old_path else ""}>{each.new_path else ""}")
 }
 
 test "the table has every path that changes, though only folders are moved" {
@@ -71,41 +82,35 @@ test "a name that's taken or too long is refused" {
   expect plan_for("", "x".repeat(253)) fails BadName.too_long(_)
 }
 
-fn plan_in_chapter(listing: Str, text: Str) -> Plan {
-  course = Course.new(listing.words().map(path => "{path}"), "-")
-  Plan.new(course, outline.parse(text), :paths, top_name: "02-Data")
-}
-
 test "a chapter's number has to be followed by just those of the lessons that hold the file" {
   code = "01-A/ 01-A/code/ 01-A/code/05-x/ 01-A/code/05-x"
-  expect plan_in_chapter("{code}/02.01.py", "B <- 01-A") fails GivenChapter { .. }
-  expect plan_in_chapter("{code}/02.05.py", "B <- 01-A") succeeds
-  expect plan_in_chapter("01-A/ 01-A/02-01-x/ 01-A/02-1-x", "B <- 01-A\n 01-x") succeeds
-  expect plan_in_chapter("02-notes 01-A/", "B <- 01-A") succeeds
+  expect plan_for("{code}/02.01.py", "B <- 01-A", top_name: "02-Data") fails GivenChapter { .. }
+  expect plan_for("{code}/02.05.py", "B <- 01-A", top_name: "02-Data") succeeds
+  expect plan_for(
+    "01-A/ 01-A/02-01-x/ 01-A/02-1-x",
+    "B <- 01-A\n 01-x",
+    top_name: "02-Data",
+  ) succeeds
+  expect plan_for("02-notes 01-A/", "B <- 01-A", top_name: "02-Data") succeeds
 
   lone = "1-A/ 1-A/10-X/ 1-A/10-X/02-1-10-x"
-  expect plan_in_chapter(lone, "A\n Y <- 1-A/10-X\n") fails GivenChapter { .. }
-  expect plan_in_chapter(lone, "A\nX <- 1-A/10-X") fails GivenChapter { .. }
+  expect plan_for(lone, "A\n Y <- 1-A/10-X\n", top_name: "02-Data") fails GivenChapter { .. }
+  expect plan_for(lone, "A\nX <- 1-A/10-X", top_name: "02-Data") fails GivenChapter { .. }
 }
 
 // ## Lesson files
 
-fn plan_with_files(listing: Str, text: Str, top_name: Str = "") -> Plan {
-  course = Course.new(listing.words().map(path => "{path}"), "-", extensions: ["mp4", "pdf"])
-  Plan.new(course, outline.parse(text), :paths, top_name)
-}
-
-fn file_moves(listing: Str, text: Str) -> Text {
-  plan = plan_with_files(listing, text)
-  plan.moves.map(each => "{each.old_path else ""}>{each.new_path else ""}").join(" ")
-}
-
 test "companions are retitled with their lesson, and keep their endings" {
-  expect file_moves("01-A.b.en.srt 01-A.b.mp4", "C.d.mp4 <- 01-A.b.mp4")
-    == "01-A.b.en.srt>01-C.d.en.srt 01-A.b.mp4>01-C.d.mp4"
-  expect file_moves("01-A/ 01-A.mp4", "B.pdf <- 01-A") == "01-A>01-B.pdf 01-A.mp4>01-B.pdf.mp4"
-  expect file_moves("A/ A.mp4 B/ B.mp4", "A") == "A>01-A A.mp4>01-A.mp4"
-  expect plan_with_files("01-A.mp4 01-A.srt 01-B.srt", "B.mp4 <- 01-A.mp4") fails BadName.taken(_)
+  expect moves("01-A.b.en.srt 01-A.b.mp4", "C.d.mp4 <- 01-A.b.mp4", extensions)
+    == ["01-A.b.en.srt>01-C.d.en.srt", "01-A.b.mp4>01-C.d.mp4"]
+  expect moves("01-A/ 01-A.mp4", "B.pdf <- 01-A", extensions)
+    == ["01-A>01-B.pdf", "01-A.mp4>01-B.pdf.mp4"]
+  expect moves("A/ A.mp4 B/ B.mp4", "A", extensions) == ["A>01-A", "A.mp4>01-A.mp4"]
+  expect plan_for(
+    "01-A.mp4 01-A.srt 01-B.srt",
+    "B.mp4 <- 01-A.mp4",
+    extensions,
+  ) fails BadName.taken(_)
 }
 
 test "a folder's companions need the option" {
@@ -113,29 +118,29 @@ test "a folder's companions need the option" {
 }
 
 test "a lesson counts once, however many companions it has" {
-  expect file_moves("01-A.a 01-A.b 01-A.c 01-A.mp4 02-B/ 03-C.pdf", "B\nC.pdf\nA.mp4")
-    == "01-A.a>04-A.a 01-A.b>04-A.b 01-A.c>04-A.c 01-A.mp4>04-A.mp4"
+  expect moves("01-A.a 01-A.b 01-A.c 01-A.mp4 02-B/ 03-C.pdf", "B\nC.pdf\nA.mp4", extensions)
+    == ["01-A.a>04-A.a", "01-A.b>04-A.b", "01-A.c>04-A.c", "01-A.mp4>04-A.mp4"]
 }
 
 test "a lesson that's taken from a removed chapter brings its companions" {
-  expect file_moves("01-A/ 01-A/01-X.mp4 01-A/01-X.srt 01-A/02-Y.mp4 01-A/02-Y.srt", "X.mp4")
-    == "01-A> 01-A/01-X.mp4>01-X.mp4 01-A/01-X.srt>01-X.srt"
+  expect moves("01-A/ 01-A/01-X.mp4 01-A/01-X.srt 01-A/02-Y.mp4 01-A/02-Y.srt", "X.mp4", extensions)
+    == ["01-A>", "01-A/01-X.mp4>01-X.mp4", "01-A/01-X.srt>01-X.srt"]
 }
 
 test "neither a lesson file nor its companion follows its chapter's number" {
   listing = "00-Y/ 01-Z/ 02-A/ 02-A/02-X.mp4 02-A/02-X.srt"
-  expect file_moves(listing, "Y\nZ\nN\nA\n X.mp4") == "02-A>03-A >02-N"
-  expect plan_with_files(listing, "Y\nZ\nN\nA\n X.mp4").left_alone == []
+  expect moves(listing, "Y\nZ\nN\nA\n X.mp4", extensions) == ["02-A>03-A", ">02-N"]
+  expect plan_for(listing, "Y\nZ\nN\nA\n X.mp4", extensions).left_alone == []
 }
 
 test "a file in doubt, or among a lesson's materials, counts as any other file" {
   listing = "02-A/ 02-A/02-01-X.mp4 02-A/02-01-X.srt 02-A/code/ 02-A/code/02-a.mp4 03-B/ 04-C/"
-  expect file_moves(listing, "B\nC\nA") == moves(listing, "B\nC\nA").join(" ")
+  expect moves(listing, "B\nC\nA", extensions) == moves(listing, "B\nC\nA")
   expect moves(listing, "B\nC\nA").size == 4
 }
 
 fn left_behind(listing: Str, text: Str) -> Text {
-  plan_with_files(listing, text).left_behind.join(" ")
+  plan_for(listing, text, extensions).left_behind.join(" ")
 }
 
 test "another file is warned of if a lesson file beside it gives up its number" {
@@ -151,26 +156,31 @@ test "another file is warned of if a lesson file beside it gives up its number" 
 
 test "a lesson isn't given the stem of something in doubt" {
   chapter = "02-A/ 02-A/01-W.mp4 02-A/02-1-X.mp4"
-  expect plan_with_files(
+  expect plan_for(
     "{chapter} 02-A/1-X.pdf",
     "A\n W.mp4\n 1-X.pdf <- 02-A/1-X.pdf",
+    extensions,
   ) fails BadName.shared_stem("02-A/02-1-X.pdf", "02-A/02-1-X.mp4")
-  expect plan_with_files(chapter, "A\n W.mp4\n + 1-X") fails BadName.shared_stem(
+  expect plan_for(chapter, "A\n W.mp4\n + 1-X", extensions) fails BadName.shared_stem(
     "02-A/02-1-X.mp4",
     "02-A/02-1-X",
   )
 
   // Any other file may become a companion.
-  expect file_moves("01-X.srt X.mp4", "X.mp4") == "X.mp4>01-X.mp4"
+  expect moves("01-X.srt X.mp4", "X.mp4", extensions) == ["X.mp4>01-X.mp4"]
 }
 
 test "a lesson file's own number doesn't show the course to be a chapter, but two numbers do" {
-  expect plan_with_files("02-X.mp4 02-X.srt", "Y.mp4 <- 02-X.mp4", "02-Data") succeeds
-  expect plan_with_files("02-X/ 02-X.zip", "", "02-Data") succeeds
-  expect plan_with_files("02-01-X.mp4", "X.mp4 <- 02-01-X.mp4", "02-Data") fails GivenChapter { .. }
-  expect plan_with_files(
+  expect plan_for("02-X.mp4 02-X.srt", "Y.mp4 <- 02-X.mp4", extensions, "02-Data") succeeds
+  expect plan_for("02-X/ 02-X.zip", "", extensions, "02-Data") succeeds
+  expect plan_for("02-01-X.mp4", "X.mp4 <- 02-01-X.mp4", extensions, "02-Data") fails GivenChapter {
+    ..,
+  }
+
+  expect plan_for(
     "01-A/ 01-A/02-01-X.pdf",
     "B <- 01-A\n 01-X.pdf",
+    extensions,
     "02-Data",
   ) fails GivenChapter { .. }
 }
@@ -336,8 +346,6 @@ data Choice { is_used: Bool, rank: Number, new_stem: Stem?, is_indented: Bool }
 type Things = List<Thing> where 1 <= it.size <= 8
 type Rounds = List<[Choice; 8]> where 1 <= it.size <= 3
 
-const extensions: List<Text> = ["mp4", "pdf"]
-
 fn listing_of(things: Things) -> List<Text> {
   var folders: List<Text> = ["", "01-C/"], paths = Set.of(folders[1..]), start: Text = "01-C/01-"
   for thing in things {
@@ -439,13 +447,8 @@ test "whatever stems are alike, companions follow, and outline lists just what w
 
 // ## End numbers
 
-fn plan_with_end_numbers(listing: Str, text: Str) -> Plan {
-  course = Course.new(listing.words().map(path => "{path}"), "-", extensions: extensions)
-  Plan.new(course, outline.parse(text), :paths, follows_end_numbers: true)
-}
-
 fn new_file_paths(listing: Str, text: Str) -> Text {
-  changes = plan_with_end_numbers(listing, text).changed_paths
+  changes = plan_for(listing, text, extensions, follows_end_numbers: true).changed_paths
   changes.filter_map(change => change.new_path).filter(path => path.has('.')).join(" ")
 }
 
@@ -462,11 +465,19 @@ test "a file that becomes a lesson keeps its end number, and so does its compani
 
 test "a folder makes no series, and an end number can't take its name or grow too long" {
   expect new_file_paths("1-A/ 1-A/x1.a 1-A/x2/ 2-B/ 3-C/", "B\nC\nA") == "4-A/x4.a"
-  expect plan_with_end_numbers("1-A/ 1-A/x1 1-A/x4/ 2-B/ 3-C/", "B\nC\nA") fails BadName.taken(
-    "4-A/x4"
-  )
+  expect plan_for(
+    "1-A/ 1-A/x1 1-A/x4/ 2-B/ 3-C/",
+    "B\nC\nA",
+    extensions,
+    follows_end_numbers: true,
+  ) fails BadName.taken("4-A/x4")
   long = "1-A/ 1-A/{"x".repeat(254)}1"
-  expect plan_with_end_numbers(long, "A\n{"+ B\n".repeat(10)}") fails BadName.too_long(_)
+  expect plan_for(
+    long,
+    "A\n{"+ B\n".repeat(10)}",
+    extensions,
+    follows_end_numbers: true,
+  ) fails BadName.too_long(_)
 }
 
 // What comes before an end number, and whether the ticket lets that number follow.
