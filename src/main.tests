@@ -1,24 +1,12 @@
-// These tests run the real main on a simulated machine.
-import file_details
+// These tests run the real main on a simulated machine. commands/ has more, by topic.
 import io
 import server/scenarios {
   CommandResult, check_all_or_nothing, check_concurrent, main_host, read_file, run_command,
   write_file,
 }
-import system
-
-// Runs a test's commands on a machine whose disk starts empty.
-fn on_machine(scene: fn()) { scenarios.run(main, autostart: false, scene) }
-
-// Makes these files, whose paths have spaces between them, in the folder. Each holds that path.
-fn write_files(folder: Str, paths: Str) {
-  for path in paths.words() { write_file("{folder}/{path}", path) }
-}
-
-fn write_small_course() {
-  write_files("c/01-Basics", "01-Hello/01-01-slides.pdf 02-Loops/01-02-slides.pdf")
-  write_files("c/02-Data", "01-Lists/notes.txt 05-Maps/notes.txt")
-  write_files("c/.git", "01-Hidden/HEAD")
+import ./commands/helpers {
+  apply_outline, header, kept_warning, left_out, on_machine, outline_after, printed_outline,
+  write_files, write_small_course,
 }
 
 test "outline prints the course" with scenarios {
@@ -52,8 +40,6 @@ test "outline gives paths for namesakes, quotes odd titles, and looks only in le
     }
   })
 }
-
-const header = "change,old path,new path\n"
 
 test "new lessons get the course's separator, and go on counting in tens" with scenarios {
   on_machine(() => {
@@ -320,28 +306,6 @@ test "an outline is applied again if the course was restored from a backup" with
   })
 }
 
-fn apply_outline(wanted: Str, options: Str) {
-  write_file("o", wanted)
-  expect run_command("apply d o --remove {options}").exit_code == 0
-}
-
-// What `outline` lists for d/ once it has been changed.
-fn printed_outline(options: Str) -> Text {
-  printed = run_command("outline d {options}").stdout
-  (heading, some(rest)) = printed.cut('\n') else panic("there's a heading")
-  expect heading.starts_with("# The course after change ")
-  rest
-}
-
-fn outline_after(wanted: Str, options: Str = "") -> Text {
-  apply_outline(wanted, options)
-  printed_outline(options)
-}
-
-fn left_out(name: Str) -> Text {
-  "# \"{name}\" is left out, since its number may be part of its title.\n"
-}
-
 test "a lesson that's left alone in its chapter is still a lesson" with scenarios {
   on_machine(() => {
     write_files("d/1-Basics", "10-Hello/.keep 20-Loops/.keep")
@@ -515,142 +479,6 @@ test "folders that repeat their chapter's number are left as they are" with scen
     expect run_command("outline d") == CommandResult { stdout }
     write_file("o", stdout)
     expect run_command("plan d o").stdout == header
-  })
-}
-
-fn needs_top_folder(file: Str) -> CommandResult {
-  CommandResult {
-    exit_code: 1,
-    stderr: "makeroom: \"{file}\" repeats the number of the folder that was given, so that seems "
-      + "to be a chapter. Give the course's top folder\n",
-  }
-}
-
-test "one chapter is refused if a file that moves repeats its number" with scenarios {
-  command = each("plan", "apply")
-  given = each("d/01-Basics", "d/01-Basics/", "d/01-Basics/.", "d/01-Basics/01-Hello/..")
-  on_machine(() => {
-    write_files(
-      "d/01-Basics",
-      "01-Hello/01-01-slides.pdf 02-Loops/01-02-slides.pdf 03-Functions/01-03-slides.pdf",
-    )
-    write_file("o", "Loops\nFunctions\nHello\n")
-    expect run_command("{command} {given} o") == needs_top_folder("01-Hello/01-01-slides.pdf")
-    expect run_command("outline {given}") == CommandResult { stdout: "Hello\nLoops\nFunctions\n" }
-  })
-}
-
-test "so it is if that file would keep a name that's out of date" with scenarios {
-  on_machine(() => {
-    write_files("d", "02-Data/01-Lists/02-01-slides.pdf 02-Data/02-Maps/a.md 02-Data/03-Sets/a.md")
-    write_file("o", "Maps\nSets\nLists\n")
-
-    expect run_command("plan d/02-Data/ o") == needs_top_folder("01-Lists/02-01-slides.pdf")
-    write_file("o", "Lists\nSets\nMaps\n")
-    expect run_command("plan d/02-Data/ o").exit_code == 0
-  })
-}
-
-test "a course's top folder may have a number" with scenarios {
-  on_machine(() => {
-    write_files("101-Python/01-Basics", "01-Hello/01-01-slides.pdf 02-Loops/a.md 03-Functions/a.md")
-    write_file("o", "Basics\n  Loops\n  Functions\n  Hello\n")
-    expect run_command("plan 101-Python o") == CommandResult {
-      stdout: header
-        + "moved,01-Basics/01-Hello,01-Basics/04-Hello\n"
-        + "moved,01-Basics/01-Hello/01-01-slides.pdf,01-Basics/04-Hello/01-04-slides.pdf\n",
-    }
-  })
-}
-
-fn make_link(path: Str, target: Str) {
-  main_host().edit_disk(disk => {
-    with Fs, Disk, FileInfo, FileControl = edit disk {
-      file_details.make_symlink(system.any_path(target), system.any_path(path))
-    }
-  })
-}
-
-fn link_warning(path: Str) -> Text {
-  "makeroom: \"{path}\" is a link that will no longer lead where it does now\n"
-}
-
-test "a link is warned of if its target moves without it" with scenarios {
-  on_machine(() => {
-    write_files("d", "01-A/.keep 02-B/.keep 03-C/data.csv")
-    write_file("o", "C\nA\nB\n")
-    make_link("d/01-A/data", "../03-C/data.csv")
-    make_link("d/03-C/latest", "data.csv")
-    stdout = "{header}moved,03-C,00-C\nmoved,03-C/data.csv,00-C/data.csv\n"
-      + "moved,03-C/latest,00-C/latest\n"
-    expect run_command("plan d o") == CommandResult { stdout, stderr: link_warning("01-A/data") }
-    expect run_command("apply d o") == CommandResult {
-      stdout,
-      stderr: link_warning("01-A/data")
-        + "makeroom: the table of the latest change is in d/.makeroom/1/paths.csv\n",
-    }
-
-    expect follow_links()["latest"].inode is not none
-  })
-}
-
-// The links that `plan` warns of, among these, when C moves to the front and X into it.
-fn warned_links(links: [(Str, Str)]) -> Text {
-  write_files("d", "01-A/01-X/f 01-A/02-Y/f 02-B/f 03-C/f")
-  write_file("o", "C\n X\nA\nB\n")
-  for (path, target) in links { make_link("d/{path}", target) }
-  planned = run_command("plan d o")
-  expect planned.exit_code == 0
-  planned.stderr.lines().filter_map(line => line.split('"').get(1)).join(" ")
-}
-
-test "a link's text is all that counts, so other links aren't followed" with scenarios {
-  on_machine(() => {
-    links = [
-      ("shared", "03-C"),
-      ("02-B/through", "../shared/f"),
-      ("02-B/second", "../shared"),
-      ("03-C/b", "../02-B"),
-      ("02-B/through_moved", "../03-C/b/f"),
-      ("02-B/circle", "circle"),
-    ]
-    expect warned_links(links) == "02-B/through_moved shared"
-  })
-}
-
-test "a link that's renamed only breaks those that lead to it" with scenarios {
-  on_machine(() => {
-    expect warned_links([("03-C/03-link", "f"), ("03-C/other", "03-link")]) == "03-C/other"
-  })
-}
-
-test "a link out of the course only breaks at another depth" with scenarios {
-  on_machine(() => {
-    links = [("01-A/01-X/out", "../../../x"), ("03-C/out", "../../x")]
-    expect warned_links(links) == ""
-    write_file("o", "A\nB\nC\nX\n")
-    expect run_command("plan d o").stderr == link_warning("01-A/01-X/out")
-  })
-}
-
-test "a link that keeps its path in a new chapter doesn't keep the old one's files" with scenarios {
-  on_machine(() => {
-    write_files("d", "01-A/data 01-A/01-X/f")
-    write_file("o", "+ A\n X\n")
-    make_link("d/01-A/01-X/up", "../data")
-    expect run_command("plan d o").stderr == link_warning("01-A/01-X/up")
-  })
-}
-
-test "absolute, hidden, removed and broken links get no warning" with scenarios {
-  on_machine(() => {
-    links = [
-      ("02-B/absolute", "/here/d/03-C/f"),
-      ("02-B/.hidden", "../03-C/f"),
-      ("01-A/02-Y/removed", "../../03-C/f"),
-      ("02-B/broken", "../03-C/missing"),
-    ]
-    expect warned_links(links) == ""
   })
 }
 
@@ -876,10 +704,6 @@ fn write_loops(files: Str) {
   write_file("o", "Hello\nTypes\nInput\nLoops\nMaps\n")
 
   write_files("d/03-Loops", files)
-}
-
-fn kept_warning(path: Str) -> Text {
-  "makeroom: \"{path}\" keeps its name, since its number may not be a position\n"
 }
 
 test "a handout's end number follows its lesson's on request, change after change" with scenarios {
@@ -1202,222 +1026,6 @@ test "a number or a single letter can be the word that ties a number to a title"
         moved,2-Two/10-E-Mail Tips/a.txt,2-Two/12-10 Exercises/a.txt
 
         """,
-    }
-  })
-}
-
-// ## Generated chapters
-
-table Number | text: Str {
-  one        | "01"
-  two        | "02"
-  narrow     | "1"
-}
-
-type Numbers = List<Number> where it.size <= 2
-type Digit = Int where 0 <= it <= 3
-
-// A lesson, and its one file. The file's name starts with `extra`, and then `levels` of the numbers
-// of its lessons and its chapter.
-data Lesson {
-  parent: Digit,
-  rank: Digit,
-  is_removed: Bool,
-  extra: Numbers,
-  levels: Digit,
-  is_in_code: Bool,
-}
-
-type Lessons = List<Lesson> where it.size <= 4
-
-fn Lesson.parent_id(self, id: Int) -> Int? {
-  if @parent < id { @parent } else { none }
-}
-
-fn lines_below(lessons: Lessons, parent: Int?, indent: Str) -> Text {
-  List
-    .filled_by(lessons.size, id => id)
-    .filter(id => lessons[id].parent_id(id) == parent and not lessons[id].is_removed)
-    .sorted_by(id => lessons[id].rank)
-    .map(id => "{indent}T{id}\n{lines_below(lessons, id, "{indent} ")}")
-    .join("")
-}
-
-test "a chapter is refused just when a changed file repeats its number, or else planned as from the top" (
-  number: Number,
-  lessons: Lessons,
-) with scenarios {
-  chapter = "{number.text}-Part"
-  var folders = List<Text>(), numbers = List<List<Text>>()
-  var files = List<Text>(), repeating = List<Text>()
-  for id, lesson in lessons {
-    parent = lesson.parent_id(id)
-    folders.push("{parent.map(at => folders[at]) else ""}0{id + 1}-T{id}/")
-    above: List<Text> = parent.map(at => numbers[at]) else [number.text]
-    numbers.push(above + ["0{id + 1}"])
-    leading = lesson.extra.map(each => "{each.text}") + numbers[id].last_items(lesson.levels)
-    start = leading.map(digits => "{digits}-").join("")
-    files.push("{folders[id]}{if lesson.is_in_code { "code/" } else { "" }}{start}file")
-    if "-{start}".contains("-{numbers[id].join("-")}-") { repeating.push(files[id]) }
-  }
-
-  on_machine(() => {
-    for top in ["d/{chapter}", "unnumbered"] { write_files(top, "{files.join(" ")} .keep") }
-
-    write_file("o", lines_below(lessons, none, ""))
-    write_file("whole", "Part\n{lines_below(lessons, none, " ")}")
-    unchecked = run_command("plan unnumbered o")
-    given = run_command("plan d/{chapter} o")
-    changed = repeating.filter(path => unchecked.stdout.contains("d,{path},"))
-    if changed.is_empty() {
-      expect given == unchecked
-      expect given.stdout == run_command("plan d whole").stdout.replace(",{chapter}/", ",")
-    } else {
-      expect changed.any(path => given == needs_top_folder(path))
-    }
-  })
-}
-
-// ## Generated links
-
-// Every lesson has the same title and the same files, so one often takes another's path.
-data Namesake { parent: Digit, new_parent: Digit, rank: Digit, fate: Fate }
-type Fate = stays | moves | removed | replaced
-
-// What a target has after the path of a lesson.
-table Ending | text: Str {
-  lesson     | "."
-  chapter    | ".."
-  file       | "data"
-  slashed    | "data/"
-  renamed    | "01-slides"
-  hidden     | ".cache/data"
-  not_hidden | ".missing"
-  missing    | "missing/../data"
-  material   | "code//../code/data"
-  first      | "01-T/data"
-  neighbor   | "../02-T/data"
-}
-
-// How a target gets from the link's lesson to the other.
-type Route = direct | by_top | by_outside | by_lesson(Digit)
-
-data Link { from: Digit, is_in_code: Bool, route: Route, to: Digit, ending: Ending }
-
-type Namesakes = List<Namesake> where 1 <= it.size <= 4
-type Links = List<Link> where it.size <= 8
-
-// The names in each lesson's path.
-fn namesake_paths(lessons: Namesakes) -> List<List<Text>> {
-  var paths = List<List<Text>>(), counts = Map<List<Text>, Int>()
-  for lesson in lessons {
-    above: List<Text> = paths.get(lesson.parent) else []
-    counts.increment(above)
-    paths.push(above + ["0{counts[above]}-T"])
-  }
-
-  paths
-}
-
-fn namesake_lines(lessons: Namesakes, parent: Int?, indent: Str) -> Text {
-  var text = ""
-  for id in List.filled_by(lessons.size, id => id).sorted_by(id => lessons[id].rank) {
-    lesson = lessons[id]
-    above = if lesson.fate is :moves { lesson.new_parent } else { lesson.parent }
-    new_parent: Int? = if above < id { above } else { none }
-    if lesson.fate is :removed or new_parent != parent { continue }
-    path = namesake_paths(lessons)[id].join("/")
-    text.add(if lesson.fate is :replaced { "{indent}+ T\n" } else { "{indent}T <- {path}\n" })
-    text.add(namesake_lines(lessons, id, "{indent} "))
-  }
-
-  text
-}
-
-fn Link.folder(self, paths: [List<Text>]) -> List<Text> {
-  var folder = copy paths[@from % paths.size]
-  if @is_in_code { folder.push("code") }
-  folder
-}
-
-fn Link.target(self, paths: [List<Text>]) -> Text {
-  from = @folder(paths)
-  to = paths[@to % paths.size]
-  var shared = 0
-  while @route is :direct and from.get(shared) is some(name) and to.get(shared) == name {
-    shared += 1
-  }
-
-  detour: Text = match @route {
-    :direct | :by_top => ""
-    :by_outside => "../d/"
-    :by_lesson(id) => "{paths[id % paths.size][0]}/../"
-  }
-
-  down = to[shared..].map(name => "{name}/").join("")
-  "{"../".repeat(from.size - shared)}{detour}{down}{@ending.text}"
-}
-
-// A link in d/, and the file or folder that the disk finds at its end.
-data Found { path: Text, inode: Int? }
-
-// They're listed by their names.
-fn follow_links() -> Map<Text, Found> {
-  var disk = main_host().edit_disk(shared_disk => shared_disk.at_snapshot())
-  with Fs, Disk, FileInfo, FileControl = edit disk {
-    links = io.walk("d", below => below != ".makeroom").filter(entry => entry.stat.kind is :link)
-    Map.of(links, link => {
-      inode = file_details.metadata(system.any_path("d/{link.name}"), follow: true)?.inode
-      ("{name_of(link.name)}", Found { path: link.name, inode })
-    })
-  }
-}
-
-// Whether the target passes a name outside the course, other than the course's own.
-fn strays(link: Str, target: Str) -> Bool {
-  var names = "d/{link}/..".split('/').map(name => "{name}")
-  names.truncate(names.size - 2)
-  for name in target.split('/').filter(name => name != "" and name != ".") {
-    if name != ".." { names.push(name) } else if names.pop() is none { return true }
-    if names.first() is some(first) and first != "d" { return true }
-  }
-
-  false
-}
-
-test "the links that are warned of are those that the disk then follows to something else" (
-  lessons: Namesakes,
-  links: Links,
-) with scenarios {
-  paths = namesake_paths(lessons)
-  on_machine(() => {
-    for path in paths {
-      write_files("d/{path.join("/")}", "data 01-slides .cache/data code/data")
-    }
-
-    for at, link in links {
-      make_link("d/{link.folder(paths).join("/")}/link{at}", link.target(paths))
-    }
-
-    write_file("o", namesake_lines(lessons, none, ""))
-    before = follow_links()
-    planned = run_command("plan d o")
-    applied = run_command("apply d o --remove")
-    expect planned.exit_code == 0 and applied.exit_code == 0
-    expect applied.stderr.starts_with(planned.stderr)
-
-    after = follow_links()
-    for at, link in links {
-      was = before["link{at}"]
-      is_warned = planned.stderr.contains(link_warning(was.path))
-      now = after.get("link{at}") else {
-        expect not is_warned
-        continue
-      }
-
-      // The program can't look outside the course, so it takes every name there to exist.
-      is_unknown = was.inode is none and strays(now.path, link.target(paths))
-      expect is_warned == (now.inode != was.inode or is_unknown)
     }
   })
 }
