@@ -37,7 +37,7 @@ test "two folders that each start with their chapter's number and another are in
   expect doubtful("1-1-a 1-2-b") == ""
 }
 
-test "a count doesn't lift that doubt, but a record does" {
+test "a count doesn't lift the doubt about two numbers, but a record does" {
   listing: List<Text> = ["2-A/", "2-A/1-a/", "2-A/2-1-b/", "2-A/2-2-c/", "2-A/3-d/"]
   settled = Settled { is_lesson: Map.of_pairs([("2-A/2-1-b", true)]) }
   found = Course.new(listing, "-", settled).numbered_in(1)

@@ -8,12 +8,12 @@ test "an end number follows its lesson's, at the new width" {
   expect after(:end, "03-A/-03.", "04") == "-04."
 }
 
-test "other numbers are left alone" {
+test "a name that doesn't end in just its own folder's number is left alone" {
   name = each("quiz-3.pdf", "sheet-103.pdf", "x-003", "talk.03.pdf", "x-03b", "x-02", "code/x-03")
   expect after(:end, "02-A/03-B/{name}", "04") == "unchanged"
 }
 
-test "so is a name that starts with a digit" {
+test "a name that starts with a digit keeps its end number" {
   expect after(:end, "03-A/{each("03", "03.pdf", "3D-03.obj", "01-sheet-03.pdf")}", "04")
     == "unchanged"
 }
@@ -51,7 +51,7 @@ test "a number that's part of a title is doubted, even if it equals the position
   expect after(:end, "3-Python 3/python3.md", "3") == "unchanged"
 }
 
-test "so it is however the title is punctuated" {
+test "a title's end number is doubted however the title is punctuated" {
   title = each("“Python 3”", "Python® 3", "入门：Python 3", "学习Python3", "Python\u{a0}3")
   expect after(:end, "3-{title}/python3.md", "4") == "doubtful"
   expect after(:end, "6-ASP.NET 6/{each("aspnet6", "AspNet6", "net6", "dotNET6")}.md", "7")
@@ -65,7 +65,7 @@ test "a word isn't broken where nothing shows a break" {
   expect after(:end, "5-XHTML5/html5.md", "6") == "html6.md"
 }
 
-test "but a title's number doesn't hold back any other" {
+test "a title's number doesn't hold back any other end number" {
   expect after(:end, "3-Python 3/slides-3.pdf", "4") == "slides-4.pdf"
   expect after(:end, "3-Python 3/python-3-slides-3.pdf", "4") == "python-3-slides-4.pdf"
   expect after(:end, "03-Python 3/python-03.pdf", "04") == "python-04.pdf"

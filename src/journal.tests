@@ -81,7 +81,7 @@ test "lessons in their slots outlive a lost journal" {
   expect folder.read_text("{pending}/moving/0/x") == "a/x"
 }
 
-test "the table that says where they belong outlives it too" {
+test "the table that says where lessons belong outlives a lost journal" {
   folder = io.Folder.open_to_edit("course")
   plan = Plan { moves: [Move { old_path: "a", new_path: "c" }] }
   expect carry_out(folder, plan, "") fails io.Error { reason: :exists, .. }

@@ -28,7 +28,7 @@ test "a lesson can be taken from a chapter that's removed" {
   expect folders(two_chapters, "Loops") == "01-A/01-Loops"
 }
 
-test "it doesn't guess between namesakes" {
+test "a line that could mean several namesakes is refused" {
   expect folders("01-A 01-A/01-Q 02-B 02-B/01-Q", "Q") fails :ambiguous(1, [
     "01-A/01-Q", "02-B/01-Q",
   ])
@@ -78,7 +78,7 @@ test "a line that may be new doesn't fetch a folder in doubt, and drop its numbe
   expect folders("01-A 2024-Recap", "A\n 2024-Recap") == "01-A 2024-Recap"
 }
 
-test "nor does it take one in its own chapter" {
+test "a line that may be new doesn't take a folder in doubt in its own chapter" {
   expect folders("01-A 2024-Recap", "A\nRecap") fails :ambiguous(2, ["2024-Recap"])
   expect folders("01-A 2024-Recap Recap", "A\nRecap") fails :ambiguous(2, ["2024-Recap"])
   expect folders("2023-Recap 2024-Recap", "Recap\nRecap") fails :ambiguous(1, ["2023-Recap"])
@@ -92,7 +92,7 @@ test "a folder in doubt that a line names has first claim on the lines below it"
     == "4-Quiz 4-Quiz/01-Tips 02-Quiz 02-Quiz/05-4-Quiz"
 }
 
-test "so it has if it moves, whether they give titles or whole names" {
+test "a folder in doubt that moves has first claim on the titles and whole names below it" {
   listing = "01-A 02-B 02-B/01-Q 02-B/2023-X 2024-R 2024-R/01-Q 2024-R/2023-X"
   line = each("2024-R", "2024-R <- 2024-R")
   expect folders(listing, "A\n {line}\n  {each("Q", "01-Q")}\n  2023-X")
@@ -106,7 +106,7 @@ test "a folder that moves can still take a lesson that it doesn't have, or has g
     == "01-A 2024-R 02-B/01-Q 2024-R/01-Q"
 }
 
-test "it doesn't guess between namesakes when one is in a folder that moves" {
+test "a line is refused if it could also mean a namesake in a folder that moves" {
   listing = "01-A 02-B 02-B/01-Q 2024-R 2024-R/01-Q"
   line = each("2024-R", " 2024-R", " 2024-R <- 2024-R")
   expect folders(listing, "A\n{line}\nQ") fails :ambiguous(3, ["02-B/01-Q", "2024-R/01-Q"])
@@ -159,7 +159,7 @@ test "a companion can't have a line" {
   expect lessons("X/ X.mp4", "X.mp4") == "X.mp4"
 }
 
-test "without the option, a numbered file's line doesn't make a folder" {
+test "without --files, a numbered file's line doesn't make a folder" {
   listing = "01-A/ 01-A/code/ 01-A/code/01-X.mp4 Y.mp4"
   expect lessons(listing, "A\nX.mp4", []) fails :needs_files(2, "01-A/code/01-X.mp4")
   expect lessons(listing, "A\n+ X.mp4\nX\nY.mp4", []) == "01-A new new new"
@@ -168,7 +168,7 @@ test "without the option, a numbered file's line doesn't make a folder" {
   expect lessons("01-X", "X", []) fails :needs_files(1, "01-X")
 }
 
-test "nor does it if the option lists other extensions" {
+test "a numbered file's line doesn't make a folder if --files lists other extensions" {
   listing = "01-X.mp4 01-X.srt 04-Quiz.pdf"
   expect lessons(listing, "X.mp4\nQuiz.pdf", ["mp4"]) fails :needs_files(2, "04-Quiz.pdf")
   expect lessons(listing, "X.mp4\nX.srt", ["mp4"]) fails :needs_files(2, "01-X.srt")

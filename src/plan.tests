@@ -113,7 +113,7 @@ test "companions are retitled with their lesson, and keep their endings" {
   ) fails BadName.taken(_)
 }
 
-test "a folder's companions need the option" {
+test "a folder only has companions with --files" {
   expect moves("01-A/ 01-A.zip", "B <- 01-A") == ["01-A>01-B"]
 }
 
@@ -365,7 +365,8 @@ fn plain_stem(node: course.Node) -> Text {
   if node.is_folder { node.name } else { node.name.cut_last('.').0 }
 }
 
-// The ticket's words: a folder first, then the shortest stem, then the extension listed first.
+// A slow model of who leads: a folder first, then the shortest stem, then the extension listed
+// first.
 fn plain_leader(course: Course, file: NodeId, named: Set<NodeId>) -> NodeId? {
   node = course.nodes[file]
   rivals = course.nodes[node.parent].children.filter(id => {
@@ -480,7 +481,7 @@ test "a folder makes no series, and an end number can't take its name or grow to
   ) fails BadName.too_long(_)
 }
 
-// What comes before an end number, and whether the ticket lets that number follow.
+// What comes before an end number, and whether that number may follow its lesson's.
 table Before | text: Str   | may_follow: Bool {
   dashed     | "fig-"      | true
   bare       | "fig"       | true
@@ -537,7 +538,7 @@ fn Shuffle.text(self, lessons: [Text]) -> Text {
   text
 }
 
-test "end numbers follow as the ticket says through runs of changes, and change nothing else" (
+test "end numbers follow as in a plain model through runs of changes, and change nothing else" (
   sheets: Sheets,
   shuffles: Shuffles,
 ) {

@@ -18,7 +18,7 @@ test "a file follows its lesson to another depth" {
   expect after(:leading, "03-B/03-x", "07 08") == "08-x"
 }
 
-test "other numbers are left alone" {
+test "a name that doesn't start with just its nearest parents' numbers is left alone" {
   name = each("3D.obj", "030-x", "3-x", "x-03", "02-x", "04-x", "03x")
   expect after(:leading, "02-A/03-B/{name}", "08 09") == "unchanged"
 }
@@ -33,7 +33,7 @@ test "a title's number is left alone, even if it equals the position" {
   expect after(:leading, "02-Novels/03-1984/02-03-1984.pdf", "02 04") == "02-04-1984.pdf"
 }
 
-test "so it is wherever it stands in the title, and however that's punctuated" {
+test "a title's number is left alone wherever it stands in the title, however that's punctuated" {
   title = each("10 Tips…", "“10 Tips”", "Top10Tips", "Top 10 ❤️ Tips", "10 Days, 10 Tips")
   expect after(:leading, "10-{title}/10-tips.pdf", "11") == "unchanged"
   expect after(:leading, "10-{title}/10-tipsy.pdf", "11") == "11-tipsy.pdf"

@@ -24,7 +24,7 @@ test "one chapter is refused if a file that moves repeats its number" with scena
   })
 }
 
-test "so it is if that file would keep a name that's out of date" with scenarios {
+test "one chapter is refused if a file would keep a name that's out of date" with scenarios {
   on_machine(() => {
     write_files("d", "02-Data/01-Lists/02-01-slides.pdf 02-Data/02-Maps/a.md 02-Data/03-Sets/a.md")
     write_file("o", "Maps\nSets\nLists\n")

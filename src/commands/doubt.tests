@@ -115,7 +115,7 @@ test "a folder in doubt that moves keeps its own lesson, and a namesake is remov
   })
 }
 
-test "so does a plain folder whose chapter moves" with scenarios {
+test "a plain folder whose chapter moves keeps its own lesson" with scenarios {
   on_machine(() => {
     write_files("d", "01-Data/Extras/01-Quiz/keep.txt 02-Old/01-Quiz/old.txt")
     write_file("o", "Part\n  Data\n    Extras\n      Quiz\n")

@@ -54,7 +54,8 @@ test "a handout's end number follows its lesson's on request, change after chang
   })
 }
 
-test "other files keep their end numbers, and one in a series is warned of" with scenarios {
+test "files that aren't handouts keep their end numbers, and one in a series is warned of"
+    with scenarios {
   on_machine(() => {
     write_loops("03-sheet-03.pdf code-03/main-03.py fig-02.png fig-03.png notes-2024-02-03.txt")
     write_files("d/03-Loops", "quiz-103.pdf slides-3.pdf talk.03.pdf")

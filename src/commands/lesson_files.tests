@@ -205,7 +205,7 @@ test "a file doesn't become a lesson by following its parents' numbers" with sce
   })
 }
 
-test "a lesson file keeps its number when its chapter is renumbered without the option"
+test "a lesson file keeps its number when its chapter is renumbered without --files"
     with scenarios {
   on_machine(() => {
     write_files("d/1-A", "2-X.mp4 2-X.srt")
