@@ -363,10 +363,9 @@ fn Outcome.check_is_top(self, number: Prefix) {
 fn Outcome.check_names(self) {
   var paths = @new_paths.filter_map(path => path), seen = Set<Text>()
   paths.extend(@new_folders)
-  for path in take paths {
-    if seen.has(path) { fail BadName.taken(path) }
+  for path in paths {
+    if not seen.add(path) { fail BadName.taken(path) }
     if system.raw_name_bytes(name_of(path)).size > max_name_bytes { fail BadName.too_long(path) }
-    seen.add(path)
   }
 }
 
