@@ -38,14 +38,14 @@ The compiler proves these things about the names that are chosen:
 - Each line of the outline gets a path inside its chapter's, made of a number and that line's title. A chapter's lessons sort as plain text in the outline's order.
 - As many lessons as possible keep their names in each chapter, or with `--keep-numbers`, their numbers. No other numbering in that order, at any one width of up to 18 digits, would keep more. A lesson whose number is taken for part of its title has none to keep.
 - A name made from a number and a title splits back into the same two, whatever digits the title has.
-- When the number at the end of a file's name follows its lesson's, nothing else in the name changes. A version, as in `python3.11.md`, never follows, though that's only tested where a character that isn't ASCII comes straight after it.
+- When the number at the end of a file's name follows its lesson's, nothing else in the name changes. A version, as in `python3.11.md`, never follows. The case where a character that isn't ASCII comes straight after the version is only tested.
 
 It also proves these things about what the program asks Linux to do:
 - `outline` and `plan` only read files and take a lock.
 - `apply` carries out no plan that removes a lesson unless it's given `--remove`.
 - No rename or save replaces anything.
 - None of your files is deleted. The program only deletes in its work folder, `.makeroom/pending`. There it deletes empty folders, files with [its own names](#after-an-interruption), and the second name of a file that it has seen in the course.
-- It asks for each rename, save and deletion to be on the disk before it goes on. That's only tested for the last step of a run that was killed.
+- It asks for each rename, save and deletion to be on the disk before it goes on. It's only tested that it also does so for the last step of a run that was killed.
 
 The proofs don't cover another program that changes the course at the same moment, or what a disk loses in a power cut. Nor do they say that a plan is always made.
 
